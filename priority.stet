@@ -104,5 +104,7 @@ fn due_through(demands: [Demand], priority: Int) -> i128 {
 }
 
 fn Demand.paid(self, withheld: Size) -> Line {
+  require withheld <= @due
+
   Line { priority: @priority, owed: @owed, due: @due, withheld, shortfall: @owed - withheld }
 }
