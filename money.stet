@@ -11,3 +11,8 @@ export const whole_rate = 1_000_000
 
 // A rate in millionths, so 6.2% is 62000.
 pub type Rate = Int where 0 <= it <= whole_rate
+
+// Returns a rate's share of an amount.
+pub fn share_of(amount: Cents, rate: Rate, rounding: Round) -> Cents {
+  amount.mul_div(rate, whole_rate, rounding) else never
+}

@@ -4,27 +4,17 @@
 must only panic explicitly
 
 import ./paycheck { Paycheck, Statement }
-import ./priority { is_in_priority_order, is_in_proportion }
+import ./rules
 
 // Returns what's withheld from a paycheck, what's carried forward, and the take-home pay.
 export fn calculate(pay: Paycheck) -> Statement {
-  // **Balance.**
-  claim result.gross == pay.regular + pay.bonus
-  claim result.take_home + result.taxes.sum(line => line.withheld) == result.gross
-
-  // **Priority.**
-  claim is_in_priority_order(result.taxes) and is_in_proportion(result.taxes)
-
-  // **Shortfalls.**
-  claim result.taxes.size == pay.taxes.size
-
-  claim every i, line in result.taxes {
-    line.priority == pay.taxes[i].priority
-      and line.due == line.owed
-      and line.withheld + line.shortfall == line.owed
-      and line.owed
-        == pay.taxes[i].arrears + pay.taxes[i].charge(result.taxable_wages[i], pay.periods_per_year)
-  }
+  claim rules.has_every_line(pay, result)
+  claim rules.balances(pay, result)
+  claim rules.keeps_caps(pay, result)
+  claim rules.keeps_protected_pay(pay, result)
+  claim rules.keeps_priorities(result)
+  claim rules.takes_all_it_may(pay, result)
+  claim rules.carries_shortfalls(pay, result)
 
   pay.settle()
 }

@@ -1,8 +1,12 @@
 // What goes into a paycheck, and what comes out of it.
 
-import ./money { Cents, max_cents }
+import ./deduction { Deduction }
+import ./money { Cents, Rate, max_cents, share_of }
 import ./priority { Demand, Line, share_out }
 import ./tax { Periods, Tax }
+
+// The pay that deductions have to leave, which is the larger of these two. It doesn't limit taxes.
+pub data Protection { minimum: Cents = 0, of_disposable: Rate = 0 }
 
 // All that the library needs to know about one employee for one pay period.
 pub data Paycheck {
@@ -11,6 +15,8 @@ pub data Paycheck {
   bonus: Cents = 0,
   periods_per_year: Periods,
   taxes: List<Tax> = [],
+  deductions: List<Deduction> = [],
+  protection: Protection = Protection {},
 } where regular + bonus <= max_cents, "the gross pay is over max_cents"
 
 // Where a paycheck's money goes. The lists are in the same order as the paycheck's.
@@ -19,6 +25,10 @@ pub data Statement {
   // What each tax was charged on. Add it to that tax's `wages_to_date`.
   taxable_wages: List<Cents>,
   taxes: List<Line>,
+  // The pay after tax.
+  disposable: Cents,
+  protected_pay: Cents,
+  deductions: List<Line>,
   take_home: Cents,
 }
 
@@ -27,7 +37,24 @@ pub fn Paycheck.gross(self) -> Cents { @regular + @bonus }
 pub fn Paycheck.settle(self) -> Statement {
   taxable_wages = List<Cents>.filled_by(@taxes.size, i => @wages_for(i))
   taxes = @withhold_taxes(taxable_wages)
-  Statement { gross: @gross(), taxable_wages, taxes, take_home: left_after(@gross(), taxes) }
+  disposable = left_after(@gross(), taxes)
+  protected_pay = @protection.cents(disposable)
+  demands = @deductions.map(deduction => deduction.demand(@gross(), disposable))
+  deductions = share_out(max(disposable - protected_pay, 0), demands)
+  take_home = left_after(disposable, deductions)
+  Statement {
+    gross: @gross(),
+    taxable_wages,
+    taxes,
+    disposable,
+    protected_pay,
+    deductions,
+    take_home,
+  }
+}
+
+fn Protection.cents(self, disposable: Cents) -> Cents {
+  max(@minimum, share_of(disposable, @of_disposable, :ceiling))
 }
 
 // Returns the wages that the tax at this position is charged on.

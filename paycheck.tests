@@ -1,5 +1,5 @@
 import ./netpay { calculate }
-import ./samples { flat_tax, shortfalls, withheld }
+import ./samples { fixed, flat_tax, shortfalls, withheld }
 
 test "a paycheck with nothing to withhold is all take-home pay" {
   expect calculate(Paycheck { regular: 900_00, bonus: 100_00, periods_per_year: 26 }).take_home
@@ -24,5 +24,64 @@ test "taxes that come to more than the pay give way by priority" {
   statement = calculate(Paycheck { regular: 100_00, periods_per_year: 26, taxes })
   expect withheld(statement.taxes) == [60_00, 10_00, 30_00]
   expect shortfalls(statement.taxes) == [120_00, 0, 60_00]
+  expect statement.take_home == 0
+}
+
+// $1,000 of pay with a tax of 20%.
+fn paycheck_with(deductions: [Deduction], protection: Protection = Protection {}) -> Paycheck {
+  Paycheck {
+    regular: 1_000_00,
+    periods_per_year: 26,
+    taxes: [flat_tax(200_000)],
+    deductions,
+    protection,
+  }
+}
+
+test "deductions come out of the pay after tax" {
+  garnishment = Deduction { amount: :of_disposable(250_000) }
+  statement = calculate(paycheck_with([fixed(1, 30_00), garnishment]))
+  expect statement.disposable == 800_00
+  expect withheld(statement.deductions) == [30_00, 200_00]
+  expect statement.take_home == 570_00
+}
+
+test "deductions give way by priority to leave the protected pay" {
+  deductions = [fixed(3, 40_00), fixed(2, 300_00), fixed(1, 100_00), fixed(2, 100_00)]
+  statement = calculate(paycheck_with(deductions, Protection { minimum: 500_00 }))
+  expect withheld(statement.deductions) == [0, 150_00, 100_00, 50_00]
+  expect shortfalls(statement.deductions) == [40_00, 150_00, 0, 50_00]
+  expect statement.take_home == 500_00
+}
+
+test "the larger protection applies, and its share is rounded up" {
+  debt = [fixed(1, 1_000_00)]
+  expect calculate(paycheck_with(debt, Protection {
+    minimum: 700_00,
+    of_disposable: 750_000,
+  })).take_home == 700_00
+
+  expect calculate(paycheck_with(debt, Protection {
+    minimum: 217_50,
+    of_disposable: 750_001,
+  })).take_home == 600_01
+}
+
+test "taxes are taken from protected pay, and deductions aren't" {
+  statement = calculate(paycheck_with([fixed(1, 10_00)], Protection { minimum: 900_00 }))
+  expect withheld(statement.taxes) == [200_00]
+  expect shortfalls(statement.deductions) == [10_00]
+  expect statement.take_home == 800_00
+}
+
+test "a deduction that's at its cap leaves the money to lower priorities" {
+  capped = Deduction { ..fixed(1, 700_00), annual_cap: 1_000_00, withheld_to_date: 900_00 }
+  expect withheld(calculate(paycheck_with([capped, fixed(2, 750_00)])).deductions)
+    == [100_00, 700_00]
+}
+
+test "with no pay, everything is carried forward" {
+  statement = calculate(Paycheck { ..paycheck_with([fixed(1, 10_00)]), regular: 0 })
+  expect shortfalls(statement.deductions) == [10_00]
   expect statement.take_home == 0
 }

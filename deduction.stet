@@ -1,0 +1,50 @@
+// Works out what a benefit or an order asks of a paycheck.
+
+import ./money { Cents, Rate, share_of }
+import ./priority { Demand, Priority }
+
+// A sum, or a way to work one out from the paycheck.
+pub type Amount =
+  | fixed(Cents)
+  // A share of gross pay, to the nearest cent.
+  | of_gross(Rate)
+  // A share of the pay after tax. It's rounded down, since orders state it as a maximum.
+  | of_disposable(Rate)
+
+// A benefit, a garnishment, or anything else but a tax that comes out of pay.
+pub data Deduction {
+  // A smaller number is paid first.
+  priority: Priority = 0,
+  // This period's charge.
+  amount: Amount,
+  // The most to withhold from one paycheck, with arrears. Anything over it is carried forward.
+  paycheck_cap: Amount? = none,
+  // The most to withhold in a year, with arrears. Charges stop there, and aren't carried forward.
+  annual_cap: Cents? = none,
+  // What the year's earlier paychecks withheld for this deduction.
+  withheld_to_date: Cents = 0,
+  // The shortfall from the last paycheck.
+  arrears: Cents = 0,
+}
+
+pub fn Amount.cents(self, gross: Cents, disposable: Cents) -> Cents {
+  match self {
+    :fixed(cents) => cents
+    :of_gross(rate) => share_of(gross, rate, :half_up)
+    :of_disposable(rate) => share_of(disposable, rate, :floor)
+  }
+}
+
+pub fn Deduction.demand(self, gross: Cents, disposable: Cents) -> Demand {
+  var owed = @arrears + @amount.cents(gross, disposable)
+  var due = owed
+  if @annual_cap is some(cap) {
+    due = min(due, max(cap - @withheld_to_date, 0))
+
+    // The cap stops new charges. It doesn't forgive what was already owed.
+    owed = max(due, @arrears)
+  }
+
+  if @paycheck_cap is some(cap) { due = min(due, cap.cents(gross, disposable)) }
+  Demand { priority: @priority, owed, due }
+}

@@ -1,0 +1,131 @@
+// What has to be true of every statement. These are only used in claims, and never run.
+
+import ./deduction { Amount, Deduction }
+import ./money { whole_rate }
+import ./paycheck { Paycheck, Statement }
+import ./priority { Line, is_in_priority_order, is_in_proportion }
+
+pub spec fn total_withheld(lines: [Line]) -> Int { lines.sum(line => line.withheld) }
+
+pub spec fn after_tax(statement: Statement) -> Int {
+  statement.gross - total_withheld(statement.taxes)
+}
+
+// Each tax and deduction has a line, with its own priority.
+pub spec fn has_every_line(pay: Paycheck, statement: Statement) -> Bool {
+  statement.taxes.size == pay.taxes.size
+    and statement.taxable_wages.size == pay.taxes.size
+    and statement.deductions.size == pay.deductions.size
+    and (every i, tax in pay.taxes { statement.taxes[i].priority == tax.priority })
+    and (every i, deduction in pay.deductions {
+      statement.deductions[i].priority == deduction.priority
+    })
+}
+
+// Take-home pay plus everything withheld is the gross pay.
+pub spec fn balances(pay: Paycheck, statement: Statement) -> Bool {
+  statement.gross == pay.regular + pay.bonus
+    and statement.take_home + total_withheld(statement.taxes) + total_withheld(statement.deductions)
+      == statement.gross
+}
+
+// No deduction passes its annual cap or its paycheck cap.
+pub spec fn keeps_caps(pay: Paycheck, statement: Statement) -> Bool {
+  has_every_line(pay, statement) and every i, deduction in pay.deductions {
+    withheld = statement.deductions[i].withheld
+    (if deduction.annual_cap is some(cap) {
+      withheld == 0 or deduction.withheld_to_date + withheld <= cap
+    })
+      and (if deduction.paycheck_cap is some(cap) {
+        withheld <= worth(cap, statement.gross, after_tax(statement))
+      })
+  }
+}
+
+// If anything at all is deducted, the employee still takes home the protected pay.
+pub spec fn keeps_protected_pay(pay: Paycheck, statement: Statement) -> Bool {
+  if total_withheld(statement.deductions) > 0 {
+    statement.take_home >= pay.protection.minimum
+      and statement.take_home * whole_rate >= after_tax(statement) * pay.protection.of_disposable
+  }
+}
+
+// Deductions give way to taxes, and lower priorities to higher. Equal ones share in proportion.
+pub spec fn keeps_priorities(statement: Statement) -> Bool {
+  is_in_priority_order(statement.taxes)
+    and is_in_proportion(statement.taxes)
+    and is_in_priority_order(statement.deductions)
+    and is_in_proportion(statement.deductions)
+    and if total_withheld(statement.deductions) > 0 {
+      total_withheld(statement.taxes) == statement.taxes.sum(line => line.due)
+    }
+}
+
+// Something that's due only goes unpaid when the money for it has run out.
+pub spec fn takes_all_it_may(pay: Paycheck, statement: Statement) -> Bool {
+  protected_share = (statement.disposable * pay.protection.of_disposable).ceil_div(whole_rate)
+  available = max(statement.disposable - statement.protected_pay, 0)
+
+  statement.disposable == after_tax(statement)
+    and statement.protected_pay == max(pay.protection.minimum, protected_share)
+    and total_withheld(statement.taxes)
+      == min(statement.gross, statement.taxes.sum(line => line.due))
+    and total_withheld(statement.deductions)
+      == min(available, statement.deductions.sum(line => line.due))
+}
+
+// The arrears and this period's charge are each either withheld or carried forward.
+pub spec fn carries_shortfalls(pay: Paycheck, statement: Statement) -> Bool {
+  has_every_line(pay, statement)
+    and (every i, tax in pay.taxes {
+      owed = tax.arrears + tax.charge(statement.taxable_wages[i], pay.periods_per_year)
+      accounts_for(statement.taxes[i], owed, owed)
+    })
+    and (every i, deduction in pay.deductions {
+      accounts_for(
+        statement.deductions[i],
+        owed_for(deduction, statement),
+        due_for(deduction, statement),
+      )
+    })
+}
+
+spec fn accounts_for(line: Line, owed: Int, due: Int) -> Bool {
+  line.owed == owed
+    and line.due == due
+    and line.withheld <= due
+    and line.withheld + line.shortfall == owed
+}
+
+// The arrears, and as much of the new charge as still fits under the annual cap.
+spec fn owed_for(deduction: Deduction, statement: Statement) -> Int {
+  charge = worth(deduction.amount, statement.gross, statement.disposable)
+  cap = deduction.annual_cap else return deduction.arrears + charge
+  deduction.arrears + min(charge, max(cap - deduction.withheld_to_date - deduction.arrears, 0))
+}
+
+// As much of that as both caps allow.
+spec fn due_for(deduction: Deduction, statement: Statement) -> Int {
+  owed = owed_for(deduction, statement)
+  this_year = if deduction.annual_cap is some(cap) {
+    max(cap - deduction.withheld_to_date, 0)
+  } else {
+    owed
+  }
+
+  this_paycheck = if deduction.paycheck_cap is some(cap) {
+    worth(cap, statement.gross, statement.disposable)
+  } else {
+    owed
+  }
+
+  min(owed, min(this_year, this_paycheck))
+}
+
+spec fn worth(amount: Amount, gross: Int, disposable: Int) -> Int {
+  match amount {
+    :fixed(cents) => cents
+    :of_gross(rate) => (gross * rate + whole_rate / 2) / whole_rate
+    :of_disposable(rate) => disposable * rate / whole_rate
+  }
+}
