@@ -25,6 +25,8 @@ pub data Deduction {
   withheld_to_date: Cents = 0,
   // The shortfall from the last paycheck.
   arrears: Cents = 0,
+  // The taxes whose wages this lowers, as positions from 0 in the paycheck's `taxes`.
+  before_taxes: List<Size> = [],
 }
 
 pub fn Amount.cents(self, gross: Cents, disposable: Cents) -> Cents {
@@ -47,4 +49,11 @@ pub fn Deduction.demand(self, gross: Cents, disposable: Cents) -> Demand {
 
   if @paycheck_cap is some(cap) { due = min(due, cap.cents(gross, disposable)) }
   Demand { priority: @priority, owed, due }
+}
+
+// Returns how much of what was withheld counts against regular pay. The rest is what a share of
+// gross pay took because of the bonus, so it counts against that.
+pub fn Deduction.regular_part(self, withheld: Size, regular: Cents) -> Size {
+  :of_gross(rate) = @amount else return withheld
+  min(withheld, @arrears + share_of(regular, rate, :half_up))
 }

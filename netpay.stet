@@ -15,6 +15,8 @@ export fn calculate(pay: Paycheck) -> Statement {
   claim rules.keeps_priorities(result)
   claim rules.takes_all_it_may(pay, result)
   claim rules.carries_shortfalls(pay, result)
+  claim rules.taxes_the_right_wages(pay, result)
+  claim if rules.has_no_pre_tax(pay) { result.disposable == rules.after_tax(result) }
 
   pay.settle()
 }

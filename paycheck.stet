@@ -3,6 +3,8 @@
 import ./deduction { Deduction }
 import ./money { Cents, Rate, max_cents, share_of }
 import ./priority { Demand, Line, share_out }
+import ./rules { earnings_for, has_no_pre_tax, is_right_wages, sheltered }
+import ./search
 import ./tax { Periods, Tax }
 
 // The pay that deductions have to leave, which is the larger of these two. It doesn't limit taxes.
@@ -17,7 +19,11 @@ pub data Paycheck {
   taxes: List<Tax> = [],
   deductions: List<Deduction> = [],
   protection: Protection = Protection {},
-} where regular + bonus <= max_cents, "the gross pay is over max_cents"
+}
+  where regular + bonus <= max_cents, "the gross pay is over max_cents",
+    every deduction in deductions {
+      every at in deduction.before_taxes { at < taxes.size }
+    }, "a deduction comes before a tax that isn't on the paycheck"
 
 // Where a paycheck's money goes. The lists are in the same order as the paycheck's.
 pub data Statement {
@@ -25,7 +31,8 @@ pub data Statement {
   // What each tax was charged on. Add it to that tax's `wages_to_date`.
   taxable_wages: List<Cents>,
   taxes: List<Line>,
-  // The pay after tax.
+  // The pay after tax, which protected pay and shares of disposable pay were worked out from. With
+  // pre-tax deductions, rounding can leave it a few cents under the gross pay less the taxes.
   disposable: Cents,
   protected_pay: Cents,
   deductions: List<Line>,
@@ -34,37 +41,79 @@ pub data Statement {
 
 pub fn Paycheck.gross(self) -> Cents { @regular + @bonus }
 
+// Deductions depend on the pay after tax, and taxes depend on the pre-tax deductions. So this looks
+// for the least to set aside for taxes that covers them once the deductions have had the rest.
 pub fn Paycheck.settle(self) -> Statement {
-  taxable_wages = List<Cents>.filled_by(@taxes.size, i => @wages_for(i))
+  set_aside = search.close_gap(@gross(), guess => @taxes_with(guess) - guess)
+    else panic("taxes never take more than the gross pay")
+
+  disposable = @gross() - set_aside
+  deductions = @withhold_deductions(disposable)
+  taxable_wages = @taxable_wages(deductions)
   taxes = @withhold_taxes(taxable_wages)
-  disposable = left_after(@gross(), taxes)
-  protected_pay = @protection.cents(disposable)
-  demands = @deductions.map(deduction => deduction.demand(@gross(), disposable))
-  deductions = share_out(max(disposable - protected_pay, 0), demands)
-  take_home = left_after(disposable, deductions)
   Statement {
     gross: @gross(),
     taxable_wages,
     taxes,
     disposable,
-    protected_pay,
+    protected_pay: @protection.cents(disposable),
     deductions,
-    take_home,
+    take_home: @gross() - total(taxes) - total(deductions),
   }
+}
+
+// Returns what the taxes come to, if the deductions are taken as though they came to `set_aside`.
+fn Paycheck.taxes_with(self, set_aside: Cents) -> Cents {
+  require set_aside <= @gross()
+  claim result <= @gross()
+
+  total(@withhold_taxes(@taxable_wages(@withhold_deductions(@gross() - set_aside))))
+}
+
+fn Paycheck.withhold_deductions(self, disposable: Cents) -> List<Line> {
+  demands = @deductions.map(deduction => deduction.demand(@gross(), disposable))
+  share_out(max(disposable - @protection.cents(disposable), 0), demands)
 }
 
 fn Protection.cents(self, disposable: Cents) -> Cents {
   max(@minimum, share_of(disposable, @of_disposable, :ceiling))
 }
 
-// Returns the wages that the tax at this position is charged on.
-fn Paycheck.wages_for(self, at: Size) -> Cents {
-  require at < @taxes.size
+fn Paycheck.taxable_wages(self, deductions: [Line]) -> List<Cents> {
+  proved require deductions.size == @deductions.size
+  proved require deductions.sum(line => line.withheld) <= @gross()
+  claim every at, wages in result { is_right_wages(self, deductions, at, wages) }
+  claim if has_no_pre_tax(self) { result == @taxes.map(tax => earnings_for(self, tax)) }
 
+  List<Cents>.filled_by(@taxes.size, at => @wages_for(at, deductions))
+}
+
+// Returns the wages that the tax at this position is charged on, after these deductions.
+fn Paycheck.wages_for(self, at: Size, deductions: [Line]) -> Cents {
+  proved require at < @taxes.size and deductions.size == @deductions.size
+  proved require deductions.sum(line => line.withheld) <= @gross()
+  claim is_right_wages(self, deductions, at, result)
+  claim if has_no_pre_tax(self) { result == earnings_for(self, @taxes[at]) }
+
+  var wages = @gross(), regular: Int = @regular
+  for i, deduction in @deductions {
+    invariant wages >= @gross() - deductions[..i].sum(line => line.withheld)
+    invariant wages == @gross() - sheltered(self, deductions, at, i)
+    invariant wages - @bonus <= regular <= @regular
+    invariant if has_no_pre_tax(self) { wages == @gross() }
+
+    if deduction.before_taxes.has(at) {
+      wages -= deductions[i].withheld
+      regular -= deduction.regular_part(deductions[i].withheld, @regular)
+    }
+  }
+
+  // What one kind of pay is too small to cover comes off the other.
+  regular = regular.clamp(0, wages)
   match @taxes[at].base {
-    :all_pay => @gross()
-    :regular_pay => @regular
-    :bonus_pay => @bonus
+    :all_pay => wages
+    :regular_pay => regular
+    :bonus_pay => wages - regular
   }
 }
 
@@ -79,8 +128,8 @@ fn Paycheck.withhold_taxes(self, wages: [Cents]) -> List<Line> {
   share_out(@gross(), demands)
 }
 
-fn left_after(pay: Cents, lines: [Line]) -> Cents {
-  proved require lines.sum(line => line.withheld) <= pay
+fn total(lines: [Line]) -> Cents {
+  proved require lines.sum(line => line.withheld) <= max_cents
 
-  pay - lines.sum(line => Int(line.withheld))
+  lines.sum(line => Int(line.withheld))
 }

@@ -1,3 +1,4 @@
+import ./deduction { Amount }
 import ./netpay { calculate }
 import ./samples { fixed, flat_tax, shortfalls, withheld }
 
@@ -84,4 +85,70 @@ test "with no pay, everything is carried forward" {
   statement = calculate(Paycheck { ..paycheck_with([fixed(1, 10_00)]), regular: 0 })
   expect shortfalls(statement.deductions) == [10_00]
   expect statement.take_home == 0
+}
+
+fn pre_tax(deduction: Deduction, before_taxes: [Size] = [0]) -> Deduction {
+  Deduction { ..deduction, before_taxes }
+}
+
+test "a pre-tax deduction lowers only the taxes that it names" {
+  taxes = [flat_tax(200_000), flat_tax(50_000)]
+  deductions = [
+    pre_tax(fixed(1, 100_00), [0, 1]),
+    pre_tax(fixed(2, 50_00), [0, 0]),
+    fixed(3, 10_00),
+  ]
+  statement = calculate(Paycheck { regular: 1_000_00, periods_per_year: 26, taxes, deductions })
+  expect statement.taxable_wages == [850_00, 900_00]
+  expect withheld(statement.taxes) == [170_00, 45_00]
+  expect statement.take_home == 625_00
+}
+
+test "a pre-tax deduction that falls short saves tax only on what was withheld" {
+  statement = calculate(paycheck_with([pre_tax(fixed(1, 900_00))], Protection { minimum: 400_00 }))
+  expect withheld(statement.deductions) == [500_00]
+  expect withheld(statement.taxes) == [100_00]
+  expect statement.take_home == 400_00
+}
+
+test "the tax that a benefit saves can be what makes it affordable" {
+  statement = calculate(paycheck_with([pre_tax(fixed(1, 1_000_00))]))
+  expect withheld(statement.deductions) == [1_000_00]
+  expect withheld(statement.taxes) == [0]
+}
+
+test "a garnishment's share follows the tax on a benefit that gave way to it" {
+  deductions = [
+    Deduction { priority: 1, amount: :of_disposable(250_000) },
+    pre_tax(fixed(2, 500_00)),
+  ]
+  statement = calculate(paycheck_with(deductions, Protection { minimum: 430_00 }))
+  expect withheld(statement.taxes) == [160_00]
+  expect withheld(statement.deductions) == [210_00, 200_00]
+  expect statement.take_home == 430_00
+}
+
+fn regular_and_bonus_wages(regular: Cents, bonus: Cents, amount: Amount) -> List<Cents> {
+  taxes = [flat_tax(100_000, :regular_pay), flat_tax(220_000, :bonus_pay)]
+  deductions = [pre_tax(Deduction { amount }, [0, 1])]
+  calculate(Paycheck { regular, bonus, periods_per_year: 26, taxes, deductions }).taxable_wages
+}
+
+test "a share of gross pay comes off both kinds of pay, and a fixed sum off regular pay first" {
+  expect regular_and_bonus_wages(1_000_00, 500_00, :of_gross(100_000)) == [900_00, 450_00]
+  expect regular_and_bonus_wages(1_000_00, 500_00, :fixed(150_00)) == [850_00, 500_00]
+  expect regular_and_bonus_wages(100_00, 500_00, :fixed(150_00)) == [0, 450_00]
+}
+
+test "a tax of 100% still settles, on the largest paycheck" {
+  statement = calculate(Paycheck {
+    regular: max_cents,
+    periods_per_year: 366,
+    taxes: [flat_tax(1_000_000)],
+    deductions: [pre_tax(fixed(1, max_cents))],
+    protection: Protection { minimum: 1 },
+  })
+
+  expect withheld(statement.taxes) == [max_cents]
+  expect withheld(statement.deductions) == [0]
 }

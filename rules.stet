@@ -4,6 +4,7 @@ import ./deduction { Amount, Deduction }
 import ./money { whole_rate }
 import ./paycheck { Paycheck, Statement }
 import ./priority { Line, is_in_priority_order, is_in_proportion }
+import ./tax { Tax }
 
 pub spec fn total_withheld(lines: [Line]) -> Int { lines.sum(line => line.withheld) }
 
@@ -66,12 +67,45 @@ pub spec fn takes_all_it_may(pay: Paycheck, statement: Statement) -> Bool {
   protected_share = (statement.disposable * pay.protection.of_disposable).ceil_div(whole_rate)
   available = max(statement.disposable - statement.protected_pay, 0)
 
-  statement.disposable == after_tax(statement)
+  statement.disposable <= after_tax(statement)
     and statement.protected_pay == max(pay.protection.minimum, protected_share)
     and total_withheld(statement.taxes)
       == min(statement.gross, statement.taxes.sum(line => line.due))
     and total_withheld(statement.deductions)
       == min(available, statement.deductions.sum(line => line.due))
+}
+
+// A tax's wages are lowered by what was really withheld before it, and by no more.
+pub spec fn taxes_the_right_wages(pay: Paycheck, statement: Statement) -> Bool {
+  every i, wages in statement.taxable_wages { is_right_wages(pay, statement.deductions, i, wages) }
+}
+
+pub spec fn is_right_wages(pay: Paycheck, deductions: [Line], at: Int, wages: Int) -> Bool {
+  tax = pay.taxes.get(at) else return false
+  least = earnings_for(pay, tax) - sheltered(pay, deductions, at, pay.deductions.size)
+  if tax.base is :all_pay { wages == least } else { least <= wages <= earnings_for(pay, tax) }
+}
+
+pub spec fn earnings_for(pay: Paycheck, tax: Tax) -> Int {
+  match tax.base {
+    :all_pay => pay.regular + pay.bonus
+    :regular_pay => pay.regular
+    :bonus_pay => pay.bonus
+  }
+}
+
+// What the first `count` deductions withheld before the tax at this position.
+pub spec fn sheltered(pay: Paycheck, deductions: [Line], at: Int, count: Int) -> Int {
+  range_list(0, min(count, min(pay.deductions.size, deductions.size)))
+    .sum(i => if pay.deductions[i].before_taxes.any(each => each == at) {
+      deductions[i].withheld
+    } else {
+      0
+    })
+}
+
+pub spec fn has_no_pre_tax(pay: Paycheck) -> Bool {
+  every deduction in pay.deductions { deduction.before_taxes.size == 0 }
 }
 
 // The arrears and this period's charge are each either withheld or carried forward.

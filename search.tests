@@ -1,0 +1,20 @@
+test "a gap that wobbles is closed at its first answer" {
+  gaps = [5, 4, 3, 2, 3, 2, 1, 0, 1, 1, 0, -1, 0, -1, -2, -3, -4, -5, -6, -7, -8]
+  expect close_gap(20, n => gaps[n]) == 7
+}
+
+test "a gap that's closed already needs nothing" {
+  expect close_gap(100, n => 0 - n) == 0
+  expect close_gap(100, n => -5 - n) == 0
+}
+
+test "a step that overshoots is walked back" { expect close_gap(1_000, n => 100 - 3 * n) == 34 }
+
+test "a gap that stays small for a long way is still closed quickly" {
+  expect close_gap(1_000_000_000_000, n => min(1, 900_000_000_000 - n)) == 900_000_000_000
+}
+
+test "a gap that's still open at the limit has no answer" {
+  expect close_gap(99, n => 100 - n) is none
+  expect close_gap(1_000_000_000_000, _ => 1) is none
+}
