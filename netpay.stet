@@ -3,6 +3,8 @@
 // A panic would stop the caller's payroll run, so every index and sum has to be proved.
 must only panic explicitly
 
+import ./bonus { Bonus, Promise, with_bonus }
+import ./money { Cents, max_cents }
 import ./paycheck { Paycheck, Statement }
 import ./rules
 
@@ -19,4 +21,28 @@ export fn calculate(pay: Paycheck) -> Statement {
   claim if rules.has_no_pre_tax(pay) { result.disposable == rules.after_tax(result) }
 
   pay.settle()
+}
+
+// Finds the bonus to add to a paycheck so that it leaves the promised sum. Returns none if even the
+// largest bonus wouldn't.
+export fn find_bonus(pay: Paycheck, promise: Promise, promised: Cents) -> Bonus? {
+  // The promise is kept, on the statement that `calculate` gives for that bonus.
+  claim if result is some(found) {
+    pay.gross() + found.amount <= max_cents
+      and found.statement == calculate(with_bonus(pay, found.amount))
+      and rules.delivered(promise, calculate(pay), found.statement) == promised + found.excess
+  }
+
+  // It's kept to the cent, or else a cent less would break it.
+  claim if result is some(found) and found.excess > 0 and found.amount > 0 {
+    rules.delivered(promise, calculate(pay), calculate(with_bonus(pay, found.amount - 1)))
+      < promised
+  }
+
+  claim if result is none {
+    rules.delivered(promise, calculate(pay), calculate(with_bonus(pay, max_cents - pay.gross())))
+      < promised
+  }
+
+  bonus.find(pay, promise, promised)
 }

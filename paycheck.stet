@@ -31,6 +31,7 @@ pub data Statement {
   // What each tax was charged on. Add it to that tax's `wages_to_date`.
   taxable_wages: List<Cents>,
   taxes: List<Line>,
+  total_tax: Cents,
   // The pay after tax, which protected pay and shares of disposable pay were worked out from. With
   // pre-tax deductions, rounding can leave it a few cents under the gross pay less the taxes.
   disposable: Cents,
@@ -44,6 +45,8 @@ pub fn Paycheck.gross(self) -> Cents { @regular + @bonus }
 // Deductions depend on the pay after tax, and taxes depend on the pre-tax deductions. So this looks
 // for the least to set aside for taxes that covers them once the deductions have had the rest.
 pub fn Paycheck.settle(self) -> Statement {
+  claim result.total_tax == result.taxes.sum(line => line.withheld)
+
   set_aside = search.close_gap(@gross(), guess => @taxes_with(guess) - guess)
     else panic("taxes never take more than the gross pay")
 
@@ -51,14 +54,16 @@ pub fn Paycheck.settle(self) -> Statement {
   deductions = @withhold_deductions(disposable)
   taxable_wages = @taxable_wages(deductions)
   taxes = @withhold_taxes(taxable_wages)
+  total_tax = total(taxes)
   Statement {
     gross: @gross(),
     taxable_wages,
     taxes,
+    total_tax,
     disposable,
     protected_pay: @protection.cents(disposable),
     deductions,
-    take_home: @gross() - total(taxes) - total(deductions),
+    take_home: @gross() - total_tax - total(deductions),
   }
 }
 

@@ -1,5 +1,6 @@
 // What has to be true of every statement. These are only used in claims, and never run.
 
+import ./bonus { Promise }
 import ./deduction { Amount, Deduction }
 import ./money { whole_rate }
 import ./paycheck { Paycheck, Statement }
@@ -26,6 +27,7 @@ pub spec fn has_every_line(pay: Paycheck, statement: Statement) -> Bool {
 // Take-home pay plus everything withheld is the gross pay.
 pub spec fn balances(pay: Paycheck, statement: Statement) -> Bool {
   statement.gross == pay.regular + pay.bonus
+    and statement.total_tax == total_withheld(statement.taxes)
     and statement.take_home + total_withheld(statement.taxes) + total_withheld(statement.deductions)
       == statement.gross
 }
@@ -161,5 +163,13 @@ spec fn worth(amount: Amount, gross: Int, disposable: Int) -> Int {
     :fixed(cents) => cents
     :of_gross(rate) => (gross * rate + whole_rate / 2) / whole_rate
     :of_disposable(rate) => disposable * rate / whole_rate
+  }
+}
+
+// What a bonus does toward a promise, given the paycheck's statements without it and with it.
+pub spec fn delivered(promise: Promise, before: Statement, after: Statement) -> Int {
+  match promise {
+    :more_after_tax => after_tax(after) - after_tax(before)
+    :take_home => after.take_home
   }
 }

@@ -1,0 +1,72 @@
+import ./deduction { Deduction }
+import ./netpay { calculate, find_bonus }
+import ./paycheck { Protection }
+import ./samples { fixed, flat_tax, withheld }
+import ./tax { Bracket, Tax }
+
+fn found(pay: Paycheck, promise: Promise, promised: Cents) -> Bonus {
+  find_bonus(pay, promise, promised) else panic("there's a bonus that keeps this promise")
+}
+
+// $1,000 of regular pay that's taxed at 10%, with 25% on any bonus.
+fn payday(deductions: [Deduction] = []) -> Paycheck {
+  taxes = [flat_tax(100_000, :regular_pay), flat_tax(250_000, :bonus_pay)]
+  Paycheck { regular: 1_000_00, periods_per_year: 26, taxes, deductions }
+}
+
+test "a bonus leaves the promised sum after tax" {
+  bonus = found(payday([fixed(1, 50_00)]), :more_after_tax, 750_00)
+  expect (bonus.amount, bonus.excess) == (1_000_00, 0)
+  expect withheld(bonus.statement.taxes) == [100_00, 250_00]
+  expect bonus.statement.take_home == 1_600_00
+}
+
+test "a promise of take-home pay covers the deductions too" {
+  bonus = found(payday([Deduction { amount: :of_gross(250_000) }]), :take_home, 1_150_01)
+  expect (bonus.amount, bonus.excess) == (1_000_01, 0)
+  expect bonus.statement.take_home == 1_150_01
+}
+
+test "a bonus is added to one that's there already" {
+  bonus = found(Paycheck { ..payday(), bonus: 200_00 }, :more_after_tax, 750_00)
+  expect (bonus.amount, bonus.statement.gross) == (1_000_00, 2_200_00)
+}
+
+test "a bonus can cross a wage base" {
+  brackets = [Bracket { over: 0, rate: 62_000 }, Bracket { over: 168_600_00, rate: 0 }]
+  taxes = [Tax { method: :cumulative, brackets, wages_to_date: 168_100_00 }]
+  expect found(Paycheck { periods_per_year: 26, taxes }, each(Promise.all), 1_000_00).amount
+    == 1_031_00
+}
+
+test "every promise is met to the cent by the smallest bonus, though several taxes round" {
+  taxes = [flat_tax(220_000), flat_tax(62_000), flat_tax(14_500), flat_tax(102_300)]
+  pay = Paycheck { periods_per_year: 26, taxes }
+  take_homes = List.filled_by(1_000, amount => calculate(with_bonus(pay, amount)).take_home)
+  for promised in 0..500 {
+    bonus = found(pay, :take_home, promised)
+    expect bonus.excess == 0
+    expect bonus.amount == take_homes.find_where(take_home => take_home >= promised)
+  }
+}
+
+test "a promise that's kept already needs no bonus" {
+  bonus = found(payday(), :take_home, 850_00)
+  expect (bonus.amount, bonus.excess) == (0, 50_00)
+  expect found(payday(), :more_after_tax, 0).amount == 0
+}
+
+test "take-home pay only rises past protected pay once the arrears are paid" {
+  debt = Deduction { amount: :fixed(0), arrears: 7_900_00 }
+  pay = Paycheck { ..payday([debt]), protection: Protection { minimum: 500_00 } }
+  bonus = found(pay, :take_home, 500_01)
+  expect (bonus.amount, bonus.excess) == (10_000_01, 0)
+  expect withheld(bonus.statement.deductions) == [7_900_00]
+}
+
+test "there's no bonus if it would all be taxed, or would be too large" {
+  confiscated = Paycheck { periods_per_year: 26, taxes: [flat_tax(1_000_000)] }
+  expect find_bonus(confiscated, each(Promise.all), 1) is none
+  expect find_bonus(payday(), each(Promise.all), max_cents) is none
+  expect found(Paycheck { periods_per_year: 26 }, :take_home, max_cents).amount == max_cents
+}
