@@ -1,0 +1,254 @@
+// Compares the library with a slow, plain payroll that shares none of its arithmetic.
+
+import random
+import ./deduction { Amount, Deduction }
+import ./money { Cents, Rate }
+import ./netpay { calculate }
+import ./paycheck { Paycheck, Protection }
+import ./samples { withheld }
+import ./tax { Base, Bracket, Method, Tax }
+
+const million = 1_000_000
+
+// A paycheck of up to `scale` cents of each kind of pay, which is often too small for what's owed.
+pub fn random_paycheck(edit rng: random.Rng, scale: Int) -> Paycheck {
+  periods_per_year = [1, 12, 26, 52][rng.below(4)]
+  var taxes = List<Tax>(), deductions = List<Deduction>()
+  for _ in 0..rng.below(5) { taxes.push(random_tax(edit rng, scale, periods_per_year)) }
+  for _ in 0..rng.below(6) {
+    deductions.push(random_deduction(edit rng, scale, taxes.size))
+  }
+
+  minimum = sometimes(edit rng, scale)
+  protection = Protection { minimum, of_disposable: sometimes(edit rng, million) }
+  regular = rng.below(scale)
+  Paycheck {
+    regular,
+    bonus: sometimes(edit rng, scale),
+    periods_per_year,
+    taxes,
+    deductions,
+    protection,
+  }
+}
+
+// Half the time 0, and otherwise below `limit`.
+fn sometimes(edit rng: random.Rng, limit: Int) -> Int { rng.below(2) * rng.below(limit) }
+
+fn random_tax(edit rng: random.Rng, scale: Int, periods: Int) -> Tax {
+  method = Method.all[rng.below(2)]
+  var brackets = List<Bracket>(), over = sometimes(edit rng, scale)
+  for _ in 0..=rng.below(3) {
+    brackets.push(Bracket { over, rate: rng.below(200_000) })
+    over += 1 + rng.below(if method is :annualized { scale * periods } else { scale })
+  }
+
+  Tax {
+    priority: u32(rng.below(2)),
+    base: Base.all[rng.below(3)],
+    method,
+    brackets,
+    wages_to_date: sometimes(edit rng, scale),
+    arrears: rng.below(2) * sometimes(edit rng, scale / 2),
+  }
+}
+
+fn random_deduction(edit rng: random.Rng, scale: Int, tax_count: Int) -> Deduction {
+  var before_taxes = List<Size>()
+  for at in 0..tax_count * rng.below(2) {
+    if rng.below(4) > 0 { before_taxes.push(at) }
+  }
+
+  Deduction {
+    priority: u32(rng.below(3)),
+    amount: random_amount(edit rng, scale),
+    paycheck_cap: if rng.below(4) == 0 { random_amount(edit rng, scale) } else { none },
+    annual_cap: if rng.below(3) == 0 { Cents(rng.below(2 * scale)) } else { none },
+    withheld_to_date: sometimes(edit rng, scale),
+    arrears: sometimes(edit rng, scale / 4),
+    before_taxes,
+  }
+}
+
+fn random_amount(edit rng: random.Rng, scale: Int) -> Amount {
+  match rng.below(3) {
+    0 => :fixed(rng.below(scale / 3))
+    1 => :of_gross(rng.below(300_000))
+    else => :of_disposable(rng.below(500_000))
+  }
+}
+
+// Pays one priority after another, and hands out odd cents one at a time.
+fn plain_sharing(available: Int, priorities: [u32], dues: [Int]) -> List<Int> {
+  var paid = List.filled(dues.size, 0), left = available
+  for priority in Set.of(priorities).keys().sorted() {
+    members = List.filled_by(dues.size, i => Int(i)).filter(i => priorities[i] == priority)
+    wanted = members.sum(i => dues[i])
+    if wanted == 0 { continue }
+    pot = min(left, wanted)
+    for i in members { paid[i] = pot * dues[i] / wanted }
+    while members.sum(i => paid[i]) < pot {
+      neediest = members.min_by(i => paid[i] * wanted - pot * dues[i]) else panic("no members")
+      paid[neediest] += 1
+    }
+
+    left -= pot
+  }
+
+  paid
+}
+
+fn plain_amount(amount: Amount, gross: Int, disposable: Int) -> Int {
+  match amount {
+    :fixed(cents) => cents
+    :of_gross(rate) => nearest(gross * rate, million)
+    :of_disposable(rate) => disposable * rate / million
+  }
+}
+
+fn nearest(n: Int, divisor: Int) -> Int { (2 * n + divisor) / (2 * divisor) }
+
+fn plain_deductions(pay: Paycheck, disposable: Int) -> List<Int> {
+  gross = pay.regular + pay.bonus
+  dues = pay.deductions.map(deduction => {
+    var due = deduction.arrears + plain_amount(deduction.amount, gross, disposable)
+    if deduction.paycheck_cap is some(cap) { due = min(due, plain_amount(cap, gross, disposable)) }
+    if deduction.annual_cap is some(cap) { due = min(due, cap - deduction.withheld_to_date) }
+    max(due, 0)
+  })
+
+  by_share = disposable * (million - pay.protection.of_disposable) / million
+  available = max(min(by_share, disposable - pay.protection.minimum), 0)
+  plain_sharing(available, pay.deductions.map(deduction => deduction.priority), dues)
+}
+
+fn plain_wages(pay: Paycheck, at: Size, deducted: [Int]) -> Int {
+  var regular: Int = pay.regular, bonus: Int = pay.bonus
+  for i, deduction in pay.deductions {
+    if not deduction.before_taxes.has(at) { continue }
+    without_bonus = match deduction.amount {
+      :of_gross(_) => deduction.arrears + plain_amount(deduction.amount, pay.regular, 0)
+      else => deducted[i]
+    }
+
+    regular -= min(deducted[i], without_bonus)
+    bonus -= max(deducted[i] - without_bonus, 0)
+  }
+
+  if regular < 0 { (regular, bonus) = (0, regular + bonus) }
+  if bonus < 0 { (regular, bonus) = (regular + bonus, 0) }
+  match pay.taxes[at].base {
+    :all_pay => regular + bonus
+    :regular_pay => regular
+    :bonus_pay => bonus
+  }
+}
+
+// In millionths of a cent.
+fn plain_yearly_tax(brackets: [Bracket], wages: Int) -> Int {
+  var total = 0
+  for i, bracket in brackets {
+    top = if i + 1 < brackets.size { min(wages, brackets[i + 1].over) } else { wages }
+    total += max(top - bracket.over, 0) * bracket.rate
+  }
+
+  total
+}
+
+fn plain_taxes(pay: Paycheck, deducted: [Int]) -> List<Int> {
+  dues = List.filled_by(pay.taxes.size, at => {
+    tax = pay.taxes[at]
+    wages = plain_wages(pay, at, deducted)
+    periods = pay.periods_per_year
+    tax.arrears + match tax.method {
+      :annualized => nearest(plain_yearly_tax(tax.brackets, wages * periods), periods * million)
+      :cumulative => nearest(plain_yearly_tax(tax.brackets, tax.wages_to_date + wages), million)
+        - nearest(plain_yearly_tax(tax.brackets, tax.wages_to_date), million)
+    }
+  })
+
+  plain_sharing(pay.regular + pay.bonus, pay.taxes.map(tax => tax.priority), dues)
+}
+
+fn plain_after_tax(pay: Paycheck, disposable: Int) -> Int {
+  pay.regular + pay.bonus - plain_taxes(pay, plain_deductions(pay, disposable)).sum()
+}
+
+// Small amounts make ties and odd cents common, and larger ones are like real paychecks.
+const scales = [10, 400, 400_000]
+
+test "every line agrees with the plain payroll" (seed: u32) {
+  var rng = random.new(seed)
+  for scale in scales {
+    for _ in 0..20 {
+      pay = random_paycheck(edit rng, scale)
+      statement = calculate(pay)
+      deducted = plain_deductions(pay, statement.disposable)
+      expect withheld(statement.deductions) == deducted
+      expect withheld(statement.taxes) == plain_taxes(pay, deducted)
+
+      // The disposable pay is exactly what the taxes leave, or else they wouldn't leave a cent
+      // more.
+      next = statement.disposable + 1
+      expect statement.disposable == plain_after_tax(pay, statement.disposable)
+        or plain_after_tax(pay, next) < next
+    }
+  }
+}
+
+test "nothing falls short if the paycheck would cover it all when worked straight through" (
+  seed: u32,
+) {
+  var rng = random.new(seed)
+  for scale in scales {
+    for _ in 0..20 {
+      var pay = random_paycheck(edit rng, scale)
+      for edit deduction in pay.deductions {
+        deduction = Deduction {
+          amount: :fixed(rng.below(scale / 3)),
+          before_taxes: deduction.before_taxes,
+        }
+      }
+
+      in_full = pay.deductions.map(deduction => plain_amount(deduction.amount, 0, 0))
+      if in_full.sum() > pay.gross() { continue }
+      take_home = pay.gross() - in_full.sum() - plain_taxes(pay, in_full).sum()
+      if take_home < 0 { continue }
+
+      // There isn't a cent to spare.
+      pay.protection = Protection { minimum: take_home }
+      statement = calculate(pay)
+      expect withheld(statement.deductions) == in_full
+      expect statement.take_home == take_home
+    }
+  }
+}
+
+test "over a year, no cap is passed, and all that was charged is withheld or still owed" (
+  seed: u32,
+) {
+  var rng = random.new(seed), pay = random_paycheck(edit rng, 400_000)
+  for edit deduction in pay.deductions {
+    deduction = Deduction {
+      ..deduction,
+      amount: :fixed(rng.below(100_000)),
+      withheld_to_date: 0,
+      arrears: 0,
+    }
+  }
+
+  for _ in 0..26 {
+    pay.regular = sometimes(edit rng, 400_000)
+    statement = calculate(pay)
+    for i, line in statement.deductions {
+      pay.deductions[i].withheld_to_date += line.withheld
+      pay.deductions[i].arrears = line.shortfall
+    }
+  }
+
+  for deduction in pay.deductions {
+    charged = 26 * plain_amount(deduction.amount, 0, 0)
+    expect deduction.withheld_to_date + deduction.arrears
+      == min(charged, deduction.annual_cap else charged)
+  }
+}
