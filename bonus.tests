@@ -70,3 +70,17 @@ test "there's no bonus if it would all be taxed, or would be too large" {
   expect find_bonus(payday(), each(Promise.all), max_cents) is none
   expect found(Paycheck { periods_per_year: 26 }, :take_home, max_cents).amount == max_cents
 }
+
+test "a bonus is found though little of it is kept, and a far larger one would keep nothing" {
+  brackets = [Bracket { over: 0, rate: 220_000 }, Bracket { over: 1_000_000_00, rate: 370_000 }]
+  taxes = [Tax { method: :cumulative, brackets }]
+  pay = Paycheck {
+    periods_per_year: 26,
+    taxes,
+    deductions: [Deduction { amount: :of_gross(770_000) }],
+  }
+
+  bonus = found(pay, :take_home, 100_00)
+  expect bonus.statement.take_home == 100_00
+  expect 9_999_00 <= bonus.amount <= 10_001_00
+}

@@ -23,34 +23,35 @@ pub fn bisect(low: Int, high: Int, holds: pure fn(Int) -> Bool) -> Int {
   above
 }
 
-// How many times `close_gap` steps before it bisects. That's enough to settle any amount while the
-// taxes together take less than 85% of each extra dollar.
-const max_steps = 256
+// How many steps `close_gap` takes before it lengthens them. That's enough to settle any amount
+// while the gap shrinks by at least 15 cents for each dollar.
+const careful_steps = 256
 
-// Returns a number from 0 to `limit` that leaves no `gap`, or none if even `limit` leaves one.
+// Returns a number from 0 to `limit` that leaves no `gap`, or none if it reaches `limit` and even
+// that leaves one.
 //
 // Rounding makes a paycheck wobble by a cent or two, so bisecting could stop just past the first
 // answer. This steps forward by the gap instead, which can't pass an answer as long as the gap
-// shrinks by at most a cent for each cent. It only bisects if a step overshoots, or they're too
-// slow.
+// shrinks by at most a cent for each cent. If that's too slow, as when arrears swallow a bonus, it
+// doubles its stride. It only bisects a step that overshot.
 pub fn close_gap(limit: Cents, gap: pure fn(Cents) -> Int) -> Cents? {
   claim if result is none { gap(limit) > 0 }
   claim if result is some(found) { found <= limit and gap(found) <= 0 }
   claim if result is some(found) { gap(found) == 0 or found == 0 or gap(found - 1) > 0 }
 
-  var too_low = -1, guess = 0
-  for _ in 0..max_steps {
-    invariant -1 <= too_low < guess <= limit
+  var too_low = -1, guess = 0, missing = gap(0), steps = 0
+  while missing > 0 {
+    invariant -1 <= too_low < guess <= limit and missing == gap(guess)
     invariant too_low == -1 or gap(too_low) > 0
+    decreases limit - guess
 
-    missing = gap(guess)
-    if missing == 0 { return guess }
-    if missing < 0 { return bisect(too_low, guess, n => gap(n) <= 0) }
     if guess == limit { return none }
+    stride = if steps < careful_steps { missing } else { max(missing, 2 * (guess - too_low)) }
     too_low = guess
-    guess += min(missing, limit - guess)
+    guess += min(stride, limit - guess)
+    missing = gap(guess)
+    steps += 1
   }
 
-  if gap(limit) > 0 { return none }
-  bisect(too_low, limit, n => gap(n) <= 0)
+  if missing == 0 { guess } else { bisect(too_low, guess, n => gap(n) <= 0) }
 }
