@@ -2,6 +2,7 @@
 
 import ./money { Cents, max_cents }
 import ./paycheck { Paycheck, Statement }
+import ./rules { a_bonus_never_lowers_tax, has_no_pre_tax }
 import ./search
 
 // What a promised sum is compared with.
@@ -15,13 +16,17 @@ pub data Bonus {
   // What to add to the paycheck's `bonus`.
   amount: Cents,
   // How far past the promise that goes. It's 0, unless the paycheck was past it already, or the
-  // rounding of several deductions jumps over it.
+  // rounding of deductions jumps over it.
   excess: Size,
   // The paycheck with the bonus added.
   statement: Statement,
 }
 
 pub fn find(pay: Paycheck, promise: Promise, promised: Cents) -> Bonus? {
+  claim if result is some(found) and promise is :more_after_tax and has_no_pre_tax(pay) {
+    found.excess == 0
+  }
+
   target = match promise {
     :more_after_tax => promise.measure(pay.settle()) + promised
     :take_home => promised
@@ -32,12 +37,17 @@ pub fn find(pay: Paycheck, promise: Promise, promised: Cents) -> Bonus? {
     guess => target - promise.measure(with_bonus(pay, guess).settle()),
   )
 
+  proof if amount > 0 {
+    a_bonus_never_lowers_tax(with_bonus(pay, amount - 1), with_bonus(pay, amount))
+  }
+
   statement = with_bonus(pay, amount).settle()
   Bonus { amount, excess: promise.measure(statement) - target, statement }
 }
 
 pub fn with_bonus(pay: Paycheck, amount: Cents) -> Paycheck {
   require pay.gross() + amount <= max_cents
+  claim result.bonus == pay.bonus + amount and Paycheck { ..result, bonus: pay.bonus } == pay
 
   Paycheck { ..pay, bonus: pay.bonus + amount }
 }

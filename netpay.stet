@@ -39,6 +39,11 @@ export fn find_bonus(pay: Paycheck, promise: Promise, promised: Cents) -> Bonus?
       < promised
   }
 
+  // Taxes alone never make it miss.
+  claim if result is some(found) and promise is :more_after_tax and rules.has_no_pre_tax(pay) {
+    found.excess == 0
+  }
+
   claim if result is none {
     rules.delivered(promise, calculate(pay), calculate(with_bonus(pay, max_cents - pay.gross())))
       < promised

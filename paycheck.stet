@@ -3,7 +3,7 @@
 import ./deduction { Deduction }
 import ./money { Cents, Rate, max_cents, share_of }
 import ./priority { Demand, Line, share_out }
-import ./rules { earnings_for, has_no_pre_tax, is_right_wages, sheltered }
+import ./rules { due_from, earnings_for, has_no_pre_tax, is_right_wages, sheltered, tax_due }
 import ./search
 import ./tax { Periods, Tax }
 
@@ -46,6 +46,7 @@ pub fn Paycheck.gross(self) -> Cents { @regular + @bonus }
 // for the least to set aside for taxes that covers them once the deductions have had the rest.
 pub fn Paycheck.settle(self) -> Statement {
   claim result.total_tax == result.taxes.sum(line => line.withheld)
+  claim if has_no_pre_tax(self) { result.total_tax == min(result.gross, tax_due(self)) }
 
   set_aside = search.close_gap(@gross(), guess => @taxes_with(guess) - guess)
     else panic("taxes never take more than the gross pay")
@@ -124,13 +125,23 @@ fn Paycheck.wages_for(self, at: Size, deductions: [Line]) -> Cents {
 
 fn Paycheck.withhold_taxes(self, wages: [Cents]) -> List<Line> {
   require wages.size == @taxes.size
+  claim if wages == @taxes.map(tax => earnings_for(self, tax)) {
+    result.sum(line => line.withheld) == min(@gross(), tax_due(self))
+  }
 
   demands = List.filled_by(@taxes.size, i => {
     owed = @taxes[i].arrears + @taxes[i].charge(wages[i], @periods_per_year)
     Demand { priority: @taxes[i].priority, owed, due: owed }
   })
 
-  share_out(@gross(), demands)
+  lines = share_out(@gross(), demands)
+  prove if wages == @taxes.map(tax => earnings_for(self, tax)) {
+    lines.map(line => Int(line.due)) == @taxes.map(tax => due_from(self, tax))
+  }
+
+  prove lines.map(line => Int(line.due)).sum() == lines.sum(line => line.due)
+  prove @taxes.map(tax => due_from(self, tax)).sum() == tax_due(self)
+  lines
 }
 
 fn total(lines: [Line]) -> Cents {

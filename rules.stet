@@ -5,7 +5,7 @@ import ./deduction { Amount, Deduction }
 import ./money { whole_rate }
 import ./paycheck { Paycheck, Statement }
 import ./priority { Line, is_in_priority_order, is_in_proportion }
-import ./tax { Tax }
+import ./tax { Tax, charge_never_falls, charge_on }
 
 pub spec fn total_withheld(lines: [Line]) -> Int { lines.sum(line => line.withheld) }
 
@@ -114,7 +114,7 @@ pub spec fn has_no_pre_tax(pay: Paycheck) -> Bool {
 pub spec fn carries_shortfalls(pay: Paycheck, statement: Statement) -> Bool {
   has_every_line(pay, statement)
     and (every i, tax in pay.taxes {
-      owed = tax.arrears + tax.charge(statement.taxable_wages[i], pay.periods_per_year)
+      owed = tax.arrears + charge_on(tax, statement.taxable_wages[i], pay.periods_per_year)
       accounts_for(statement.taxes[i], owed, owed)
     })
     and (every i, deduction in pay.deductions {
@@ -172,4 +172,23 @@ pub spec fn delivered(promise: Promise, before: Statement, after: Statement) -> 
     :more_after_tax => after_tax(after) - after_tax(before)
     :take_home => after.take_home
   }
+}
+
+// All the tax that's due on a paycheck that has no pre-tax deductions.
+pub spec fn tax_due(pay: Paycheck) -> Int { pay.taxes.sum(tax => due_from(pay, tax)) }
+
+pub spec fn due_from(pay: Paycheck, tax: Tax) -> Int {
+  tax.arrears + charge_on(tax, earnings_for(pay, tax), pay.periods_per_year)
+}
+
+pub proof fn a_bonus_never_lowers_tax(less: Paycheck, more: Paycheck) {
+  require less.bonus <= more.bonus, less.regular == more.regular
+  require less.taxes == more.taxes, less.periods_per_year == more.periods_per_year
+  claim tax_due(less) <= tax_due(more)
+
+  prove every tax in less.taxes { due_from(less, tax) <= due_from(more, tax) } by {
+    charge_never_falls(tax, earnings_for(less, tax), earnings_for(more, tax), less.periods_per_year)
+  }
+
+  sum_le(less.taxes, tax => due_from(less, tax), tax => due_from(more, tax))
 }

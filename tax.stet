@@ -38,6 +38,7 @@ pub data Tax {
 
 // Returns the tax on one paycheck's wages, to the nearest cent.
 pub fn Tax.charge(self, wages: Cents, periods: Periods) -> Cents {
+  claim result == charge_on(self, wages, periods)
   claim result <= wages
 
   proof rises_with_wages(@brackets, @wages_to_date, @wages_to_date + wages)
@@ -76,6 +77,19 @@ fn to_cents(millionths: i128, periods: Periods) -> Int {
   Int((millionths + divisor / 2) / divisor)
 }
 
+// The tax on one paycheck's wages. Half a cent is rounded up.
+pub spec fn charge_on(tax: Tax, wages: Int, periods: Periods) -> Int {
+  match tax.method {
+    :annualized => nearest(tax_on(tax.brackets, wages * periods), periods * whole_rate)
+    :cumulative => nearest(tax_on(tax.brackets, tax.wages_to_date + wages), whole_rate)
+      - nearest(tax_on(tax.brackets, tax.wages_to_date), whole_rate)
+  }
+}
+
+spec fn nearest(amount: Int, divisor: Int) -> Int {
+  if divisor > 0 { (amount + divisor / 2) / divisor } else { 0 }
+}
+
 // The top bracket's rate on the wages above it, plus the other brackets' tax on the rest.
 spec fn tax_on(brackets: [Bracket], wages: Int) -> Int {
   claim 0 <= result <= max(wages, 0) * whole_rate
@@ -92,4 +106,12 @@ proof fn rises_with_wages(brackets: [Bracket], less: Int, more: Int) {
   if brackets.last() is some(top) {
     rises_with_wages(brackets[..brackets.size - 1], min(less, top.over), min(more, top.over))
   }
+}
+
+pub proof fn charge_never_falls(tax: Tax, less: Int, more: Int, periods: Periods) {
+  require less <= more
+  claim charge_on(tax, less, periods) <= charge_on(tax, more, periods)
+
+  rises_with_wages(tax.brackets, less * periods, more * periods)
+  rises_with_wages(tax.brackets, tax.wages_to_date + less, tax.wages_to_date + more)
 }
