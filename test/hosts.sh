@@ -11,3 +11,7 @@ compile() {
 
 compile test_netpay
 dist/test_netpay
+
+compile payroll
+dist/payroll > dist/payroll.txt
+diff hosts/c/payroll.expected dist/payroll.txt

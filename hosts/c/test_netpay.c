@@ -36,6 +36,16 @@ static void test_taxes(void) {
   netpay_drop_Statement(&statement);
 }
 
+static void test_bonus(void) {
+  netpay_BonusOrNone found = netpay_find_bonus(&sample, netpay_Promise_take_home, 329904);
+  EXPECT(found.is_some && found.value.amount == 100000 && found.value.excess == 0);
+  EXPECT(found.value.statement.take_home == 329904);
+  netpay_drop_Bonus(&found.value);
+
+  EXPECT(!netpay_find_bonus(&sample, netpay_Promise_take_home, netpay_max_cents).is_some);
+  EXPECT(netpay_try_find_bonus(NULL, &sample, netpay_Promise_take_home, -1, &found) == netpay_PANICKED);
+}
+
 static bool is_refused(netpay_Paycheck pay, const char *reason) {
   netpay_Statement statement;
   return netpay_try_calculate(NULL, &pay, &statement) == netpay_PANICKED && strstr(netpay_stopped(), reason);
@@ -43,6 +53,12 @@ static bool is_refused(netpay_Paycheck pay, const char *reason) {
 
 static bool is_tax_refused(netpay_Tax tax, const char *reason) {
   return is_refused((netpay_Paycheck){.periods_per_year = 26, .taxes = {.data = &tax, .size = 1}}, reason);
+}
+
+static bool is_deduction_refused(netpay_Deduction deduction, const char *reason) {
+  netpay_Paycheck pay = sample;
+  pay.deductions = (netpay_DeductionList){.data = &deduction, .size = 1};
+  return is_refused(pay, reason);
 }
 
 static void test_bad_input(void) {
@@ -56,6 +72,12 @@ static void test_bad_input(void) {
   EXPECT(is_tax_refused((netpay_Tax){.brackets = LIST(repeated)}, "brackets"));
   EXPECT(is_tax_refused((netpay_Tax){.brackets = LIST(too_high)}, "Rate"));
   EXPECT(is_tax_refused((netpay_Tax){.arrears = INT64_MAX}, "Cents"));
+
+  int64_t unknown_tax[] = {COUNT(taxes)}, negative_tax[] = {-1};
+  EXPECT(is_deduction_refused((netpay_Deduction){.before_taxes = LIST(unknown_tax)}, "before_taxes"));
+  EXPECT(is_deduction_refused((netpay_Deduction){.before_taxes = LIST(negative_tax)}, "Size"));
+  EXPECT(is_deduction_refused((netpay_Deduction){.amount = {.kind = netpay_Amount_fixed, .fixed = -1}}, "Cents"));
+  EXPECT(is_deduction_refused((netpay_Deduction){.annual_cap = {.is_some = true, .value = -1}}, "Cents"));
 
   test_taxes();  // A refusal doesn't affect the next call.
 }
@@ -84,6 +106,7 @@ static void test_threads_share_tables(void) {
 
 int main(void) {
   test_taxes();
+  test_bonus();
   test_bad_input();
   test_nothing_leaks();
   test_threads_share_tables();

@@ -1,0 +1,37 @@
+A full paycheck
+  Gross pay         2400.00
+  Income tax         179.29
+  Social security    139.50
+  Child support      300.00
+  Health plan        120.00
+  Dental plan         30.00
+  Retirement         120.00
+  Take-home pay     1511.21
+A short one
+  Gross pay          900.00
+  Income tax          24.85
+  Social security     50.22
+  Child support      300.00
+  Health plan         71.94   48.06 carried forward
+  Dental plan         17.99   12.01 carried forward
+  Retirement           0.00   45.00 carried forward
+  Take-home pay      435.00
+Catching up, and reaching the retirement cap
+  Gross pay         2400.00
+  Income tax         176.88
+  Social security    135.78
+  Child support      300.00
+  Health plan        168.06
+  Dental plan         42.01
+  Retirement          80.00
+  Take-home pay     1497.27
+With a bonus that leaves 1000.00 after tax
+  Gross pay         3792.76
+  Income tax         193.69
+  Tax on bonuses     306.41
+  Social security    225.85
+  Child support      300.00
+  Health plan        120.00
+  Dental plan         30.00
+  Take-home pay     2616.81
+  The bonus was     1392.76
