@@ -15,3 +15,6 @@ dist/test_netpay
 compile payroll
 dist/payroll > dist/payroll.txt
 diff hosts/c/payroll.expected dist/payroll.txt
+
+compile test_large
+dist/test_large

@@ -1,0 +1,75 @@
+// Runs a large payroll, and one paycheck that's far larger than any real one, and prints their times.
+#include <assert.h>
+#include <stdio.h>
+#include <time.h>
+#include "netpay.h"
+
+enum { TAXES = 20, BRACKETS = 1000, DEDUCTIONS = 100000 };
+
+static netpay_Bracket brackets[BRACKETS];
+static netpay_Tax taxes[TAXES];
+static int64_t tax_positions[TAXES];
+static netpay_Deduction deductions[DEDUCTIONS];
+
+// Builds a paycheck whose deductions come to about `wanted`. Half of them are pre-tax.
+static netpay_Paycheck paycheck_of(size_t tax_count, size_t bracket_count, size_t deduction_count, int64_t wanted) {
+  for (size_t i = 0; i < bracket_count; i++) {
+    brackets[i] = (netpay_Bracket){.over = i * 1000000, .rate = (200000 + i % 10 * 20000) / tax_count};
+  }
+  for (size_t i = 0; i < tax_count; i++) {
+    taxes[i] = (netpay_Tax){.method = i % 2, .brackets = {.data = brackets, .size = bracket_count}};
+    tax_positions[i] = i;
+  }
+  for (size_t i = 0; i < deduction_count; i++) {
+    deductions[i] = (netpay_Deduction){.priority = i % 3,
+                                       .amount = {.kind = netpay_Amount_fixed, .fixed = wanted / deduction_count + i},
+                                       .before_taxes = {.data = tax_positions, .size = i % 2 * tax_count}};
+  }
+  return (netpay_Paycheck){.periods_per_year = 26, .taxes = {.data = taxes, .size = tax_count},
+                           .deductions = {.data = deductions, .size = deduction_count},
+                           .protection = {.minimum = 43500}};
+}
+
+static void check_paycheck(const netpay_Paycheck *pay) {
+  netpay_Statement statement = netpay_calculate(pay);
+  int64_t total = statement.take_home;
+  for (size_t i = 0; i < statement.taxes.size; i++) total += statement.taxes.data[i].withheld;
+  for (size_t i = 0; i < statement.deductions.size; i++) total += statement.deductions.data[i].withheld;
+  assert(total == pay->regular);
+  assert(statement.take_home >= pay->protection.minimum);
+  netpay_drop_Statement(&statement);
+}
+
+static void check_bonus(const netpay_Paycheck *pay, int64_t promised) {
+  netpay_BonusOrNone found = netpay_find_bonus(pay, netpay_Promise_take_home, promised);
+  assert(found.is_some && found.value.statement.take_home == promised);
+  netpay_drop_Bonus(&found.value);
+}
+
+static void report(const char *what) {
+  static clock_t last;
+  printf("%s: %.2f s\n", what, (double)(clock() - last) / CLOCKS_PER_SEC);
+  last = clock();
+}
+
+int main(void) {
+  netpay_Paycheck pay = paycheck_of(5, 7, 8, 100000);
+  for (int i = 0; i < 100000; i++) {
+    pay.regular = 80000 + 4 * i;
+    check_paycheck(&pay);
+  }
+  report("100,000 paychecks, about a quarter of them short");
+
+  pay.regular = 80000;
+  for (int i = 0; i < 1000; i++) check_bonus(&pay, 50000 + 100 * i);
+  report("1,000 bonuses on a short paycheck");
+
+  pay = paycheck_of(TAXES, BRACKETS, DEDUCTIONS, netpay_max_cents);
+  pay.regular = netpay_max_cents;
+  check_paycheck(&pay);
+  report("The largest pay, too small for its 100,000 deductions");
+
+  pay = paycheck_of(TAXES, BRACKETS, 100, netpay_max_cents / 4);
+  check_bonus(&pay, 43501);
+  report("A bonus that has to clear 100 huge deductions to leave one more cent");
+}
