@@ -2,7 +2,6 @@
 
 import ./money { Cents, max_cents }
 import ./paycheck { Paycheck, Statement }
-import ./rules { a_bonus_never_lowers_tax, has_no_pre_tax }
 import ./search
 
 // What a promised sum is compared with.
@@ -23,10 +22,6 @@ pub data Bonus {
 }
 
 pub fn find(pay: Paycheck, promise: Promise, promised: Cents) -> Bonus? {
-  claim if result is some(found) and promise is :more_after_tax and has_no_pre_tax(pay) {
-    found.excess == 0
-  }
-
   target = match promise {
     :more_after_tax => promise.measure(pay.settle()) + promised
     :take_home => promised
@@ -36,10 +31,6 @@ pub fn find(pay: Paycheck, promise: Promise, promised: Cents) -> Bonus? {
     max_cents - pay.gross(),
     guess => target - promise.measure(with_bonus(pay, guess).settle()),
   )
-
-  proof if amount > 0 {
-    a_bonus_never_lowers_tax(with_bonus(pay, amount - 1), with_bonus(pay, amount))
-  }
 
   statement = with_bonus(pay, amount).settle()
   Bonus { amount, excess: promise.measure(statement) - target, statement }

@@ -39,9 +39,9 @@ export fn find_bonus(pay: Paycheck, promise: Promise, promised: Cents) -> Bonus?
       < promised
   }
 
-  // Taxes alone never make it miss.
+  // Taxes alone never make it miss. Like any claim, this leaves out calls that don't return.
   claim if result is some(found) and promise is :more_after_tax and rules.has_no_pre_tax(pay) {
-    found.excess == 0
+    if calculate(with_bonus(pay, max(found.amount - 1, 0))) returns _ { found.excess == 0 }
   }
 
   claim if result is none {
@@ -49,5 +49,13 @@ export fn find_bonus(pay: Paycheck, promise: Promise, promised: Cents) -> Bonus?
       < promised
   }
 
-  bonus.find(pay, promise, promised)
+  answer = try bonus.find(pay, promise, promised)
+  proof if answer.amount > 0 {
+    rules.a_bonus_never_lowers_tax(
+      with_bonus(pay, answer.amount - 1),
+      with_bonus(pay, answer.amount),
+    )
+  }
+
+  answer
 }

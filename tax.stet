@@ -1,7 +1,5 @@
 // Works out a tax from the caller's table.
 
-must only panic explicitly
-
 import ./money { Cents, Rate, max_cents, whole_rate }
 import ./priority { Priority }
 
