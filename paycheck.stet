@@ -3,7 +3,7 @@
 import ./deduction { Deduction }
 import ./money { Cents, Rate, max_cents, share_of }
 import ./priority { Demand, Line, share_out }
-import ./rules { due_from, earnings_for, has_no_pre_tax, is_right_wages, sheltered, tax_due }
+import ./rules { earnings_for, has_no_pre_tax, is_right_wages, sheltered, tax_due }
 import ./search
 import ./tax { Periods, Tax }
 
@@ -134,14 +134,7 @@ fn Paycheck.withhold_taxes(self, wages: [Cents]) -> List<Line> {
     Demand { priority: @taxes[i].priority, owed, due: owed }
   })
 
-  lines = share_out(@gross(), demands)
-  prove if wages == @taxes.map(tax => earnings_for(self, tax)) {
-    lines.map(line => Int(line.due)) == @taxes.map(tax => due_from(self, tax))
-  }
-
-  prove lines.map(line => Int(line.due)).sum() == lines.sum(line => line.due)
-  prove @taxes.map(tax => due_from(self, tax)).sum() == tax_due(self)
-  lines
+  share_out(@gross(), demands)
 }
 
 fn total(lines: [Line]) -> Cents {

@@ -13,6 +13,8 @@ pub fn bisect(low: Int, high: Int, holds: pure fn(Int) -> Bool) -> Int {
   var below = low, above = high
   while above - below > 1 {
     invariant low <= below < above <= high
+
+    // The change from false to true stays between the two ends.
     invariant above == high or holds(above)
     invariant below == low or not holds(below)
 
