@@ -19,3 +19,22 @@
 5. What I owed and didn't pay is carried forward. It's neither lost nor taken twice.
 6. A benefit lowers my tax only by what was really withheld for it.
 7. A bonus never leaves me less than I was promised.
+
+## Other rules
+- A tax, and a share of gross pay, are rounded to the nearest cent, and half a cent goes up. A share
+  of disposable pay is rounded down, and protected pay up.
+- A cumulative tax rounds the year's total, so one paycheck's part can be a cent off the plain rate.
+- Among equal priorities, an odd cent goes to whoever rounding cost the most, and then to the first
+  listed. Their shares follow what's due after caps, with arrears.
+- Taxes that come to more than the gross pay give way by their own priorities, and are carried forward.
+- A charge beyond an annual cap is dropped, and one beyond a paycheck cap is carried forward. Arrears
+  count toward both caps, and are never dropped.
+- A deduction that's held back by its own cap leaves the money to lower priorities.
+- Disposable pay is the gross pay less taxes. Benefits aren't taken off it.
+- A pre-tax share of gross pay lowers regular and bonus wages by its share of each. Any other pre-tax
+  deduction, and arrears, lower regular wages first.
+- Pre-tax deductions and taxes depend on each other, and rounding can leave no figure that fits both.
+  The disposable pay is then set a cent or so low, and the employee keeps the difference.
+- A bonus that can't meet a promise exactly goes over it, and `excess` says by how much.
+- "After tax" counts tax arrears that the bonus would pay off, so the bonus covers those too.
+- All earnings are paid in cash, and none is negative. Reversals are left to the caller.

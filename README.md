@@ -1,2 +1,101 @@
 # netpay
-Gross to net pay, as a library for a payroll program in C. SPEC.md says what it's for.
+Gross to net pay, as a library for a payroll program in C. You pass in earnings, year-to-date
+totals, your own tax tables and deductions. `netpay_calculate` returns each amount withheld, each
+shortfall to carry forward, and the take-home pay. `netpay_find_bonus` works backward from a promised
+sum. The library remembers nothing between calls, so threads can share one set of tables.
+
+## Try it
+Save this as example.c. Money is in cents, and rates are in millionths, so 6.2% is 62000.
+```c
+#include <stdio.h>
+#include "netpay.h"
+
+int main(void) {
+  netpay_Bracket brackets[] = {{.over = 0, .rate = 200000}};
+  netpay_Tax tax = {.method = netpay_Method_annualized, .brackets = {.data = brackets, .size = 1}};
+  netpay_Deduction loan = {.priority = 1, .amount = {.kind = netpay_Amount_fixed, .fixed = 40000}};
+  netpay_Paycheck pay = {
+    .regular = 100000,
+    .periods_per_year = 26,
+    .taxes = {.data = &tax, .size = 1},
+    .deductions = {.data = &loan, .size = 1},
+    .protection = {.minimum = 50000},
+  };
+
+  netpay_Statement statement;
+  if (netpay_try_calculate(NULL, &pay, &statement) != netpay_RETURNED) {
+    fprintf(stderr, "%s\n", netpay_stopped());
+    return 1;
+  }
+
+  // Prints "take home 50000, carry forward 10000".
+  printf("take home %lld, carry forward %lld\n", (long long)statement.take_home,
+         (long long)statement.deductions.data[0].shortfall);
+  netpay_drop_Statement(&statement);
+}
+```
+```sh
+stet release netpay.stet --lib c -o out
+cc -iquote out example.c out/netpay_rt.c out/netpay_try.c out/libnetpay.a -pthread -o out/example
+out/example
+```
+[hosts/c/payroll.c](hosts/c/payroll.c) is a fuller caller, which builds the same way. It keeps records
+over four paychecks and finds a bonus, and [this is what it prints](hosts/c/payroll.expected).
+out/netpay.h describes every field.
+
+**Use the `netpay_try_` forms.** They refuse bad input with a status other than `netpay_RETURNED`,
+and `netpay_stopped()` says which rule it broke. The plain forms abort instead. Bad input is an
+amount outside 0 to `netpay_max_cents`, a rate outside 0 to 100%, periods outside 1 to 366, brackets
+out of order, or a `before_taxes` position that has no tax. Leave your lists' `capacity` 0, and free
+each result with `netpay_drop_Statement` or `netpay_drop_Bonus`.
+
+## How a paycheck is worked out
+1. Taxes are taken first, on the wages that are left after the pre-tax deductions really withheld.
+2. Protected pay is set aside. It's the larger of a minimum and a share of the pay after tax.
+3. Deductions get the rest, smallest priority number first, each up to its caps. Where the money
+   runs out, equal priorities share in proportion to what they're due.
+
+Afterward, add each `taxable_wages` to its tax's `wages_to_date` and each `withheld` to its
+deduction's `withheld_to_date`. Pass each `shortfall` as the next `arrears`, or 0 to let it lapse.
+
+| For | Pass |
+|-|-|
+| Income tax | An `annualized` tax on `regular_pay`, or on `all_pay` to tax a bonus along with it |
+| A flat rate on bonuses | A `cumulative` tax on `bonus_pay` |
+| A wage base | A `cumulative` tax whose last bracket has a rate of 0 |
+| A pre-tax benefit | A deduction whose `before_taxes` lists the taxes that it lowers |
+| Support, limited to half of the pay after tax | A `fixed` amount, and a `paycheck_cap` that's `of_disposable` |
+| A debt that's garnished until it's paid | An amount of 0, the balance as `arrears`, and a `paycheck_cap` |
+
+`netpay_find_bonus` takes one of two promises. With `more_after_tax`, the bonus raises the pay after
+tax by the promised sum. With `take_home`, the whole paycheck takes home that sum, after deductions too.
+
+## What's proved
+For every valid paycheck (rules.stet has the exact words):
+- Take-home pay plus everything withheld is the gross pay, and no amount is negative.
+- No deduction passes its annual cap or its paycheck cap, or cuts into protected pay.
+- No deduction is taken until every tax is paid, and no lower priority until the higher ones have all
+  that they're due. Equal priorities get the same fraction of that, each to within a cent.
+- The arrears and the new charge are withheld or carried forward, to the cent.
+- Each tax is what its table says for its wages. A tax on all pay has its wages lowered by exactly
+  what was withheld before it, and one on regular or bonus pay by no more than that.
+- What's due only goes unpaid when the statement's disposable pay, less the protected pay, is used
+  up. That figure is never over the pay after tax, and equals it if no deduction is pre-tax.
+- A bonus that's found keeps the promise, on the statement that `netpay_calculate` gives for it. It's
+  exact, or else it's 0 or a cent less would fall short. A `more_after_tax` bonus is always exact if no
+  deduction is pre-tax. None is returned only if the largest bonus would fall short.
+- No index or amount in the library's own code goes out of range.
+
+## What's only tested
+- With pre-tax deductions, that the disposable pay isn't set too low, and how such a deduction is
+  divided between regular and bonus pay. These, and who gets an odd cent, are compared with a plain
+  payroll in model.tests.
+- That the bonus is the smallest that would do. That's tested with taxes alone. With deductions, a
+  slightly smaller one sometimes works too.
+- That calls finish without a panic, and the C side: refused input, memory, threads and size.
+  An ordinary paycheck takes about 2 µs, and one with 100,000 deductions under a second.
+
+## Files
+netpay.stet has the two exports, and paycheck.stet and bonus.stet do their work. They use tax.stet,
+deduction.stet, priority.stet, search.stet and money.stet. test/hosts.sh builds the library and runs
+the programs in hosts/c. NOTES.md has the open questions and the finer rules.
