@@ -31,8 +31,8 @@
   count toward both caps, and are never dropped.
 - A deduction that's held back by its own cap leaves the money to lower priorities.
 - Disposable pay is the gross pay less taxes. Benefits aren't taken off it.
-- A pre-tax share of gross pay lowers regular and bonus wages by its share of each. Any other pre-tax
-  deduction, and arrears, lower regular wages first.
+- A pre-tax share of gross pay lowers regular and bonus wages by its share of each. If it's cut short,
+  it lowers regular wages first, as do arrears and any other pre-tax deduction.
 - Pre-tax deductions and taxes depend on each other, and rounding can leave no figure that fits both.
   The disposable pay is then set a cent or so low, and the employee keeps the difference.
 - A bonus that can't meet a promise exactly goes over it, and `excess` says by how much.

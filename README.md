@@ -91,7 +91,7 @@ For every valid paycheck (rules.stet has the exact words):
   divided between regular and bonus pay. These, and who gets an odd cent, are compared with a plain
   payroll in model.tests.
 - That the bonus is the smallest that would do. That's tested with taxes alone. With deductions, a
-  slightly smaller one sometimes works too.
+  smaller one sometimes works too.
 - That calls finish without a panic, and the C side: refused input, memory, threads and size.
   An ordinary paycheck takes about 2 µs, and one with 100,000 deductions under a second.
 
