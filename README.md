@@ -82,7 +82,7 @@ For every valid paycheck (rules.stet has the exact words):
 - What's due only goes unpaid when the statement's disposable pay, less the protected pay, is used
   up. That figure is never over the pay after tax, and equals it if no deduction is pre-tax.
 - A bonus that's found keeps the promise, on the statement that `netpay_calculate` gives for it. It's
-  exact, or else it's 0 or a cent less would fall short. A `more_after_tax` bonus is always exact if no
+  0, or else a cent less would fall short. A `more_after_tax` bonus is always exact if no
   deduction is pre-tax. None is returned only if the largest bonus would fall short.
 - No index or amount in the library's own code goes out of range.
 

@@ -84,3 +84,17 @@ test "a bonus is found though little of it is kept, and a far larger one would k
   expect bonus.statement.take_home == 100_00
   expect 9_999_00 <= bonus.amount <= 10_001_00
 }
+
+test "a bonus stops where the take-home pay reaches the promise, though it then stays level" {
+  pay = Paycheck {
+    periods_per_year: 26,
+    taxes: [Tax { ..flat_tax(200_000), arrears: 200_000_00 }],
+    deductions: [Deduction { amount: :fixed(0), arrears: 900_000_00 }],
+    protection: Protection { minimum: 500_00 },
+  }
+
+  // 80% of this pays the tax arrears and leaves $500. Any more would only go to the debt.
+  bonus = found(pay, :take_home, 500_00)
+  expect (bonus.amount, bonus.excess) == (250_625_00, 0)
+  expect withheld(bonus.statement.deductions) == [0]
+}

@@ -33,8 +33,8 @@ export fn find_bonus(pay: Paycheck, promise: Promise, promised: Cents) -> Bonus?
       and rules.delivered(promise, calculate(pay), found.statement) == promised + found.excess
   }
 
-  // It's kept to the cent, or else a cent less would break it.
-  claim if result is some(found) and found.excess > 0 and found.amount > 0 {
+  // A cent less would break it.
+  claim if result is some(found) and found.amount > 0 {
     rules.delivered(promise, calculate(pay), calculate(with_bonus(pay, found.amount - 1)))
       < promised
   }

@@ -48,8 +48,11 @@ pub fn Paycheck.settle(self) -> Statement {
   claim result.total_tax == result.taxes.sum(line => line.withheld)
   claim if has_no_pre_tax(self) { result.total_tax == min(result.gross, tax_due(self)) }
 
-  set_aside = search.close_gap(@gross(), guess => @taxes_with(guess) - guess)
-    else panic("taxes never take more than the gross pay")
+  set_aside = search.close_gap(
+    @gross(),
+    guess => @taxes_with(guess) - guess,
+    trusts_exact_step: true,
+  ) else panic("taxes never take more than the gross pay")
 
   disposable = @gross() - set_aside
   deductions = @withhold_deductions(disposable)

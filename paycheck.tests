@@ -1,6 +1,7 @@
 import ./deduction { Amount }
 import ./netpay { calculate }
 import ./samples { fixed, flat_tax, shortfalls, withheld }
+import ./tax { Bracket }
 
 test "a paycheck with nothing to withhold is all take-home pay" {
   expect calculate(Paycheck { regular: 900_00, bonus: 100_00, periods_per_year: 26 }).take_home
@@ -151,4 +152,20 @@ test "a tax of 100% still settles, on the largest paycheck" {
 
   expect withheld(statement.taxes) == [max_cents]
   expect withheld(statement.deductions) == [0]
+}
+
+test "where many figures would fit, the one with the least tax is taken" {
+  // Any wages from $10,000 up would leave just the protected $100.
+  brackets = [Bracket { over: 0, rate: 990_000 }, Bracket { over: 10_000_00, rate: 1_000_000 }]
+  statement = calculate(Paycheck {
+    regular: 100_000_00,
+    periods_per_year: 26,
+    taxes: [Tax { method: :cumulative, brackets }],
+    deductions: [pre_tax(fixed(1, 100_000_00))],
+    protection: Protection { minimum: 100_00 },
+  })
+
+  // The half cent that's rounded off the tax is 1% of 49 cents.
+  expect statement.taxable_wages == [9_999_51]
+  expect statement.take_home == 100_00
 }

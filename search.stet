@@ -36,10 +36,19 @@ const careful_steps = 256
 // answer. This steps forward by the gap instead, which can't pass an answer as long as the gap
 // shrinks by at most a cent for each cent. If that's too slow, as when arrears swallow a bonus, it
 // doubles its stride. It only bisects a step that overshot.
-pub fn close_gap(limit: Cents, gap: pure fn(Cents) -> Int) -> Cents? {
+//
+// A step that lands on a gap of 0 may have overshot too, if the gap is level there. Finding out
+// costs one more call, which `trusts_exact_step` saves after a step by the gap.
+pub fn close_gap(
+  limit: Cents,
+  gap: pure fn(Cents) -> Int,
+  trusts_exact_step: Bool = false,
+) -> Cents? {
   claim if result is none { gap(limit) > 0 }
   claim if result is some(found) { found <= limit and gap(found) <= 0 }
-  claim if result is some(found) { gap(found) == 0 or found == 0 or gap(found - 1) > 0 }
+  claim if result is some(found) and found > 0 {
+    gap(found - 1) > 0 or (trusts_exact_step and gap(found) == 0)
+  }
 
   var too_low = -1, guess = 0, missing = gap(0), steps = 0
   while missing > 0 {
@@ -55,5 +64,7 @@ pub fn close_gap(limit: Cents, gap: pure fn(Cents) -> Int) -> Cents? {
     steps += 1
   }
 
-  if missing == 0 { guess } else { bisect(too_low, guess, n => gap(n) <= 0) }
+  if trusts_exact_step and missing == 0 and steps <= careful_steps { return guess }
+  if guess - 1 == too_low or gap(guess - 1) > 0 { return guess }
+  bisect(too_low, guess - 1, n => gap(n) <= 0)
 }

@@ -18,3 +18,12 @@ test "a gap that's still open at the limit has no answer" {
   expect close_gap(99, n => 100 - n) is none
   expect close_gap(1_000_000_000_000, _ => 1) is none
 }
+
+test "a long stride that lands on a level gap of 0 is walked back to where that begins" {
+  expect close_gap(1_000_000, n => if n < 5_000 { 1 } else { 0 }, each(false, true)) == 5_000
+}
+
+test "so is a step by the gap, unless such steps are trusted" {
+  expect close_gap(1_000, n => max(100 - 4 * n, 0)) == 25
+  expect close_gap(1_000, n => max(100 - 4 * n, 0), trusts_exact_step: true) == 100
+}
