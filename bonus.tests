@@ -71,18 +71,30 @@ test "there's no bonus if it would all be taxed, or would be too large" {
   expect found(Paycheck { periods_per_year: 26 }, :take_home, max_cents).amount == max_cents
 }
 
-test "a bonus is found though little of it is kept, and a far larger one would keep nothing" {
+// Keeps 1% of a bonus up to $1,000,000, and then loses 14% of the rest. So $10,000 is the most.
+fn saving_nearly_all(annual_cap: Cents? = none) -> Paycheck {
   brackets = [Bracket { over: 0, rate: 220_000 }, Bracket { over: 1_000_000_00, rate: 370_000 }]
-  taxes = [Tax { method: :cumulative, brackets }]
-  pay = Paycheck {
+  Paycheck {
     periods_per_year: 26,
-    taxes,
-    deductions: [Deduction { amount: :of_gross(770_000) }],
+    taxes: [Tax { method: :cumulative, brackets }],
+    deductions: [Deduction { amount: :of_gross(770_000), annual_cap }],
   }
+}
 
-  bonus = found(pay, :take_home, 100_00)
-  expect bonus.statement.take_home == 100_00
-  expect 9_999_00 <= bonus.amount <= 10_001_00
+test "a bonus is found though little of it is kept, and a far larger one would keep nothing" {
+  promised = each(100_00, 9_900_00, 9_999_00)
+  bonus = found(saving_nearly_all(), :take_home, promised)
+  expect bonus.statement.take_home == promised
+  expect 100 * promised - 1_00 <= bonus.amount <= 100 * promised + 1_00
+}
+
+test "a bonus just short of where pay starts to fall is chosen over one where it has recovered" {
+  bonus = found(saving_nearly_all(annual_cap: 2_000_000_00), :take_home, 9_900_00)
+  expect 989_999_00 <= bonus.amount <= 990_001_00
+}
+
+test "there's no bonus for more than the most that any would leave" {
+  expect find_bonus(saving_nearly_all(), :take_home, 10_000_02) is none
 }
 
 test "a bonus stops where the take-home pay reaches the promise, though it then stays level" {

@@ -35,7 +35,8 @@ const careful_steps = 256
 // Rounding makes a paycheck wobble by a cent or two, so bisecting could stop just past the first
 // answer. This steps forward by the gap instead, which can't pass an answer as long as the gap
 // shrinks by at most a cent for each cent. If that's too slow, as when arrears swallow a bonus, it
-// doubles its stride. It only bisects a step that overshot.
+// doubles its stride, up to a quarter of the way that it has come. It only bisects a step that
+// overshot.
 //
 // A step that lands on a gap of 0 may have overshot too, if the gap is level there. Finding out
 // costs one more call, which `trusts_exact_step` saves after a step by the gap.
@@ -50,21 +51,66 @@ pub fn close_gap(
     gap(found - 1) > 0 or (trusts_exact_step and gap(found) == 0)
   }
 
-  var too_low = -1, guess = 0, missing = gap(0), steps = 0
+  var too_low = -1, guess = 0, missing = gap(0), was_growing = false, steps = 0
   while missing > 0 {
     invariant -1 <= too_low < guess <= limit and missing == gap(guess)
     invariant too_low == -1 or gap(too_low) > 0
     decreases limit - guess
 
     if guess == limit { return none }
-    stride = if steps < careful_steps { missing } else { max(missing, 2 * (guess - too_low)) }
-    too_low = guess
-    guess += min(stride, limit - guess)
-    missing = gap(guess)
+    long_stride = min(2 * (guess - too_low), guess / 4)
+    stride = if steps < careful_steps { missing } else { max(missing, long_stride) }
+    next = guess + min(stride, limit - guess)
+    next_missing = gap(next)
+    is_growing = next_missing > missing
+
+    // Where the gap turns to grow, it may have closed and opened again between two guesses.
+    if is_growing and not was_growing and closed_in_dip(too_low, guess, next, gap) is some(closed) {
+      return walk_back(too_low, closed, gap)
+    }
+
+    (too_low, guess, missing, was_growing) = (guess, next, next_missing, is_growing)
     steps += 1
   }
 
   if trusts_exact_step and missing == 0 and steps <= careful_steps { return guess }
-  if guess - 1 == too_low or gap(guess - 1) > 0 { return guess }
-  bisect(too_low, guess - 1, n => gap(n) <= 0)
+  walk_back(too_low, guess, gap)
+}
+
+// Returns a number above `too_low` and up to `closed` at which the gap closes.
+fn walk_back(too_low: Int, closed: Cents, gap: pure fn(Cents) -> Int) -> Cents {
+  require -1 <= too_low < closed
+  claim too_low < result <= closed
+  claim result == closed or gap(result) <= 0
+  claim result - 1 == too_low or gap(result - 1) > 0
+
+  if closed - 1 == too_low or gap(closed - 1) > 0 { return closed }
+  bisect(too_low, closed - 1, n => gap(n) <= 0)
+}
+
+// Given that the gap is smaller at `middle` than at `low` and `high`, follows it downhill, and
+// returns a number between those two that leaves none, if it meets one.
+fn closed_in_dip(low: Int, middle: Cents, high: Cents, gap: pure fn(Cents) -> Int) -> Cents? {
+  require -1 <= low < middle < high
+  claim if result is some(closed) { low < closed < high and gap(closed) <= 0 }
+
+  var below = low, best = middle, above = high, least = gap(middle)
+  while above - below > 2 {
+    invariant low <= below < best < above <= high
+    decreases above - below
+
+    probe = if best - below > above - best { (below + best + 1) / 2 } else { (best + above) / 2 }
+    missing = gap(probe)
+    if missing <= 0 { return probe }
+    if missing < least {
+      if probe < best { above = best } else { below = best }
+      (best, least) = (probe, missing)
+    } else if probe < best {
+      below = probe
+    } else {
+      above = probe
+    }
+  }
+
+  none
 }

@@ -27,3 +27,11 @@ test "so is a step by the gap, unless such steps are trusted" {
   expect close_gap(1_000, n => max(100 - 4 * n, 0)) == 25
   expect close_gap(1_000, n => max(100 - 4 * n, 0), trusts_exact_step: true) == 100
 }
+
+test "a gap that closes only briefly is found, wherever that is" (at: u32) {
+  expect close_gap(10_000_000_000, n => (n - Int(at)).abs() / 1_000) == max(Int(at) - 999, 0)
+}
+
+test "a dip that never closes is passed by" {
+  expect close_gap(1_000_000, n => min(1 + (n - 5_000).abs() / 100, 900_000 - n)) == 900_000
+}
