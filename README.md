@@ -84,7 +84,7 @@ For every valid paycheck (rules.stet has the exact words):
 - A bonus that's found keeps the promise, on the statement that `netpay_calculate` gives for it. It's
   0, or else a cent less would fall short. A `more_after_tax` bonus is always exact if no
   deduction is pre-tax. None is returned only if the largest bonus would fall short.
-- No index or amount in the library's own code goes out of range.
+- Both calls finish, and never panic. They can still run out of memory.
 
 ## What's only tested
 - With pre-tax deductions, that the disposable pay isn't set too low, and how such a deduction is
@@ -92,7 +92,7 @@ For every valid paycheck (rules.stet has the exact words):
   payroll in model.tests.
 - That the bonus is the smallest that would do. That's tested with taxes alone. With deductions, a
   smaller one sometimes works too.
-- That calls finish without a panic, and the C side: refused input, memory, threads and size.
+- The C side: refused input, memory, threads and size.
   An ordinary paycheck takes about 2 µs, and one with 100,000 deductions under a second.
 
 ## Files

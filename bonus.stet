@@ -22,15 +22,17 @@ pub data Bonus {
 }
 
 pub fn find(pay: Paycheck, promise: Promise, promised: Cents) -> Bonus? {
+  claim never panics
+
   target = match promise {
     :more_after_tax => promise.measure(pay.settle()) + promised
     :take_home => promised
   }
 
-  amount = try search.close_gap(
-    max_cents - pay.gross(),
-    guess => target - promise.measure(with_bonus(pay, guess).settle()),
-  )
+  amount = try search.close_gap(max_cents - pay.gross(), guess => {
+    prove pay.gross() + guess <= max_cents
+    target - promise.measure(with_bonus(pay, guess).settle())
+  })
 
   statement = with_bonus(pay, amount).settle()
   Bonus { amount, excess: promise.measure(statement) - target, statement }
@@ -44,6 +46,8 @@ pub fn with_bonus(pay: Paycheck, amount: Cents) -> Paycheck {
 }
 
 fn Promise.measure(self, statement: Statement) -> Int {
+  claim -max_cents <= result <= max_cents
+
   match self {
     :more_after_tax => statement.gross - statement.total_tax
     :take_home => statement.take_home

@@ -10,6 +10,8 @@ import ./rules
 
 // Returns what's withheld from a paycheck, what's carried forward, and the take-home pay.
 export fn calculate(pay: Paycheck) -> Statement {
+  claim never panics
+  claim terminates
   claim rules.has_every_line(pay, result)
   claim rules.balances(pay, result)
   claim rules.keeps_caps(pay, result)
@@ -26,6 +28,9 @@ export fn calculate(pay: Paycheck) -> Statement {
 // Finds the bonus to add to a paycheck so that it leaves the promised sum. Returns none if even the
 // largest bonus wouldn't.
 export fn find_bonus(pay: Paycheck, promise: Promise, promised: Cents) -> Bonus? {
+  claim never panics
+  claim terminates
+
   // The promise is kept, on the statement that `calculate` gives for that bonus.
   claim if result is some(found) {
     pay.gross() + found.amount <= max_cents
@@ -39,9 +44,9 @@ export fn find_bonus(pay: Paycheck, promise: Promise, promised: Cents) -> Bonus?
       < promised
   }
 
-  // Taxes alone never make it miss. Like any claim, this leaves out calls that don't return.
+  // Taxes alone never make it miss.
   claim if result is some(found) and promise is :more_after_tax and rules.has_no_pre_tax(pay) {
-    if calculate(with_bonus(pay, max(found.amount - 1, 0))) returns _ { found.excess == 0 }
+    found.excess == 0
   }
 
   claim if result is none {

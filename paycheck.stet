@@ -42,23 +42,20 @@ pub data Statement {
 
 pub fn Paycheck.gross(self) -> Cents { @regular + @bonus }
 
-// Deductions depend on the pay after tax, and taxes depend on the pre-tax deductions. So this looks
-// for the least to set aside for taxes that covers them once the deductions have had the rest.
 pub fn Paycheck.settle(self) -> Statement {
+  claim never panics
+  claim terminates
   claim result.total_tax == result.taxes.sum(line => line.withheld)
   claim if has_no_pre_tax(self) { result.total_tax == min(result.gross, tax_due(self)) }
 
-  set_aside = search.close_gap(
-    @gross(),
-    guess => @taxes_with(guess) - guess,
-    trusts_exact_step: true,
-  ) else panic("taxes never take more than the gross pay")
-
+  set_aside = @set_aside()
   disposable = @gross() - set_aside
   deductions = @withhold_deductions(disposable)
   taxable_wages = @taxable_wages(deductions)
   taxes = @withhold_taxes(taxable_wages)
   total_tax = total(taxes)
+  prove total_tax <= set_aside
+  prove total(deductions) <= disposable
   Statement {
     gross: @gross(),
     taxable_wages,
@@ -71,9 +68,23 @@ pub fn Paycheck.settle(self) -> Statement {
   }
 }
 
+// Deductions depend on the pay after tax, and taxes depend on the pre-tax deductions. So this looks
+// for the least to set aside for taxes that covers them once the deductions have had the rest.
+fn Paycheck.set_aside(self) -> Cents {
+  claim never panics
+  claim result <= @gross() and @taxes_with(result) <= result
+  claim result == 0 or @taxes_with(result) == result or @taxes_with(result - 1) >= result
+
+  search.close_gap(@gross(), guess => {
+    prove guess <= @gross()
+    @taxes_with(guess) - guess
+  }, trusts_exact_step: true) else panic("taxes never take more than the gross pay")
+}
+
 // Returns what the taxes come to, if the deductions are taken as though they came to `set_aside`.
 fn Paycheck.taxes_with(self, set_aside: Cents) -> Cents {
   require set_aside <= @gross()
+  claim never panics
   claim result <= @gross()
 
   total(@withhold_taxes(@taxable_wages(@withhold_deductions(@gross() - set_aside))))
@@ -91,6 +102,7 @@ fn Protection.cents(self, disposable: Cents) -> Cents {
 fn Paycheck.taxable_wages(self, deductions: [Line]) -> List<Cents> {
   proved require deductions.size == @deductions.size
   proved require deductions.sum(line => line.withheld) <= @gross()
+  claim result.size == @taxes.size
   claim every at, wages in result { is_right_wages(self, deductions, at, wages) }
   claim if has_no_pre_tax(self) { result == @taxes.map(tax => earnings_for(self, tax)) }
 
@@ -142,6 +154,8 @@ fn Paycheck.withhold_taxes(self, wages: [Cents]) -> List<Line> {
 
 fn total(lines: [Line]) -> Cents {
   proved require lines.sum(line => line.withheld) <= max_cents
+  claim never panics
+  claim result == lines.sum(line => line.withheld)
 
   lines.sum(line => Int(line.withheld))
 }

@@ -53,6 +53,7 @@ pub spec fn Line.answers(self, demand: Demand) -> Bool {
 
 // Pays the demands out of `available`, and returns a line for each, in the same order.
 pub fn share_out(available: Cents, demands: [Demand]) -> List<Line> {
+  claim never panics
   claim result.size == demands.size and every i, line in result { line.answers(demands[i]) }
   claim result.sum(line => line.withheld) == min(available, result.sum(line => line.due))
   claim is_in_priority_order(result)

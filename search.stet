@@ -55,6 +55,7 @@ pub fn close_gap(
   while missing > 0 {
     invariant -1 <= too_low < guess <= limit and missing == gap(guess)
     invariant too_low == -1 or gap(too_low) > 0
+    invariant 0 <= steps <= guess
     decreases limit - guess
 
     if guess == limit { return none }
