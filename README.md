@@ -78,7 +78,9 @@ For every valid paycheck (rules.stet has the exact words):
   that they're due. Equal priorities get the same fraction of that, each to within a cent.
 - The arrears and the new charge are withheld or carried forward, to the cent.
 - Each tax is what its table says for its wages. A tax on all pay has its wages lowered by exactly
-  what was withheld before it, and one on regular or bonus pay by no more than that.
+  what was withheld before it, and one on regular or bonus pay by exactly that pay's part, as
+  NOTES.md divides it. If the same deductions come before a tax on regular pay and one on bonus pay,
+  the two are lowered by just what those withheld, so no cent is sheltered twice or missed.
 - What's due only goes unpaid when the statement's disposable pay, less the protected pay, is used
   up. That figure is never over the pay after tax, and equals it if no deduction is pre-tax.
 - A bonus that's found keeps the promise, on the statement that `netpay_calculate` gives for it. It's
@@ -87,9 +89,8 @@ For every valid paycheck (rules.stet has the exact words):
 - Both calls finish, and never panic. They can still run out of memory.
 
 ## What's only tested
-- With pre-tax deductions, that the disposable pay isn't set too low, and how such a deduction is
-  divided between regular and bonus pay. These, and who gets an odd cent, are compared with a plain
-  payroll in model.tests.
+- With pre-tax deductions, that the disposable pay isn't set too low. That, and who gets an odd
+  cent, are compared with a plain payroll in model.tests.
 - That the bonus is the smallest that would do. That's tested with taxes alone. With deductions, a
   smaller one sometimes works too.
 - The C side: refused input, memory, threads and size.

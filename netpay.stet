@@ -20,9 +20,13 @@ export fn calculate(pay: Paycheck) -> Statement {
   claim rules.takes_all_it_may(pay, result)
   claim rules.carries_shortfalls(pay, result)
   claim rules.taxes_the_right_wages(pay, result)
+  claim rules.shelters_each_cent_once(pay, result)
   claim if rules.has_no_pre_tax(pay) { result.disposable == rules.after_tax(result) }
 
-  pay.settle()
+  statement = pay.settle()
+  proof rules.right_wages_shelter_once(pay, statement)
+
+  statement
 }
 
 // Finds the bonus to add to a paycheck so that it leaves the promised sum. Returns none if even the

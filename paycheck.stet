@@ -3,7 +3,9 @@
 import ./deduction { Deduction }
 import ./money { Cents, Rate, max_cents, share_of }
 import ./priority { Demand, Line, share_out }
-import ./rules { earnings_for, has_no_pre_tax, is_right_wages, sheltered, tax_due }
+import ./rules {
+  earnings_for, has_no_pre_tax, is_right_wages, sheltered, sheltered_regular, tax_due,
+}
 import ./search
 import ./tax { Periods, Tax }
 
@@ -120,6 +122,7 @@ fn Paycheck.wages_for(self, at: Size, deductions: [Line]) -> Cents {
   for i, deduction in @deductions {
     invariant wages >= @gross() - deductions[..i].sum(line => line.withheld)
     invariant wages == @gross() - sheltered(self, deductions, at, i)
+    invariant regular == @regular - sheltered_regular(self, deductions, at, i)
     invariant wages - @bonus <= regular <= @regular
     invariant if has_no_pre_tax(self) { wages == @gross() }
 

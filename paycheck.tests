@@ -141,6 +141,26 @@ test "a share of gross pay comes off both kinds of pay, and a fixed sum off regu
   expect regular_and_bonus_wages(100_00, 500_00, :fixed(150_00)) == [0, 450_00]
 }
 
+test "arrears, and a share of gross pay that's cut short, come off regular pay first" {
+  taxes = [flat_tax(100_000, :regular_pay), flat_tax(220_000, :bonus_pay)]
+  saving = pre_tax(Deduction { amount: :of_gross(100_000) }, [0, 1])
+  (deduction, regular, bonus) = each(
+    (Deduction { ..saving, arrears: 30_00 }, 870_00, 450_00),
+    (Deduction { ..saving, annual_cap: 120_00 }, 900_00, 480_00),
+    (Deduction { ..saving, annual_cap: 80_00 }, 920_00, 500_00),
+  )
+
+  pay = Paycheck {
+    regular: 1_000_00,
+    bonus: 500_00,
+    periods_per_year: 26,
+    taxes,
+    deductions: [deduction],
+  }
+
+  expect calculate(pay).taxable_wages == [regular, bonus]
+}
+
 test "a tax of 100% still settles, on the largest paycheck" {
   statement = calculate(Paycheck {
     regular: max_cents,

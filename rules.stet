@@ -1,5 +1,7 @@
 // What has to be true of every statement. These are only used in claims, and never run.
 
+part proofs/wages
+
 import ./bonus { Promise }
 import ./deduction { Amount, Deduction }
 import ./money { whole_rate }
@@ -84,8 +86,45 @@ pub spec fn taxes_the_right_wages(pay: Paycheck, statement: Statement) -> Bool {
 
 pub spec fn is_right_wages(pay: Paycheck, deductions: [Line], at: Int, wages: Int) -> Bool {
   tax = pay.taxes.get(at) else return false
-  least = earnings_for(pay, tax) - sheltered(pay, deductions, at, pay.deductions.size)
-  if tax.base is :all_pay { wages == least } else { least <= wages <= earnings_for(pay, tax) }
+  in_all = sheltered(pay, deductions, at, pay.deductions.size)
+  off_regular = sheltered_regular(pay, deductions, at, pay.deductions.size)
+  regular = pay.regular - off_regular
+  bonus = pay.bonus - (in_all - off_regular)
+
+  // What one kind of pay is too small to cover comes off the other.
+  earnings_for(pay, tax) - in_all <= wages <= earnings_for(pay, tax)
+    and wages == match tax.base {
+      :all_pay => regular + bonus
+      :regular_pay => max(regular + min(bonus, 0), 0)
+      :bonus_pay => max(bonus + min(regular, 0), 0)
+    }
+}
+
+// If the same deductions come before a tax on regular pay and a tax on bonus pay, each cent of pay
+// is either withheld by those deductions or taxed, and only once.
+pub spec fn shelters_each_cent_once(pay: Paycheck, statement: Statement) -> Bool {
+  has_every_line(pay, statement) and every a in 0..pay.taxes.size {
+    every b in 0..pay.taxes.size {
+      if are_counterparts(pay, a, b) {
+        statement.taxable_wages[a]
+            + statement.taxable_wages[b]
+            + sheltered(pay, statement.deductions, a, pay.deductions.size)
+          == pay.regular + pay.bonus
+      }
+    }
+  }
+}
+
+spec fn are_counterparts(pay: Paycheck, on_regular: Int, on_bonus: Int) -> Bool {
+  pay.taxes.get(on_regular)?.base == :regular_pay
+    and pay.taxes.get(on_bonus)?.base == :bonus_pay
+    and every deduction in pay.deductions {
+      is_before(deduction, on_regular) == is_before(deduction, on_bonus)
+    }
+}
+
+spec fn is_before(deduction: Deduction, at: Int) -> Bool {
+  deduction.before_taxes.any(each => each == at)
 }
 
 pub spec fn earnings_for(pay: Paycheck, tax: Tax) -> Int {
@@ -99,11 +138,23 @@ pub spec fn earnings_for(pay: Paycheck, tax: Tax) -> Int {
 // What the first `count` deductions withheld before the tax at this position.
 pub spec fn sheltered(pay: Paycheck, deductions: [Line], at: Int, count: Int) -> Int {
   range_list(0, min(count, min(pay.deductions.size, deductions.size)))
-    .sum(i => if pay.deductions[i].before_taxes.any(each => each == at) {
-      deductions[i].withheld
+    .sum(i => if is_before(pay.deductions[i], at) { deductions[i].withheld } else { 0 })
+}
+
+// As much of that as counts against regular pay.
+pub spec fn sheltered_regular(pay: Paycheck, deductions: [Line], at: Int, count: Int) -> Int {
+  range_list(0, min(count, min(pay.deductions.size, deductions.size)))
+    .sum(i => if is_before(pay.deductions[i], at) {
+      from_regular(pay, pay.deductions[i], deductions[i].withheld)
     } else {
       0
     })
+}
+
+// All that was withheld, except for what a share of gross pay only took because of the bonus.
+spec fn from_regular(pay: Paycheck, deduction: Deduction, withheld: Int) -> Int {
+  if deduction.amount is not :of_gross(_) { return withheld }
+  min(withheld, deduction.arrears + worth(deduction.amount, pay.regular, 0))
 }
 
 pub spec fn has_no_pre_tax(pay: Paycheck) -> Bool {

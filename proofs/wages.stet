@@ -1,0 +1,33 @@
+// Lemmas about the wages that a tax is charged on.
+
+part of rules
+
+pub proof fn right_wages_shelter_once(pay: Paycheck, statement: Statement) {
+  require has_every_line(pay, statement), taxes_the_right_wages(pay, statement)
+  require total_withheld(statement.deductions) <= pay.regular + pay.bonus
+  claim shelters_each_cent_once(pay, statement)
+
+  prove every a in 0..pay.taxes.size {
+    every b in 0..pay.taxes.size {
+      if are_counterparts(pay, a, b) {
+        statement.taxable_wages[a]
+            + statement.taxable_wages[b]
+            + sheltered(pay, statement.deductions, a, pay.deductions.size)
+          == pay.regular + pay.bonus
+      }
+    }
+  } by {
+    counterparts_shelter_alike(pay, statement.deductions, a, b, pay.deductions.size)
+  }
+}
+
+proof fn counterparts_shelter_alike(pay: Paycheck, lines: [Line], a: Int, b: Int, count: Int) {
+  require 0 <= count <= lines.size, lines.size == pay.deductions.size
+  claim sheltered(pay, lines, a, count) <= total_withheld(lines[..count])
+  claim if are_counterparts(pay, a, b) {
+    sheltered(pay, lines, a, count) == sheltered(pay, lines, b, count)
+      and sheltered_regular(pay, lines, a, count) == sheltered_regular(pay, lines, b, count)
+  }
+
+  if count > 0 { counterparts_shelter_alike(pay, lines, a, b, count - 1) }
+}
