@@ -83,6 +83,7 @@ For every valid paycheck (rules.stet has the exact words):
   the two are lowered by just what those withheld, so no cent is sheltered twice or missed.
 - What's due only goes unpaid when the statement's disposable pay, less the protected pay, is used
   up. That figure is never over the pay after tax, and equals it if no deduction is pre-tax.
+- A pre-tax deduction never costs more tax, or leaves less disposable pay, than if it came after tax.
 - A bonus that's found keeps the promise, on the statement that `netpay_calculate` gives for it. It's
   0, or else a cent less would fall short. A `more_after_tax` bonus is always exact if no
   deduction is pre-tax. None is returned only if the largest bonus would fall short.

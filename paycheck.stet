@@ -3,9 +3,7 @@
 import ./deduction { Deduction }
 import ./money { Cents, Rate, max_cents, share_of }
 import ./priority { Demand, Line, share_out }
-import ./rules {
-  earnings_for, has_no_pre_tax, is_right_wages, sheltered, sheltered_regular, tax_due,
-}
+import ./rules { earnings_for, has_no_pre_tax, is_right_wages, sheltered, tax_due, tax_due_after }
 import ./search
 import ./tax { Periods, Tax }
 
@@ -47,6 +45,7 @@ pub fn Paycheck.gross(self) -> Cents { @regular + @bonus }
 pub fn Paycheck.settle(self) -> Statement {
   claim never panics
   claim terminates
+  claim rules.is_no_worse_for_pre_tax(self, result)
   claim result.total_tax == result.taxes.sum(line => line.withheld)
   claim if has_no_pre_tax(self) { result.total_tax == min(result.gross, tax_due(self)) }
 
@@ -75,6 +74,7 @@ pub fn Paycheck.settle(self) -> Statement {
 fn Paycheck.set_aside(self) -> Cents {
   claim never panics
   claim result <= @gross() and @taxes_with(result) <= result
+  claim result <= tax_due(self)
   claim result == 0 or @taxes_with(result) == result or @taxes_with(result - 1) >= result
 
   search.close_gap(@gross(), guess => {
@@ -87,9 +87,17 @@ fn Paycheck.set_aside(self) -> Cents {
 fn Paycheck.taxes_with(self, set_aside: Cents) -> Cents {
   require set_aside <= @gross()
   claim never panics
-  claim result <= @gross()
+  claim result == min(@gross(), tax_due_after(self, @withhold_deductions(@gross() - set_aside)))
+  claim result <= tax_due(self)
 
-  total(@withhold_taxes(@taxable_wages(@withhold_deductions(@gross() - set_aside))))
+  deductions = @withhold_deductions(@gross() - set_aside)
+  wages = @taxable_wages(deductions)
+  taxes = @withhold_taxes(wages)
+  prove every at, line in taxes { line.due == rules.due_after(self, deductions, at) }
+  proof rules.deductions_never_raise_tax(self, deductions, @taxes.size)
+  prove taxes.sum(line => line.due) == tax_due_after(self, deductions)
+
+  total(taxes)
 }
 
 fn Paycheck.withhold_deductions(self, disposable: Cents) -> List<Line> {
@@ -122,7 +130,7 @@ fn Paycheck.wages_for(self, at: Size, deductions: [Line]) -> Cents {
   for i, deduction in @deductions {
     invariant wages >= @gross() - deductions[..i].sum(line => line.withheld)
     invariant wages == @gross() - sheltered(self, deductions, at, i)
-    invariant regular == @regular - sheltered_regular(self, deductions, at, i)
+    invariant regular == @regular - rules.sheltered_regular(self, deductions, at, i)
     invariant wages - @bonus <= regular <= @regular
     invariant if has_no_pre_tax(self) { wages == @gross() }
 

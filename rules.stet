@@ -86,18 +86,23 @@ pub spec fn taxes_the_right_wages(pay: Paycheck, statement: Statement) -> Bool {
 
 pub spec fn is_right_wages(pay: Paycheck, deductions: [Line], at: Int, wages: Int) -> Bool {
   tax = pay.taxes.get(at) else return false
-  in_all = sheltered(pay, deductions, at, pay.deductions.size)
+  least = earnings_for(pay, tax) - sheltered(pay, deductions, at, pay.deductions.size)
+  least <= wages <= earnings_for(pay, tax) and wages == wages_after(pay, deductions, at)
+}
+
+// The wages of the tax at this position, after these deductions.
+pub spec fn wages_after(pay: Paycheck, deductions: [Line], at: Int) -> Int {
+  tax = pay.taxes.get(at) else return 0
   off_regular = sheltered_regular(pay, deductions, at, pay.deductions.size)
   regular = pay.regular - off_regular
-  bonus = pay.bonus - (in_all - off_regular)
+  bonus = pay.bonus - (sheltered(pay, deductions, at, pay.deductions.size) - off_regular)
 
   // What one kind of pay is too small to cover comes off the other.
-  earnings_for(pay, tax) - in_all <= wages <= earnings_for(pay, tax)
-    and wages == match tax.base {
-      :all_pay => regular + bonus
-      :regular_pay => max(regular + min(bonus, 0), 0)
-      :bonus_pay => max(bonus + min(regular, 0), 0)
-    }
+  match tax.base {
+    :all_pay => regular + bonus
+    :regular_pay => max(regular + min(bonus, 0), 0)
+    :bonus_pay => max(bonus + min(regular, 0), 0)
+  }
 }
 
 // If the same deductions come before a tax on regular pay and a tax on bonus pay, each cent of pay
@@ -225,11 +230,28 @@ pub spec fn delivered(promise: Promise, before: Statement, after: Statement) -> 
   }
 }
 
-// All the tax that's due on a paycheck that has no pre-tax deductions.
+// A pre-tax deduction never costs more tax, or leaves less for orders such as child support, than
+// if it came after tax.
+pub spec fn is_no_worse_for_pre_tax(pay: Paycheck, statement: Statement) -> Bool {
+  total_withheld(statement.taxes) <= tax_due(pay)
+    and statement.disposable >= statement.gross - tax_due(pay)
+}
+
+// All the tax that would be due if no deduction were pre-tax.
 pub spec fn tax_due(pay: Paycheck) -> Int { pay.taxes.sum(tax => due_from(pay, tax)) }
 
 spec fn due_from(pay: Paycheck, tax: Tax) -> Int {
   tax.arrears + charge_on(tax, earnings_for(pay, tax), pay.periods_per_year)
+}
+
+// All the tax that's due after these deductions.
+pub spec fn tax_due_after(pay: Paycheck, deductions: [Line]) -> Int {
+  range_list(0, pay.taxes.size).sum(at => due_after(pay, deductions, at))
+}
+
+pub spec fn due_after(pay: Paycheck, deductions: [Line], at: Int) -> Int {
+  tax = pay.taxes.get(at) else return 0
+  tax.arrears + charge_on(tax, wages_after(pay, deductions, at), pay.periods_per_year)
 }
 
 pub proof fn a_bonus_never_lowers_tax(less: Paycheck, more: Paycheck) {

@@ -31,3 +31,21 @@ proof fn counterparts_shelter_alike(pay: Paycheck, lines: [Line], a: Int, b: Int
 
   if count > 0 { counterparts_shelter_alike(pay, lines, a, b, count - 1) }
 }
+
+pub proof fn deductions_never_raise_tax(pay: Paycheck, lines: [Line], count: Int) {
+  require 0 <= count <= pay.taxes.size
+  require every at, tax in pay.taxes { wages_after(pay, lines, at) <= earnings_for(pay, tax) }
+  claim range_list(0, count).sum(at => due_after(pay, lines, at))
+    <= pay.taxes[..count].sum(tax => due_from(pay, tax))
+
+  if count > 0 {
+    deductions_never_raise_tax(pay, lines, count - 1)
+    tax = pay.taxes[count - 1]
+    charge_never_falls(
+      tax,
+      wages_after(pay, lines, count - 1),
+      earnings_for(pay, tax),
+      pay.periods_per_year,
+    )
+  }
+}
