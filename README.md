@@ -83,6 +83,8 @@ For every valid paycheck (rules.stet has the exact words):
   the two are lowered by just what those withheld, so no cent is sheltered twice or missed.
 - What's due only goes unpaid when the statement's disposable pay, less the protected pay, is used
   up. That figure is never over the pay after tax, and equals it if no deduction is pre-tax.
+  Otherwise it's only lower if the taxes wouldn't leave a cent more, and then by at most 3 cents
+  times the number of taxes times the number of deductions.
 - A pre-tax deduction never costs more tax, or leaves less disposable pay, than if it came after tax.
 - A bonus that's found keeps the promise, on the statement that `netpay_calculate` gives for it. It's
   0, or else a cent less would fall short. A `more_after_tax` bonus is always exact if no
@@ -90,8 +92,7 @@ For every valid paycheck (rules.stet has the exact words):
 - Both calls finish, and never panic. They can still run out of memory.
 
 ## What's only tested
-- With pre-tax deductions, that the disposable pay isn't set too low. That, and who gets an odd
-  cent, are compared with a plain payroll in model.tests.
+- Who gets an odd cent, which is compared with a plain payroll in model.tests.
 - That the bonus is the smallest that would do. That's tested with taxes alone. With deductions, a
   smaller one sometimes works too.
 - The C side: refused input, memory, threads and size.

@@ -22,6 +22,7 @@ export fn calculate(pay: Paycheck) -> Statement {
   claim rules.taxes_the_right_wages(pay, result)
   claim rules.shelters_each_cent_once(pay, result)
   claim rules.is_no_worse_for_pre_tax(pay, result)
+  claim rules.has_close_disposable(pay, result)
   claim if rules.has_no_pre_tax(pay) { result.disposable == rules.after_tax(result) }
 
   statement = pay.settle()

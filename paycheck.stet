@@ -1,5 +1,7 @@
 // What goes into a paycheck, and what comes out of it.
 
+part proofs/settling
+
 import ./deduction { Deduction }
 import ./money { Cents, Rate, max_cents, share_of }
 import ./priority { Demand, Line, share_out }
@@ -46,8 +48,15 @@ pub fn Paycheck.settle(self) -> Statement {
   claim never panics
   claim terminates
   claim rules.is_no_worse_for_pre_tax(self, result)
+  claim rules.has_close_disposable(self, result)
   claim result.total_tax == result.taxes.sum(line => line.withheld)
   claim if has_no_pre_tax(self) { result.total_tax == min(result.gross, tax_due(self)) }
+
+  // The disposable pay is only set low if the taxes wouldn't leave a cent more.
+  claim if result.disposable < rules.after_tax(result) {
+    next = result.disposable + 1
+    result.gross - tax_due_after(self, @withhold_deductions(next)) < next
+  }
 
   set_aside = @set_aside()
   disposable = @gross() - set_aside
@@ -55,7 +64,10 @@ pub fn Paycheck.settle(self) -> Statement {
   taxable_wages = @taxable_wages(deductions)
   taxes = @withhold_taxes(taxable_wages)
   total_tax = total(taxes)
+  prove total_tax == @taxes_with(set_aside)
   prove total_tax <= set_aside
+  proof if set_aside > 0 { a_cent_more_raises_tax_little(self, disposable) }
+
   prove total(deductions) <= disposable
   Statement {
     gross: @gross(),
@@ -101,8 +113,18 @@ fn Paycheck.taxes_with(self, set_aside: Cents) -> Cents {
 }
 
 fn Paycheck.withhold_deductions(self, disposable: Cents) -> List<Line> {
-  demands = @deductions.map(deduction => deduction.demand(@gross(), disposable))
-  share_out(max(disposable - @protection.cents(disposable), 0), demands)
+  claim never panics
+
+  share_out(@available(disposable), @demands(disposable))
+}
+
+// Returns the most that the deductions may take between them.
+fn Paycheck.available(self, disposable: Cents) -> Cents {
+  max(disposable - @protection.cents(disposable), 0)
+}
+
+fn Paycheck.demands(self, disposable: Cents) -> List<Demand> {
+  @deductions.map(deduction => deduction.demand(@gross(), disposable))
 }
 
 fn Protection.cents(self, disposable: Cents) -> Cents {

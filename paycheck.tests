@@ -129,6 +129,21 @@ test "a garnishment's share follows the tax on a benefit that gave way to it" {
   expect statement.take_home == 430_00
 }
 
+test "where no figure fits, the disposable pay is a cent low, and the employee keeps that cent" {
+  deductions = [
+    Deduction { priority: 1, amount: :of_disposable(150_000) },
+    Deduction { priority: 1, amount: :of_disposable(100_000) },
+    pre_tax(fixed(2, 500_00)),
+  ]
+
+  // At 825.07, the first order would take a cent from the benefit, and the tax would be 175.33.
+  pay = paycheck_with(deductions, Protection { of_disposable: 600_000 })
+  statement = calculate(Paycheck { ..pay, regular: 1_000_39 })
+  expect (statement.total_tax, statement.disposable) == (175_32, 825_06)
+  expect withheld(statement.deductions) == [123_75, 82_50, 123_77]
+  expect (statement.protected_pay, statement.take_home) == (495_04, 495_05)
+}
+
 fn regular_and_bonus_wages(regular: Cents, bonus: Cents, amount: Amount) -> List<Cents> {
   taxes = [flat_tax(100_000, :regular_pay), flat_tax(220_000, :bonus_pay)]
   deductions = [pre_tax(Deduction { amount }, [0, 1])]

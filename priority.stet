@@ -1,5 +1,7 @@
 // Decides who is paid when there isn't enough for everyone.
 
+part proofs/sharing
+
 import decimal
 import ./money { Cents }
 import ./search
@@ -51,6 +53,34 @@ pub spec fn Line.answers(self, demand: Demand) -> Bool {
     and @withheld + @shortfall == @owed
 }
 
+// Whether each line has its share, to within a cent, of what the higher priorities leave.
+pub spec fn is_shared_fairly(available: Int, demands: [Demand], lines: [Line]) -> Bool {
+  lines.size == demands.size
+    and lines.sum(line => line.withheld) == min(available, demands.sum(demand => demand.due))
+    and every i, demand in demands {
+      lines[i].answers(demand) and is_fair_share(available, demands, demand, lines[i].withheld)
+    }
+}
+
+spec fn is_fair_share(available: Int, demands: [Demand], demand: Demand, withheld: Int) -> Bool {
+  left = available - due_ahead_of(demands, demand.priority)
+  is_share_of(left, due_at(demands, demand.priority), demand.due, withheld)
+}
+
+spec fn is_share_of(left: Int, wanted: Int, due: Int, withheld: Int) -> Bool {
+  if left <= 0 { return withheld == 0 }
+  if left >= wanted { return withheld == due }
+  (withheld - 1) * wanted < left * due < (withheld + 1) * wanted
+}
+
+spec fn due_ahead_of(demands: [Demand], priority: Int) -> Int {
+  demands.sum(demand => if demand.priority < priority { demand.due } else { 0 })
+}
+
+spec fn due_at(demands: [Demand], priority: Int) -> Int {
+  demands.sum(demand => if demand.priority == priority { demand.due } else { 0 })
+}
+
 // Pays the demands out of `available`, and returns a line for each, in the same order.
 pub fn share_out(available: Cents, demands: [Demand]) -> List<Line> {
   claim never panics
@@ -58,9 +88,14 @@ pub fn share_out(available: Cents, demands: [Demand]) -> List<Line> {
   claim result.sum(line => line.withheld) == min(available, result.sum(line => line.due))
   claim is_in_priority_order(result)
   claim is_in_proportion(result)
+  claim is_shared_fairly(available, demands, result)
 
   lowest = Int(u32.max_value())
   if due_through(demands, lowest) <= available {
+    prove every demand in demands { is_fair_share(available, demands, demand, demand.due) } by {
+      in_full_is_fair(available, demands, demand, lowest)
+    }
+
     return demands.map(demand => demand.paid(demand.due))
   }
 
@@ -89,14 +124,16 @@ pub fn share_out(available: Cents, demands: [Demand]) -> List<Line> {
     lines.push(demand.paid(if demand.priority < short { demand.due } else { shares[i] }))
   }
 
-  lines
-}
+  prove due_ahead_of(demands, short) == due_through(demands, short - 1)
+  prove due_at(demands, short) == weights.sum()
+  prove every i, demand in demands {
+    is_fair_share(available, demands, demand, lines[i].withheld)
+  } by {
+    in_full_is_fair(available, demands, demand, short - 1)
+    nothing_is_fair(available, demands, demand, short)
+  }
 
-proof fn share_is_within_weight(share: Int, total: Int, weight: Int, whole: Int) {
-  require 0 <= total < whole,
-    weight >= 0,
-    (share - 1) * whole < total * weight < (share + 1) * whole
-  claim 0 <= share <= weight
+  lines
 }
 
 // Returns all that's due at this priority and the higher ones.

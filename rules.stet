@@ -6,8 +6,8 @@ import ./bonus { Promise }
 import ./deduction { Amount, Deduction }
 import ./money { whole_rate }
 import ./paycheck { Paycheck, Statement }
-import ./priority { Line, is_in_priority_order, is_in_proportion }
-import ./tax { Tax, charge_never_falls, charge_on }
+import ./priority { Line, is_in_priority_order, is_in_proportion, lost }
+import ./tax { Tax, charge_never_falls, charge_on, charge_rises_slowly }
 
 pub spec fn total_withheld(lines: [Line]) -> Int { lines.sum(line => line.withheld) }
 
@@ -235,6 +235,12 @@ pub spec fn delivered(promise: Promise, before: Statement, after: Statement) -> 
 pub spec fn is_no_worse_for_pre_tax(pay: Paycheck, statement: Statement) -> Bool {
   total_withheld(statement.taxes) <= tax_due(pay)
     and statement.disposable >= statement.gross - tax_due(pay)
+}
+
+// Only rounding can set the disposable pay under the pay after tax. That can move up to 3 cents
+// from one deduction to another, and each tax can follow them.
+pub spec fn has_close_disposable(pay: Paycheck, statement: Statement) -> Bool {
+  0 <= after_tax(statement) - statement.disposable <= pay.taxes.size * (3 * pay.deductions.size)
 }
 
 // All the tax that would be due if no deduction were pre-tax.

@@ -113,3 +113,22 @@ pub proof fn charge_never_falls(tax: Tax, less: Int, more: Int, periods: Periods
   rises_with_wages(tax.brackets, less * periods, more * periods)
   rises_with_wages(tax.brackets, tax.wages_to_date + less, tax.wages_to_date + more)
 }
+
+pub proof fn charge_rises_slowly(tax: Tax, less: Int, more: Int, periods: Periods) {
+  require less <= more
+  claim charge_on(tax, more, periods) - charge_on(tax, less, periods) <= more - less
+
+  rises_with_wages(tax.brackets, less * periods, more * periods)
+  rises_with_wages(tax.brackets, tax.wages_to_date + less, tax.wages_to_date + more)
+  nearest_rises_slowly(
+    tax_on(tax.brackets, less * periods),
+    tax_on(tax.brackets, more * periods),
+    periods * whole_rate,
+    more - less,
+  )
+}
+
+proof fn nearest_rises_slowly(less: Int, more: Int, divisor: Int, steps: Int) {
+  require divisor > 0, 0 <= less <= more <= less + steps * divisor
+  claim nearest(more, divisor) <= nearest(less, divisor) + steps
+}

@@ -49,3 +49,53 @@ pub proof fn deductions_never_raise_tax(pay: Paycheck, lines: [Line], count: Int
     )
   }
 }
+
+// Each cent that the deductions lose raises each tax by at most a cent.
+pub proof fn losses_raise_tax_little(
+  pay: Paycheck,
+  before: [Line],
+  after: [Line],
+  most: Int,
+  count: Int,
+) {
+  require before.size == pay.deductions.size,
+    after.size == before.size,
+    0 <= count <= pay.taxes.size
+  require 0 <= most, lost(before, after, before.size) <= most
+  claim range_list(0, count).sum(at => due_after(pay, after, at))
+    <= range_list(0, count).sum(at => due_after(pay, before, at)) + count * most
+
+  if count > 0 {
+    at = count - 1
+    losses_raise_tax_little(pay, before, after, most, at)
+    losses_shelter_little_less(pay, before, after, at, before.size)
+    wages = wages_after(pay, before, at)
+    prove wages_after(pay, after, at) <= wages + most
+    charge_never_falls(
+      pay.taxes[at],
+      wages_after(pay, after, at),
+      wages + most,
+      pay.periods_per_year,
+    )
+    charge_rises_slowly(pay.taxes[at], wages, wages + most, pay.periods_per_year)
+  }
+}
+
+proof fn losses_shelter_little_less(
+  pay: Paycheck,
+  before: [Line],
+  after: [Line],
+  at: Int,
+  count: Int,
+) {
+  require before.size == pay.deductions.size, after.size == before.size, 0 <= count <= before.size
+
+  spec in_all = sheltered(pay, before, at, count) - sheltered(pay, after, at, count)
+  spec regular =
+    sheltered_regular(pay, before, at, count) - sheltered_regular(pay, after, at, count)
+  claim max(in_all, max(regular, in_all - regular)) <= lost(before, after, count)
+
+  if count > 0 {
+    losses_shelter_little_less(pay, before, after, at, count - 1)
+  }
+}
