@@ -89,6 +89,8 @@ For every valid paycheck (rules.stet has the exact words):
 - A bonus that's found keeps the promise, on the statement that `netpay_calculate` gives for it. It's
   0, or else a cent less would fall short. A `more_after_tax` bonus is always exact if no
   deduction is pre-tax. None is returned only if the largest bonus would fall short.
+- If a bonus keeps the promise, and so does each one for some way above it, then one is found that's
+  no larger. That way is a quarter of the bonus, or the gross pay plus the promise if that's more.
 - Both calls finish, and never panic. They can still run out of memory.
 
 ## What's only tested

@@ -1,7 +1,10 @@
 // Works backward from a promised sum to the bonus that leaves it.
 
+part proofs/finding
+
 import ./money { Cents, max_cents }
 import ./paycheck { Paycheck, Statement }
+import ./rules
 import ./search
 
 // What a promised sum is compared with.
@@ -23,19 +26,42 @@ pub data Bonus {
 
 pub fn find(pay: Paycheck, promise: Promise, promised: Cents) -> Bonus? {
   claim never panics
+  claim every modest: Cents {
+    if rules.stays_kept(pay, promise, promised, modest) {
+      result is some(found) and found.amount <= modest
+    }
+  }
 
   target = match promise {
     :more_after_tax => promise.measure(pay.settle()) + promised
     :take_home => promised
   }
 
-  amount = try search.close_gap(max_cents - pay.gross(), guess => {
-    prove pay.gross() + guess <= max_cents
-    target - promise.measure(with_bonus(pay, guess).settle())
+  limit = max_cents - pay.gross()
+  answer = search.close_gap(limit, guess => {
+    prove guess <= limit
+    gap(pay, promise, target, guess)
   })
 
+  prove every modest: Cents {
+    if rules.stays_kept(pay, promise, promised, modest) {
+      answer is some(found) and found <= modest
+    }
+  } by {
+    a_kept_promise_leaves_no_gap(pay, promise, promised, target, modest)
+    prove not search.passes_over(answer, modest, rules.reach(pay, promised, modest))
+  }
+
+  amount = try answer
   statement = with_bonus(pay, amount).settle()
   Bonus { amount, excess: promise.measure(statement) - target, statement }
+}
+
+// Returns how far the paycheck falls short of the target with this bonus.
+fn gap(pay: Paycheck, promise: Promise, target: Size, amount: Cents) -> Int {
+  require pay.gross() + amount <= max_cents
+
+  target - promise.measure(with_bonus(pay, amount).settle())
 }
 
 pub fn with_bonus(pay: Paycheck, amount: Cents) -> Paycheck {

@@ -50,6 +50,13 @@ export fn find_bonus(pay: Paycheck, promise: Promise, promised: Cents) -> Bonus?
       < promised
   }
 
+  // A bonus is never passed over, if the ones for some way above it keep the promise too.
+  claim every modest: Cents {
+    if rules.stays_kept(pay, promise, promised, modest) {
+      result is some(found) and found.amount <= modest
+    }
+  }
+
   // Taxes alone never make it miss.
   claim if result is some(found) and promise is :more_after_tax and rules.has_no_pre_tax(pay) {
     found.excess == 0

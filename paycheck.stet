@@ -47,6 +47,7 @@ pub fn Paycheck.gross(self) -> Cents { @regular + @bonus }
 pub fn Paycheck.settle(self) -> Statement {
   claim never panics
   claim terminates
+  claim result.gross == @gross() and result.total_tax <= result.gross
   claim rules.is_no_worse_for_pre_tax(self, result)
   claim rules.has_close_disposable(self, result)
   claim result.total_tax == result.taxes.sum(line => line.withheld)

@@ -2,9 +2,9 @@
 
 part proofs/wages
 
-import ./bonus { Promise }
+import ./bonus { Promise, with_bonus }
 import ./deduction { Amount, Deduction }
-import ./money { whole_rate }
+import ./money { Cents, max_cents, whole_rate }
 import ./paycheck { Paycheck, Statement }
 import ./priority { Line, is_in_priority_order, is_in_proportion, lost }
 import ./tax { Tax, charge_never_falls, charge_on, charge_rises_slowly }
@@ -228,6 +228,20 @@ pub spec fn delivered(promise: Promise, before: Statement, after: Statement) -> 
     :more_after_tax => after_tax(after) - after_tax(before)
     :take_home => after.take_home
   }
+}
+
+// Whether this bonus keeps a promise, and so does each larger one up to `reach`.
+pub spec fn stays_kept(pay: Paycheck, promise: Promise, promised: Cents, bonus: Cents) -> Bool {
+  pay.regular + pay.bonus + bonus <= max_cents
+    and every amount in bonus..=reach(pay, promised, bonus) {
+      delivered(promise, pay.settle(), with_bonus(pay, amount).settle()) >= promised
+    }
+}
+
+// The bonus and a quarter of it, or the bonus, the gross pay and the promise if that's more.
+pub spec fn reach(pay: Paycheck, promised: Cents, bonus: Cents) -> Int {
+  gross = pay.regular + pay.bonus
+  min(bonus + max(bonus / 4, gross + promised), max_cents - gross)
 }
 
 // A pre-tax deduction never costs more tax, or leaves less for orders such as child support, than

@@ -29,6 +29,20 @@ pub fn bisect(low: Int, high: Int, holds: pure fn(Int) -> Bool) -> Int {
 // while the gap shrinks by at least 15 cents for each dollar.
 const careful_steps = 256
 
+// Whether the gap stays closed from `first` to `last`, which is too far for any stride to leap.
+spec fn stays_closed(limit: Cents, gap: pure fn(Cents) -> Int, first: Cents, last: Cents) -> Bool {
+  first <= last <= limit
+    and (every n in first..=last { gap(n) <= 0 })
+    and (last == limit or every n in 0..first { n + max(gap(n), n / 4) <= last })
+}
+
+// Whether a search went past the start of this range. It's opaque so that a caller's proof can name
+// the range that it means.
+pub spec fn passes_over(answer: Cents?, first: Int, last: Int) -> Bool {
+  opaque
+  first <= last and not (answer is some(found) and found <= first)
+}
+
 // Returns a number from 0 to `limit` that leaves no `gap`, or none if it reaches `limit` and even
 // that leaves one.
 //
@@ -51,11 +65,25 @@ pub fn close_gap(
     gap(found - 1) > 0 or (trusts_exact_step and gap(found) == 0)
   }
 
+  claim every first: Cents {
+    every last: Cents {
+      if not trusts_exact_step and passes_over(result, first, last) {
+        not stays_closed(limit, gap, first, last)
+      }
+    }
+  }
+
   var too_low = -1, guess = 0, missing = gap(0), was_growing = false, steps = 0
   while missing > 0 {
     invariant -1 <= too_low < guess <= limit and missing == gap(guess)
     invariant too_low == -1 or gap(too_low) > 0
     invariant 0 <= steps <= guess
+    invariant every first: Cents {
+      every last: Cents {
+        if stays_closed(limit, gap, first, last) { too_low < first and guess <= last }
+      }
+    }
+
     decreases limit - guess
 
     if guess == limit { return none }
