@@ -91,6 +91,9 @@ For every valid paycheck (rules.stet has the exact words):
   deduction is pre-tax. None is returned only if the largest bonus would fall short.
 - If a bonus keeps the promise, and so does each one for some way above it, then one is found that's
   no larger. That way is a quarter of the bonus, or the gross pay plus the promise if that's more.
+- If the top rates can't take over 100% of a bonus, and no deduction is pre-tax, then no smaller bonus
+  beats the promise by a cent for each tax and deduction. If none is returned, no bonus does. With
+  pre-tax deductions, that holds of what a bonus would leave without the tax that they save.
 - Both calls finish, and never panic. They can still run out of memory.
 
 ## What's only tested

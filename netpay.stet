@@ -57,6 +57,14 @@ export fn find_bonus(pay: Paycheck, promise: Promise, promised: Cents) -> Bonus?
     }
   }
 
+  // Unless the rates can take over 100%, no bonus is passed over that beats the promise by a cent
+  // for each tax and deduction. What pre-tax deductions save isn't counted toward that.
+  claim every modest: Cents {
+    if rules.is_ample(pay, promise, promised, modest) {
+      result is some(found) and found.amount <= modest
+    }
+  }
+
   // Taxes alone never make it miss.
   claim if result is some(found) and promise is :more_after_tax and rules.has_no_pre_tax(pay) {
     found.excess == 0
@@ -67,12 +75,22 @@ export fn find_bonus(pay: Paycheck, promise: Promise, promised: Cents) -> Bonus?
       < promised
   }
 
-  answer = try bonus.find(pay, promise, promised)
-  proof if answer.amount > 0 {
-    rules.a_bonus_never_lowers_tax(
-      with_bonus(pay, answer.amount - 1),
-      with_bonus(pay, answer.amount),
-    )
+  answer = bonus.find(pay, promise, promised)
+  proof if answer is some(found) and found.amount > 0 {
+    rules.a_bonus_never_lowers_tax(with_bonus(pay, found.amount - 1), with_bonus(pay, found.amount))
+  }
+
+  spec too_small = if answer is some(found) { found.amount - 1 } else { max_cents - pay.gross() }
+  prove if too_small >= 0 {
+    rules.delivered(promise, calculate(pay), calculate(with_bonus(pay, too_small))) < promised
+  }
+
+  prove every modest: Cents {
+    if rules.is_ample(pay, promise, promised, modest) { modest > too_small }
+  } by {
+    if modest <= too_small {
+      rules.more_than_ample_is_enough(pay, promise, promised, modest, too_small)
+    }
   }
 
   answer

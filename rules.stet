@@ -1,13 +1,14 @@
 // What has to be true of every statement. These are only used in claims, and never run.
 
-part proofs/wages
+part proofs/wages, proofs/raises
 
 import ./bonus { Promise, with_bonus }
 import ./deduction { Amount, Deduction }
 import ./money { Cents, max_cents, whole_rate }
+import ./netpay { calculate }
 import ./paycheck { Paycheck, Statement }
 import ./priority { Line, is_in_priority_order, is_in_proportion, lost }
-import ./tax { Tax, charge_never_falls, charge_on, charge_rises_slowly }
+import ./tax { Tax, charge_never_falls, charge_on, charge_rises_slowly, top_rate }
 
 pub spec fn total_withheld(lines: [Line]) -> Int { lines.sum(line => line.withheld) }
 
@@ -68,11 +69,10 @@ pub spec fn keeps_priorities(statement: Statement) -> Bool {
 
 // Something that's due only goes unpaid when the money for it has run out.
 pub spec fn takes_all_it_may(pay: Paycheck, statement: Statement) -> Bool {
-  protected_share = (statement.disposable * pay.protection.of_disposable).ceil_div(whole_rate)
   available = max(statement.disposable - statement.protected_pay, 0)
 
   statement.disposable <= after_tax(statement)
-    and statement.protected_pay == max(pay.protection.minimum, protected_share)
+    and statement.protected_pay == protected(pay, statement.disposable)
     and total_withheld(statement.taxes)
       == min(statement.gross, statement.taxes.sum(line => line.due))
     and total_withheld(statement.deductions)
@@ -176,8 +176,8 @@ pub spec fn carries_shortfalls(pay: Paycheck, statement: Statement) -> Bool {
     and (every i, deduction in pay.deductions {
       accounts_for(
         statement.deductions[i],
-        owed_for(deduction, statement),
-        due_for(deduction, statement),
+        owed_for(deduction, statement.gross, statement.disposable),
+        due_for(deduction, statement.gross, statement.disposable),
       )
     })
 }
@@ -190,15 +190,15 @@ spec fn accounts_for(line: Line, owed: Int, due: Int) -> Bool {
 }
 
 // The arrears, and as much of the new charge as still fits under the annual cap.
-spec fn owed_for(deduction: Deduction, statement: Statement) -> Int {
-  charge = worth(deduction.amount, statement.gross, statement.disposable)
+spec fn owed_for(deduction: Deduction, gross: Int, disposable: Int) -> Int {
+  charge = worth(deduction.amount, gross, disposable)
   cap = deduction.annual_cap else return deduction.arrears + charge
   deduction.arrears + min(charge, max(cap - deduction.withheld_to_date - deduction.arrears, 0))
 }
 
 // As much of that as both caps allow.
-spec fn due_for(deduction: Deduction, statement: Statement) -> Int {
-  owed = owed_for(deduction, statement)
+spec fn due_for(deduction: Deduction, gross: Int, disposable: Int) -> Int {
+  owed = owed_for(deduction, gross, disposable)
   this_year = if deduction.annual_cap is some(cap) {
     max(cap - deduction.withheld_to_date, 0)
   } else {
@@ -206,7 +206,7 @@ spec fn due_for(deduction: Deduction, statement: Statement) -> Int {
   }
 
   this_paycheck = if deduction.paycheck_cap is some(cap) {
-    worth(cap, statement.gross, statement.disposable)
+    worth(cap, gross, disposable)
   } else {
     owed
   }
@@ -232,6 +232,7 @@ pub spec fn delivered(promise: Promise, before: Statement, after: Statement) -> 
 
 // Whether this bonus keeps a promise, and so does each larger one up to `reach`.
 pub spec fn stays_kept(pay: Paycheck, promise: Promise, promised: Cents, bonus: Cents) -> Bool {
+  opaque
   pay.regular + pay.bonus + bonus <= max_cents
     and every amount in bonus..=reach(pay, promised, bonus) {
       delivered(promise, pay.settle(), with_bonus(pay, amount).settle()) >= promised
@@ -242,6 +243,77 @@ pub spec fn stays_kept(pay: Paycheck, promise: Promise, promised: Cents, bonus: 
 pub spec fn reach(pay: Paycheck, promised: Cents, bonus: Cents) -> Int {
   gross = pay.regular + pay.bonus
   min(bonus + max(bonus / 4, gross + promised), max_cents - gross)
+}
+
+// Whether this bonus would keep a promise with a cent to spare for each tax and deduction, even if
+// none were pre-tax, on a paycheck whose rates can't take over 100%.
+pub spec fn is_ample(pay: Paycheck, promise: Promise, promised: Cents, bonus: Cents) -> Bool {
+  opaque
+  pay.regular + pay.bonus + bonus <= max_cents
+    and never_takes_over_all(pay, promise)
+    and left_without_relief(with_bonus(pay, bonus), promise)
+      >= target(promise, pay.settle(), promised) + pay.taxes.size + pay.deductions.size
+}
+
+// The pay after tax, or the take-home pay, that a promise asks for.
+pub spec fn target(promise: Promise, before: Statement, promised: Int) -> Int {
+  match promise {
+    :more_after_tax => after_tax(before) + promised
+    :take_home => promised
+  }
+}
+
+// What a paycheck would leave toward that if no deduction were pre-tax.
+spec fn left_without_relief(pay: Paycheck, promise: Promise) -> Int {
+  disposable = max(pay.regular + pay.bonus - tax_due(pay), 0)
+  match promise {
+    :more_after_tax => disposable
+    :take_home => left_from(pay, disposable)
+  }
+}
+
+// What the deductions leave of this disposable pay.
+spec fn left_from(pay: Paycheck, disposable: Int) -> Int {
+  max(disposable - deductions_due(pay, disposable), min(disposable, protected(pay, disposable)))
+}
+
+spec fn deductions_due(pay: Paycheck, disposable: Int) -> Int {
+  pay.deductions.sum(deduction => due_for(deduction, pay.regular + pay.bonus, disposable))
+}
+
+spec fn protected(pay: Paycheck, disposable: Int) -> Int {
+  max(pay.protection.minimum, (disposable * pay.protection.of_disposable).ceil_div(whole_rate))
+}
+
+// Whether the top rates take no more than the whole of a bonus, so that only rounding can make a
+// larger one leave less. Shares of disposable pay are taken from what the taxes leave.
+spec fn never_takes_over_all(pay: Paycheck, promise: Promise) -> Bool {
+  after_taxes = whole_rate - pay.taxes.sum(tax => rate_on_bonus(tax))
+  after_shares = whole_rate - pay.deductions.sum(deduction => disposable_rate(deduction))
+  of_gross = pay.deductions.sum(deduction => gross_rate(deduction))
+  after_taxes >= 0
+    and if promise is :take_home {
+      after_shares >= 0 and after_taxes * after_shares >= of_gross * whole_rate
+    }
+}
+
+spec fn rate_on_bonus(tax: Tax) -> Int {
+  if tax.base is :regular_pay { 0 } else { top_rate(tax.brackets) }
+}
+
+// The larger share of gross pay that a deduction's amount or its paycheck cap is.
+spec fn gross_rate(deduction: Deduction) -> Int {
+  max(
+    if deduction.amount is :of_gross(rate) { rate } else { 0 },
+    if deduction.paycheck_cap is some(:of_gross(rate)) { rate } else { 0 },
+  )
+}
+
+spec fn disposable_rate(deduction: Deduction) -> Int {
+  max(
+    if deduction.amount is :of_disposable(rate) { rate } else { 0 },
+    if deduction.paycheck_cap is some(:of_disposable(rate)) { rate } else { 0 },
+  )
 }
 
 // A pre-tax deduction never costs more tax, or leaves less for orders such as child support, than
@@ -272,14 +344,4 @@ pub spec fn tax_due_after(pay: Paycheck, deductions: [Line]) -> Int {
 pub spec fn due_after(pay: Paycheck, deductions: [Line], at: Int) -> Int {
   tax = pay.taxes.get(at) else return 0
   tax.arrears + charge_on(tax, wages_after(pay, deductions, at), pay.periods_per_year)
-}
-
-pub proof fn a_bonus_never_lowers_tax(less: Paycheck, more: Paycheck) {
-  require less.bonus <= more.bonus, less.regular == more.regular
-  require less.taxes == more.taxes, less.periods_per_year == more.periods_per_year
-  claim tax_due(less) <= tax_due(more)
-
-  prove every tax in less.taxes { due_from(less, tax) <= due_from(more, tax) } by {
-    charge_never_falls(tax, earnings_for(less, tax), earnings_for(more, tax), less.periods_per_year)
-  }
 }

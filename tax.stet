@@ -1,5 +1,7 @@
 // Works out a tax from the caller's table.
 
+part proofs/charges
+
 import ./money { Cents, Rate, max_cents, whole_rate }
 import ./priority { Priority }
 
@@ -96,39 +98,10 @@ spec fn tax_on(brackets: [Bracket], wages: Int) -> Int {
   max(wages - top.over, 0) * top.rate + tax_on(brackets[..brackets.size - 1], min(wages, top.over))
 }
 
-// More wages never lower a tax, and never raise it by more than themselves.
-proof fn rises_with_wages(brackets: [Bracket], less: Int, more: Int) {
-  require less <= more
-  claim 0 <= tax_on(brackets, more) - tax_on(brackets, less) <= (more - less) * whole_rate
+// The highest rate in a table.
+pub spec fn top_rate(brackets: [Bracket]) -> Int {
+  claim 0 <= result <= whole_rate
 
-  if brackets.last() is some(top) {
-    rises_with_wages(brackets[..brackets.size - 1], min(less, top.over), min(more, top.over))
-  }
-}
-
-pub proof fn charge_never_falls(tax: Tax, less: Int, more: Int, periods: Periods) {
-  require less <= more
-  claim charge_on(tax, less, periods) <= charge_on(tax, more, periods)
-
-  rises_with_wages(tax.brackets, less * periods, more * periods)
-  rises_with_wages(tax.brackets, tax.wages_to_date + less, tax.wages_to_date + more)
-}
-
-pub proof fn charge_rises_slowly(tax: Tax, less: Int, more: Int, periods: Periods) {
-  require less <= more
-  claim charge_on(tax, more, periods) - charge_on(tax, less, periods) <= more - less
-
-  rises_with_wages(tax.brackets, less * periods, more * periods)
-  rises_with_wages(tax.brackets, tax.wages_to_date + less, tax.wages_to_date + more)
-  nearest_rises_slowly(
-    tax_on(tax.brackets, less * periods),
-    tax_on(tax.brackets, more * periods),
-    periods * whole_rate,
-    more - less,
-  )
-}
-
-proof fn nearest_rises_slowly(less: Int, more: Int, divisor: Int, steps: Int) {
-  require divisor > 0, 0 <= less <= more <= less + steps * divisor
-  claim nearest(more, divisor) <= nearest(less, divisor) + steps
+  last = brackets.last() else return 0
+  max(last.rate, top_rate(brackets[..brackets.size - 1]))
 }
