@@ -10,6 +10,9 @@
   which binds every deduction. An order's own legal limit is its paycheck cap.
 - **Is the promised sum after tax, or after deductions too?** SPEC.md says both, so there's a call
   for each.
+- **Should rates that add up to over 100% be refused?** They're accepted, since a table may only
+  reach such rates far above the pay. There, a larger bonus can leave less, and with a pre-tax
+  deduction one more cent can leave thousands more. A bonus then goes far over its promise.
 
 ## Rules that must always hold
 1. My take-home pay plus everything withheld is my gross pay, to the cent, and none of it is negative.

@@ -69,6 +69,8 @@ deduction's `withheld_to_date`. Pass each `shortfall` as the next `arrears`, or 
 
 `netpay_find_bonus` takes one of two promises. With `more_after_tax`, the bonus raises the pay after
 tax by the promised sum. With `take_home`, the whole paycheck takes home that sum, after deductions too.
+**Look at `excess` before you pay.** Unless no bonus was needed, it's usually 0 or a few cents. But if
+a pre-tax deduction lowers taxes whose rates add up to near 100% or more, it can be any amount.
 
 ## What's proved
 For every valid paycheck (rules.stet has the exact words):
@@ -87,8 +89,9 @@ For every valid paycheck (rules.stet has the exact words):
   times the number of taxes times the number of deductions.
 - A pre-tax deduction never costs more tax, or leaves less disposable pay, than if it came after tax.
 - A bonus that's found keeps the promise, on the statement that `netpay_calculate` gives for it. It's
-  0, or else a cent less would fall short. A `more_after_tax` bonus is always exact if no
-  deduction is pre-tax. None is returned only if the largest bonus would fall short.
+  0, or else a cent less would fall short. None is returned only if the largest bonus would fall short.
+- If no deduction is pre-tax, a `more_after_tax` bonus is exact. A `take_home` bonus that isn't 0 is
+  then over by at most a cent times the number of taxes times the number of deductions.
 - If a bonus keeps the promise, and so does each one for some way above it, then one is found that's
   no larger. That way is a quarter of the bonus, or the gross pay plus the promise if that's more.
 - If the top rates can't take over 100% of a bonus, and no deduction is pre-tax, then no smaller bonus

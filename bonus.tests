@@ -110,3 +110,36 @@ test "a bonus stops where the take-home pay reaches the promise, though it then 
   expect (bonus.amount, bonus.excess) == (250_625_00, 0)
   expect withheld(bonus.statement.deductions) == [0]
 }
+
+test "where a cent more pays for a whole pre-tax deduction, the excess is the tax that it saves" {
+  // Each dollar of the benefit saves 1.20 of tax, so either none of it is affordable or all of it.
+  pay = Paycheck {
+    regular: 2_000_00,
+    periods_per_year: 26,
+    taxes: List.filled(2, flat_tax(600_000, :regular_pay)),
+    deductions: [Deduction { amount: :fixed(2_000_00), before_taxes: [0, 1] }],
+    protection: Protection { minimum: 500_00 },
+  }
+
+  bonus = found(pay, :more_after_tax, 1_115_88)
+  expect (bonus.amount, bonus.excess) == (500_00, 1_384_12)
+  expect (withheld(bonus.statement.deductions), bonus.statement.total_tax) == ([2_000_00], 0)
+
+  // No smaller bonus comes near the promise.
+  for amount in 0..500_00 {
+    expect calculate(with_bonus(pay, amount)).disposable < 100_00
+  }
+}
+
+test "a pre-tax deduction that saves 99% magnifies each cent of a bonus a hundred times" {
+  pay = Paycheck {
+    regular: 2_000_00,
+    periods_per_year: 26,
+    taxes: [flat_tax(990_000, :regular_pay)],
+    deductions: [Deduction { amount: :fixed(2_000_00), before_taxes: [0] }],
+    protection: Protection { minimum: 10_00 },
+  }
+
+  bonus = found(pay, :more_after_tax, 250_01)
+  expect (bonus.amount, bonus.excess) == (2_51, 99)
+}

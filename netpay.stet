@@ -70,14 +70,22 @@ export fn find_bonus(pay: Paycheck, promise: Promise, promised: Cents) -> Bonus?
     found.excess == 0
   }
 
+  // Only a pre-tax deduction can make it miss by more than rounding.
+  claim if result is some(found) and found.amount > 0 and rules.has_no_pre_tax(pay) {
+    found.excess <= pay.taxes.size * pay.deductions.size
+  }
+
   claim if result is none {
     rules.delivered(promise, calculate(pay), calculate(with_bonus(pay, max_cents - pay.gross())))
       < promised
   }
 
   answer = bonus.find(pay, promise, promised)
-  proof if answer is some(found) and found.amount > 0 {
-    rules.a_bonus_never_lowers_tax(with_bonus(pay, found.amount - 1), with_bonus(pay, found.amount))
+  proof if answer is some(found) and found.amount > 0 and rules.has_no_pre_tax(pay) {
+    rules.a_cent_more_leaves_little_more(
+      with_bonus(pay, found.amount - 1),
+      with_bonus(pay, found.amount),
+    )
   }
 
   spec too_small = if answer is some(found) { found.amount - 1 } else { max_cents - pay.gross() }

@@ -2,7 +2,7 @@
 
 part of rules
 
-pub proof fn a_bonus_never_lowers_tax(less: Paycheck, more: Paycheck) {
+proof fn a_bonus_never_lowers_tax(less: Paycheck, more: Paycheck) {
   require less.bonus <= more.bonus, less.regular == more.regular
   require less.taxes == more.taxes, less.periods_per_year == more.periods_per_year
   claim tax_due(less) <= tax_due(more)
@@ -214,4 +214,87 @@ proof fn a_raise_covers_the_shares(
   prove (gain + slack) * whole_rate * kept >= raise * after_taxes * kept
   prove (gain + slack) * kept >= raise * of_gross
   prove (gain + slack) * of_disposable >= max(gain, 0) * of_disposable
+}
+
+// A cent more can round each tax up, and each share of disposable pay then falls by as much.
+pub proof fn a_cent_more_leaves_little_more(less: Paycheck, more: Paycheck) {
+  require is_raised(less, more), more.bonus == less.bonus + 1, has_no_pre_tax(less)
+  claim after_tax(calculate(more)) <= after_tax(calculate(less)) + 1
+  claim calculate(more).take_home
+    <= calculate(less).take_home + 1 + less.taxes.size * less.deductions.size
+
+  before = calculate(less)
+  after = calculate(more)
+  prove before.total_tax == min(before.gross, tax_due(less))
+  prove after.total_tax == min(after.gross, tax_due(more))
+  a_bonus_never_lowers_tax(less, more)
+  a_cent_raises_each_tax_a_cent(less, more, less.taxes.size)
+  prove before.disposable - less.taxes.size <= after.disposable <= before.disposable + 1
+  takes_home_what_is_left(less, before)
+  takes_home_what_is_left(more, after)
+  deductions_fall_slowly(
+    less, more, before.disposable, after.disposable, less.taxes.size, less.deductions.size,
+  )
+  protected_follows(less, after.disposable, before.disposable)
+  prove less.taxes.size * less.deductions.size >= 0
+}
+
+proof fn a_cent_raises_each_tax_a_cent(less: Paycheck, more: Paycheck, count: Int) {
+  require is_raised(less, more), more.bonus == less.bonus + 1, 0 <= count <= less.taxes.size
+
+  spec taxes = less.taxes[..count]
+  claim taxes.sum(tax => due_from(more, tax)) <= taxes.sum(tax => due_from(less, tax)) + count
+
+  if count > 0 {
+    a_cent_raises_each_tax_a_cent(less, more, count - 1)
+    last = less.taxes[count - 1]
+    charge_rises_slowly(
+      last,
+      earnings_for(less, last),
+      earnings_for(more, last),
+      less.periods_per_year,
+    )
+  }
+}
+
+proof fn deductions_fall_slowly(
+  less: Paycheck,
+  more: Paycheck,
+  before: Int,
+  after: Int,
+  fall: Int,
+  count: Int,
+) {
+  require is_raised(less, more), 0 <= count <= less.deductions.size
+  require before >= 0, after >= 0, fall >= 0, after >= before - fall
+
+  spec deductions = less.deductions[..count]
+  claim deductions.sum(each => due_for(each, more.regular + more.bonus, after))
+    >= deductions.sum(each => due_for(each, less.regular + less.bonus, before)) - fall * count
+
+  if count > 0 {
+    deductions_fall_slowly(less, more, before, after, fall, count - 1)
+    last = less.deductions[count - 1]
+    gross = less.regular + less.bonus
+    worth_falls_slowly(last.amount, gross, more.regular + more.bonus, before, after, fall)
+    if last.paycheck_cap is some(cap) {
+      worth_falls_slowly(cap, gross, more.regular + more.bonus, before, after, fall)
+    }
+
+    prove due_for(last, more.regular + more.bonus, after) >= due_for(last, gross, before) - fall
+  }
+}
+
+proof fn worth_falls_slowly(
+  amount: Amount,
+  less: Int,
+  more: Int,
+  before: Int,
+  after: Int,
+  fall: Int,
+) {
+  require 0 <= less <= more, before >= 0, after >= 0, fall >= 0, after >= before - fall
+  claim worth(amount, more, after) >= worth(amount, less, before) - fall
+
+  if amount is :of_disposable(rate) { prove (before - after) * rate <= fall * whole_rate }
 }
