@@ -44,10 +44,21 @@ over four paychecks and finds a bonus, and [this is what it prints](hosts/c/payr
 out/netpay.h describes every field.
 
 **Use the `netpay_try_` forms.** They refuse bad input with a status other than `netpay_RETURNED`,
-and `netpay_stopped()` says which rule it broke. The plain forms abort instead. Bad input is an
-amount outside 0 to `netpay_max_cents`, a rate outside 0 to 100%, periods outside 1 to 366, brackets
-out of order, or a `before_taxes` position that has no tax. Leave your lists' `capacity` 0, and free
-each result with `netpay_drop_Statement` or `netpay_drop_Bonus`.
+where the plain forms abort. `netpay_stopped()` then quotes the rule, but doesn't say which field,
+tax or deduction broke it.
+
+| Bad input | `netpay_stopped()` mentions |
+|-|-|
+| An amount outside 0 to `netpay_max_cents` | `valid Cents` |
+| A gross pay over `netpay_max_cents` | `regular + bonus` |
+| A rate outside 0 to 100% | `valid Rate` |
+| Periods outside 1 to 366 | `valid Periods` |
+| Brackets out of order | `brackets` |
+| A `before_taxes` position that has no tax | `before_taxes`, or `valid Size` if it's negative |
+| An unknown `kind`, `method`, `base` or promise | Only `at the boundary`, whichever it was |
+
+Leave your lists' `capacity` 0, and free each result with `netpay_drop_Statement` or
+`netpay_drop_Bonus`.
 
 ## How a paycheck is worked out
 1. Taxes are taken first, on the wages that are left after the pre-tax deductions really withheld.

@@ -5,11 +5,11 @@ must only panic explicitly
 
 import ./bonus { Bonus, Promise, with_bonus }
 import ./money { Cents, max_cents }
-import ./paycheck { Paycheck, Statement }
+import ./paycheck { CompletePaycheck, Statement }
 import ./rules
 
 // Returns what's withheld from a paycheck, what's carried forward, and the take-home pay.
-export fn calculate(pay: Paycheck) -> Statement {
+export fn calculate(pay: CompletePaycheck) -> Statement {
   claim never panics
   claim terminates
   claim rules.has_every_line(pay, result)
@@ -33,7 +33,7 @@ export fn calculate(pay: Paycheck) -> Statement {
 
 // Finds the bonus to add to a paycheck so that it leaves the promised sum. Returns none if even the
 // largest bonus wouldn't.
-export fn find_bonus(pay: Paycheck, promise: Promise, promised: Cents) -> Bonus? {
+export fn find_bonus(pay: CompletePaycheck, promise: Promise, promised: Cents) -> Bonus? {
   claim never panics
   claim terminates
 

@@ -21,11 +21,14 @@ pub data Paycheck {
   taxes: List<Tax> = [],
   deductions: List<Deduction> = [],
   protection: Protection = Protection {},
-}
-  where regular + bonus <= max_cents, "the gross pay is over max_cents",
-    every deduction in deductions {
-      every at in deduction.before_taxes { at < taxes.size }
-    }, "a deduction comes before a tax that isn't on the paycheck"
+} where regular + bonus <= max_cents, "the gross pay is over max_cents"
+
+// What the exports accept. C is shown the whole of a type's `where` when it's refused, so this rule
+// has a type of its own, to tell it from the one above.
+pub type CompletePaycheck = Paycheck
+  where every deduction in it.deductions {
+    every at in deduction.before_taxes { at < it.taxes.size }
+  }, "a deduction comes before a tax that isn't on the paycheck"
 
 // Where a paycheck's money goes. The lists are in the same order as the paycheck's.
 pub data Statement {

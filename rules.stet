@@ -6,7 +6,7 @@ import ./bonus { Promise, with_bonus }
 import ./deduction { Amount, Deduction }
 import ./money { Cents, max_cents, whole_rate }
 import ./netpay { calculate }
-import ./paycheck { Paycheck, Statement }
+import ./paycheck { CompletePaycheck, Paycheck, Statement }
 import ./priority { Line, is_in_priority_order, is_in_proportion, lost }
 import ./tax { Tax, charge_never_falls, charge_on, charge_rises_slowly, top_rate }
 

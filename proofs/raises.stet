@@ -13,7 +13,7 @@ proof fn a_bonus_never_lowers_tax(less: Paycheck, more: Paycheck) {
 }
 
 pub proof fn more_than_ample_is_enough(
-  pay: Paycheck,
+  pay: CompletePaycheck,
   promise: Promise,
   promised: Cents,
   ample: Cents,
@@ -217,7 +217,7 @@ proof fn a_raise_covers_the_shares(
 }
 
 // A cent more can round each tax up, and each share of disposable pay then falls by as much.
-pub proof fn a_cent_more_leaves_little_more(less: Paycheck, more: Paycheck) {
+pub proof fn a_cent_more_leaves_little_more(less: CompletePaycheck, more: CompletePaycheck) {
   require is_raised(less, more), more.bonus == less.bonus + 1, has_no_pre_tax(less)
   claim after_tax(calculate(more)) <= after_tax(calculate(less)) + 1
   claim calculate(more).take_home

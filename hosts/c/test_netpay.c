@@ -43,43 +43,103 @@ static void test_bonus(void) {
   netpay_drop_Bonus(&found.value);
 
   EXPECT(!netpay_find_bonus(&sample, netpay_Promise_take_home, netpay_max_cents).is_some);
-  EXPECT(netpay_try_find_bonus(NULL, &sample, netpay_Promise_take_home, -1, &found) == netpay_PANICKED);
 }
 
-static bool is_refused(netpay_Paycheck pay, const char *reason) {
+// Words that are in just one rule's refusal. The generated header refuses an unknown case itself,
+// and doesn't say which field has it.
+typedef enum { CENTS, RATE, PERIODS, SIZE, GROSS, BRACKETS, BEFORE_TAXES, UNKNOWN_CASE } Rule;
+static const char *const rule_words[] = {
+  [CENTS] = "valid Cents",       [RATE] = "valid Rate",       [PERIODS] = "valid Periods",
+  [SIZE] = "valid Size",         [GROSS] = "regular + bonus", [BRACKETS] = "brackets",
+  [BEFORE_TAXES] = "before_taxes", [UNKNOWN_CASE] = "at the boundary",
+};
+
+// Whether a call was refused in words that name this rule, and no other.
+static bool broke(netpay_TryStatus status, Rule rule) {
+  if (status != netpay_PANICKED) return false;
+  for (size_t i = 0; i < COUNT(rule_words); i++) {
+    if ((strstr(netpay_stopped(), rule_words[i]) != NULL) != (i == rule)) return false;
+  }
+  return true;
+}
+
+static bool is_refused(netpay_Paycheck pay, Rule rule) {
   netpay_Statement statement;
-  return netpay_try_calculate(NULL, &pay, &statement) == netpay_PANICKED && strstr(netpay_stopped(), reason);
+  netpay_BonusOrNone found;
+  return broke(netpay_try_calculate(NULL, &pay, &statement), rule)
+    && broke(netpay_try_find_bonus(NULL, &pay, netpay_Promise_take_home, 1, &found), rule);
 }
 
-static bool is_tax_refused(netpay_Tax tax, const char *reason) {
-  return is_refused((netpay_Paycheck){.periods_per_year = 26, .taxes = {.data = &tax, .size = 1}}, reason);
+static bool is_tax_refused(netpay_Tax tax, Rule rule) {
+  netpay_Tax second[] = {taxes[0], tax};
+  return is_refused((netpay_Paycheck){.periods_per_year = 26, .taxes = LIST(second)}, rule);
 }
 
-static bool is_deduction_refused(netpay_Deduction deduction, const char *reason) {
+static bool is_deduction_refused(netpay_Deduction deduction, Rule rule) {
+  netpay_Deduction second[] = {{0}, deduction};
   netpay_Paycheck pay = sample;
-  pay.deductions = (netpay_DeductionList){.data = &deduction, .size = 1};
-  return is_refused(pay, reason);
+  pay.deductions = (netpay_DeductionList)LIST(second);
+  return is_refused(pay, rule);
 }
 
-static void test_bad_input(void) {
-  EXPECT(is_refused((netpay_Paycheck){.regular = -1, .periods_per_year = 26}, "Cents"));
-  EXPECT(is_refused((netpay_Paycheck){.regular = 100}, "Periods"));
-  EXPECT(is_refused((netpay_Paycheck){.regular = 1, .bonus = netpay_max_cents, .periods_per_year = 1}, "max_cents"));
+// Tries it as a deduction's amount, and as its paycheck cap.
+static bool is_amount_refused(netpay_Amount amount, Rule rule) {
+  return is_deduction_refused((netpay_Deduction){.amount = amount}, rule)
+    && is_deduction_refused((netpay_Deduction){.paycheck_cap = {.is_some = true, .value = amount}}, rule);
+}
+
+static void test_numbers_out_of_range(void) {
+  netpay_BonusOrNone found;
+  int64_t amounts[] = {-1, netpay_max_cents + 1, INT64_MIN, INT64_MAX};
+  for (size_t i = 0; i < COUNT(amounts); i++) {
+    int64_t bad = amounts[i];
+    netpay_Bracket brackets[] = {{.over = bad}};
+    EXPECT(is_refused((netpay_Paycheck){.regular = bad, .periods_per_year = 26}, CENTS));
+    EXPECT(is_refused((netpay_Paycheck){.bonus = bad, .periods_per_year = 26}, CENTS));
+    EXPECT(is_refused((netpay_Paycheck){.protection = {.minimum = bad}, .periods_per_year = 26}, CENTS));
+    EXPECT(is_tax_refused((netpay_Tax){.brackets = LIST(brackets)}, CENTS));
+    EXPECT(is_tax_refused((netpay_Tax){.wages_to_date = bad}, CENTS));
+    EXPECT(is_tax_refused((netpay_Tax){.arrears = bad}, CENTS));
+    EXPECT(is_amount_refused((netpay_Amount){.kind = netpay_Amount_fixed, .fixed = bad}, CENTS));
+    EXPECT(is_deduction_refused((netpay_Deduction){.annual_cap = {.is_some = true, .value = bad}}, CENTS));
+    EXPECT(is_deduction_refused((netpay_Deduction){.withheld_to_date = bad}, CENTS));
+    EXPECT(is_deduction_refused((netpay_Deduction){.arrears = bad}, CENTS));
+    EXPECT(broke(netpay_try_find_bonus(NULL, &sample, netpay_Promise_take_home, bad, &found), CENTS));
+  }
+
+  int64_t rates[] = {-1, netpay_whole_rate + 1};
+  for (size_t i = 0; i < COUNT(rates); i++) {
+    int64_t bad = rates[i];
+    netpay_Bracket brackets[] = {{.rate = bad}};
+    EXPECT(is_refused((netpay_Paycheck){.protection = {.of_disposable = bad}, .periods_per_year = 26}, RATE));
+    EXPECT(is_tax_refused((netpay_Tax){.brackets = LIST(brackets)}, RATE));
+    EXPECT(is_amount_refused((netpay_Amount){.kind = netpay_Amount_of_gross, .of_gross = bad}, RATE));
+    EXPECT(is_amount_refused((netpay_Amount){.kind = netpay_Amount_of_disposable, .of_disposable = bad}, RATE));
+  }
+
+  EXPECT(is_refused((netpay_Paycheck){.regular = 100}, PERIODS));
+  EXPECT(is_refused((netpay_Paycheck){.regular = 100, .periods_per_year = 367}, PERIODS));
+}
+
+static void test_fields_that_disagree(void) {
+  EXPECT(is_refused((netpay_Paycheck){.regular = 1, .bonus = netpay_max_cents, .periods_per_year = 1}, GROSS));
 
   netpay_Bracket unsorted[] = {{500, 1}, {100, 2}}, repeated[] = {{100, 1}, {100, 2}};
-  netpay_Bracket too_high[] = {{0, netpay_whole_rate + 1}};
-  EXPECT(is_tax_refused((netpay_Tax){.brackets = LIST(unsorted)}, "brackets"));
-  EXPECT(is_tax_refused((netpay_Tax){.brackets = LIST(repeated)}, "brackets"));
-  EXPECT(is_tax_refused((netpay_Tax){.brackets = LIST(too_high)}, "Rate"));
-  EXPECT(is_tax_refused((netpay_Tax){.arrears = INT64_MAX}, "Cents"));
+  EXPECT(is_tax_refused((netpay_Tax){.brackets = LIST(unsorted)}, BRACKETS));
+  EXPECT(is_tax_refused((netpay_Tax){.brackets = LIST(repeated)}, BRACKETS));
 
-  int64_t unknown_tax[] = {COUNT(taxes)}, negative_tax[] = {-1};
-  EXPECT(is_deduction_refused((netpay_Deduction){.before_taxes = LIST(unknown_tax)}, "before_taxes"));
-  EXPECT(is_deduction_refused((netpay_Deduction){.before_taxes = LIST(negative_tax)}, "Size"));
-  EXPECT(is_deduction_refused((netpay_Deduction){.amount = {.kind = netpay_Amount_fixed, .fixed = -1}}, "Cents"));
-  EXPECT(is_deduction_refused((netpay_Deduction){.annual_cap = {.is_some = true, .value = -1}}, "Cents"));
+  int64_t unknown_tax[] = {0, COUNT(taxes)}, negative_tax[] = {-1};
+  EXPECT(is_deduction_refused((netpay_Deduction){.before_taxes = LIST(unknown_tax)}, BEFORE_TAXES));
+  EXPECT(is_deduction_refused((netpay_Deduction){.before_taxes = LIST(negative_tax)}, SIZE));
+}
 
-  test_taxes();  // A refusal doesn't affect the next call.
+static void test_unknown_cases(void) {
+  EXPECT(is_tax_refused((netpay_Tax){.base = netpay_Base_bonus_pay + 1}, UNKNOWN_CASE));
+  EXPECT(is_tax_refused((netpay_Tax){.method = netpay_Method_cumulative + 1}, UNKNOWN_CASE));
+  EXPECT(is_amount_refused((netpay_Amount){.kind = netpay_Amount_of_disposable + 1}, UNKNOWN_CASE));
+
+  netpay_BonusOrNone found;
+  EXPECT(broke(netpay_try_find_bonus(NULL, &sample, netpay_Promise_take_home + 1, 1, &found), UNKNOWN_CASE));
 }
 
 // A leak of even a few bytes in each call would use up this heap.
@@ -107,7 +167,10 @@ static void test_threads_share_tables(void) {
 int main(void) {
   test_taxes();
   test_bonus();
-  test_bad_input();
+  test_numbers_out_of_range();
+  test_fields_that_disagree();
+  test_unknown_cases();
+  test_taxes();  // A refusal doesn't affect the next call.
   test_nothing_leaks();
   test_threads_share_tables();
   puts("The C tests passed.");
