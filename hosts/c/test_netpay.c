@@ -142,6 +142,27 @@ static void test_unknown_cases(void) {
   EXPECT(broke(netpay_try_find_bonus(NULL, &sample, netpay_Promise_take_home + 1, 1, &found), UNKNOWN_CASE));
 }
 
+// Too little for two equal deductions, one of them pre-tax, so that a call takes its longest path.
+static int64_t both_taxes[] = {0, 1};
+static netpay_Deduction too_much[] = {
+  {.amount = {.kind = netpay_Amount_fixed, .fixed = 200000}, .before_taxes = LIST(both_taxes)},
+  {.amount = {.kind = netpay_Amount_fixed, .fixed = 200000}},
+};
+static const netpay_Paycheck short_sample = {.regular = 300000, .periods_per_year = 26, .taxes = LIST(taxes),
+                                             .deductions = LIST(too_much), .protection = {.minimum = 50000}};
+
+static void check_short_paycheck(netpay_Heap *heap) {
+  netpay_Statement statement;
+  EXPECT(netpay_try_calculate(heap, &short_sample, &statement) == netpay_RETURNED);
+  EXPECT(statement.take_home == 50000 && statement.deductions.data[0].shortfall > 0);
+  EXPECT(netpay_try_drop_Statement(heap, &statement) == netpay_RETURNED);
+
+  netpay_BonusOrNone found;
+  EXPECT(netpay_try_find_bonus(heap, &short_sample, netpay_Promise_take_home, 100000, &found) == netpay_RETURNED);
+  EXPECT(found.is_some && found.value.statement.take_home == 100000);
+  EXPECT(netpay_try_drop_Bonus(heap, &found.value) == netpay_RETURNED);
+}
+
 // A leak of even a few bytes in each call would use up this heap.
 static void test_nothing_leaks(void) {
   netpay_Heap heap = {.limit = 1 << 18};
@@ -150,11 +171,16 @@ static void test_nothing_leaks(void) {
     EXPECT(netpay_try_calculate(&heap, &sample, &statement) == netpay_RETURNED);
     EXPECT(netpay_try_drop_Statement(&heap, &statement) == netpay_RETURNED);
   }
+  for (int i = 0; i < 20000; i++) check_short_paycheck(&heap);
   netpay_free_heap(&heap);
 }
 
 static void *calculate_often(void *unused) {
   for (int i = 0; i < 10000; i++) test_taxes();
+  for (int i = 0; i < 1000; i++) {
+    check_short_paycheck(NULL);
+    test_fields_that_disagree();  // Each thread is told about its own refusals.
+  }
   return unused;
 }
 
