@@ -1,9 +1,10 @@
 // Compares the library with a slow, plain payroll that shares none of its arithmetic.
 
 import random
+import ./bonus { Promise, with_bonus }
 import ./deduction { Amount, Deduction }
 import ./money { Cents, Rate }
-import ./netpay { calculate }
+import ./netpay { calculate, find_bonus }
 import ./paycheck { Paycheck, Protection }
 import ./samples { withheld }
 import ./tax { Base, Bracket, Method, Tax }
@@ -11,10 +12,13 @@ import ./tax { Base, Bracket, Method, Tax }
 const million = 1_000_000
 
 // A paycheck of up to `scale` cents of each kind of pay, which is often too small for what's owed.
-pub fn random_paycheck(edit rng: random.Rng, scale: Int) -> Paycheck {
+pub fn random_paycheck(edit rng: random.Rng, scale: Int, top_rate: Rate = 200_000) -> Paycheck {
   periods_per_year = [1, 12, 26, 52][rng.below(4)]
   var taxes = List<Tax>(), deductions = List<Deduction>()
-  for _ in 0..rng.below(5) { taxes.push(random_tax(edit rng, scale, periods_per_year)) }
+  for _ in 0..rng.below(5) {
+    taxes.push(random_tax(edit rng, scale, periods_per_year, top_rate))
+  }
+
   for _ in 0..rng.below(6) {
     deductions.push(random_deduction(edit rng, scale, taxes.size))
   }
@@ -35,11 +39,11 @@ pub fn random_paycheck(edit rng: random.Rng, scale: Int) -> Paycheck {
 // Half the time 0, and otherwise below `limit`.
 fn sometimes(edit rng: random.Rng, limit: Int) -> Int { rng.below(2) * rng.below(limit) }
 
-fn random_tax(edit rng: random.Rng, scale: Int, periods: Int) -> Tax {
+fn random_tax(edit rng: random.Rng, scale: Int, periods: Int, top_rate: Rate) -> Tax {
   method = Method.all[rng.below(2)]
   var brackets = List<Bracket>(), over = sometimes(edit rng, scale)
   for _ in 0..=rng.below(3) {
-    brackets.push(Bracket { over, rate: rng.below(200_000) })
+    brackets.push(Bracket { over, rate: rng.below(top_rate) })
     over += 1 + rng.below(if method is :annualized { scale * periods } else { scale })
   }
 
@@ -180,18 +184,83 @@ const scales = [10, 400, 400_000]
 test "every line agrees with the plain payroll" (seed: u32) {
   var rng = random.new(seed)
   for scale in scales {
-    for _ in 0..20 {
-      pay = random_paycheck(edit rng, scale)
+    for i in 0..40 {
+      // Half of them have rates that can add up to far over 100%.
+      pay = random_paycheck(edit rng, scale, if i < 20 { 200_000 } else { million })
       statement = calculate(pay)
       deducted = plain_deductions(pay, statement.disposable)
       expect withheld(statement.deductions) == deducted
       expect withheld(statement.taxes) == plain_taxes(pay, deducted)
+      for at, wages in statement.taxable_wages { expect wages == plain_wages(pay, at, deducted) }
 
       // The disposable pay is exactly what the taxes leave, or else they wouldn't leave a cent
       // more.
       next = statement.disposable + 1
       expect statement.disposable == plain_after_tax(pay, statement.disposable)
         or plain_after_tax(pay, next) < next
+    }
+  }
+}
+
+// A cent for each tax and each deduction.
+fn rounding(pay: Paycheck) -> Int { pay.taxes.size + pay.deductions.size }
+
+test "the taxes wouldn't leave any higher disposable pay, with more than rounding to spare" (
+  seed: u32,
+) {
+  var rng = random.new(seed)
+  for top_rate in [200_000, million] {
+    pay = random_paycheck(edit rng, 400, top_rate)
+    for higher in calculate(pay).disposable + 1..=pay.gross() {
+      expect plain_after_tax(pay, higher) < higher + rounding(pay)
+    }
+  }
+}
+
+// Whether the top rates, and all the shares of pay, come to at most 100%.
+fn has_room_for_a_bonus(pay: Paycheck) -> Bool {
+  taxes = pay.taxes.sum(tax => tax.brackets.map(bracket => Int(bracket.rate)).max() else 0)
+  shares = pay.deductions.sum(
+    deduction => max(share_in(deduction.amount), share_in(deduction.paycheck_cap else :fixed(0)))
+  )
+  taxes + shares <= million
+}
+
+fn share_in(amount: Amount) -> Int {
+  match amount {
+    :fixed(_) => 0
+    :of_gross(rate) | :of_disposable(rate) => rate
+  }
+}
+
+// What each bonus from 0 up does toward a promise.
+fn plain_deliveries(pay: Paycheck, promise: Promise, count: Size) -> List<Int> {
+  before = calculate(pay)
+  List.filled_by(count, amount => {
+    after = calculate(with_bonus(pay, amount))
+    match promise {
+      :more_after_tax => amount - (after.total_tax - before.total_tax)
+      :take_home => after.take_home
+    }
+  })
+}
+
+// The claims leave out the tax that pre-tax deductions save, so this tries every bonus in turn.
+test "with pre-tax deductions too, a bonus is within rounding of the smallest and of its promise" (
+  seed: u32,
+) {
+  var rng = random.new(seed), pay = random_paycheck(edit rng, 400)
+  while not has_room_for_a_bonus(pay) or pay.deductions.all(each => each.before_taxes.is_empty()) {
+    pay = random_paycheck(edit rng, 400)
+  }
+
+  for promise in Promise.all {
+    deliveries = plain_deliveries(pay, promise, 800)
+    for _ in 0..10 {
+      promised = max(deliveries[rng.below(deliveries.size)] - rounding(pay), 0)
+      bonus = find_bonus(pay, promise, promised) else panic("one of those bonuses would do")
+      expect deliveries.first_items(bonus.amount).all(left => left < promised + rounding(pay))
+      expect bonus.amount == 0 or bonus.excess <= rounding(pay)
     }
   }
 }
