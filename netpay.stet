@@ -31,8 +31,9 @@ export fn calculate(pay: CompletePaycheck) -> Statement {
   statement
 }
 
-// Finds the bonus to add to a paycheck so that it leaves the promised sum. Returns none if even the
-// largest bonus wouldn't.
+// Finds the bonus to add to a paycheck so that it leaves the promised sum. Returns none if it finds
+// none, and even the largest bonus wouldn't do. Where the rates add up to over 100%, so that pay
+// rises and falls, it can miss a short range of bonuses that would.
 export fn find_bonus(pay: CompletePaycheck, promise: Promise, promised: Cents) -> Bonus? {
   claim never panics
   claim terminates

@@ -1,6 +1,6 @@
 // What has to be true of every statement. These are only used in claims, and never run.
 
-part proofs/wages, proofs/raises
+part bonus_rules, proofs/wages, proofs/raises
 
 import ./bonus { Promise, with_bonus }
 import ./deduction { Amount, Deduction }
@@ -77,6 +77,10 @@ pub spec fn takes_all_it_may(pay: Paycheck, statement: Statement) -> Bool {
       == min(statement.gross, statement.taxes.sum(line => line.due))
     and total_withheld(statement.deductions)
       == min(available, statement.deductions.sum(line => line.due))
+}
+
+spec fn protected(pay: Paycheck, disposable: Int) -> Int {
+  max(pay.protection.minimum, (disposable * pay.protection.of_disposable).ceil_div(whole_rate))
 }
 
 // A tax's wages are lowered by what was really withheld before it, and by no more.
@@ -220,100 +224,6 @@ spec fn worth(amount: Amount, gross: Int, disposable: Int) -> Int {
     :of_gross(rate) => (gross * rate + whole_rate / 2) / whole_rate
     :of_disposable(rate) => disposable * rate / whole_rate
   }
-}
-
-// What a bonus does toward a promise, given the paycheck's statements without it and with it.
-pub spec fn delivered(promise: Promise, before: Statement, after: Statement) -> Int {
-  match promise {
-    :more_after_tax => after_tax(after) - after_tax(before)
-    :take_home => after.take_home
-  }
-}
-
-// Whether this bonus keeps a promise, and so does each larger one up to `reach`.
-pub spec fn stays_kept(pay: Paycheck, promise: Promise, promised: Cents, bonus: Cents) -> Bool {
-  opaque
-  pay.regular + pay.bonus + bonus <= max_cents
-    and every amount in bonus..=reach(pay, promised, bonus) {
-      delivered(promise, pay.settle(), with_bonus(pay, amount).settle()) >= promised
-    }
-}
-
-// The bonus and a quarter of it, or the bonus, the gross pay and the promise if that's more.
-pub spec fn reach(pay: Paycheck, promised: Cents, bonus: Cents) -> Int {
-  gross = pay.regular + pay.bonus
-  min(bonus + max(bonus / 4, gross + promised), max_cents - gross)
-}
-
-// Whether this bonus would keep a promise with a cent to spare for each tax and deduction, even if
-// none were pre-tax, on a paycheck whose rates can't take over 100%.
-pub spec fn is_ample(pay: Paycheck, promise: Promise, promised: Cents, bonus: Cents) -> Bool {
-  opaque
-  pay.regular + pay.bonus + bonus <= max_cents
-    and never_takes_over_all(pay, promise)
-    and left_without_relief(with_bonus(pay, bonus), promise)
-      >= target(promise, pay.settle(), promised) + pay.taxes.size + pay.deductions.size
-}
-
-// The pay after tax, or the take-home pay, that a promise asks for.
-pub spec fn target(promise: Promise, before: Statement, promised: Int) -> Int {
-  match promise {
-    :more_after_tax => after_tax(before) + promised
-    :take_home => promised
-  }
-}
-
-// What a paycheck would leave toward that if no deduction were pre-tax.
-spec fn left_without_relief(pay: Paycheck, promise: Promise) -> Int {
-  disposable = max(pay.regular + pay.bonus - tax_due(pay), 0)
-  match promise {
-    :more_after_tax => disposable
-    :take_home => left_from(pay, disposable)
-  }
-}
-
-// What the deductions leave of this disposable pay.
-spec fn left_from(pay: Paycheck, disposable: Int) -> Int {
-  max(disposable - deductions_due(pay, disposable), min(disposable, protected(pay, disposable)))
-}
-
-spec fn deductions_due(pay: Paycheck, disposable: Int) -> Int {
-  pay.deductions.sum(deduction => due_for(deduction, pay.regular + pay.bonus, disposable))
-}
-
-spec fn protected(pay: Paycheck, disposable: Int) -> Int {
-  max(pay.protection.minimum, (disposable * pay.protection.of_disposable).ceil_div(whole_rate))
-}
-
-// Whether the top rates take no more than the whole of a bonus, so that only rounding can make a
-// larger one leave less. Shares of disposable pay are taken from what the taxes leave.
-spec fn never_takes_over_all(pay: Paycheck, promise: Promise) -> Bool {
-  after_taxes = whole_rate - pay.taxes.sum(tax => rate_on_bonus(tax))
-  after_shares = whole_rate - pay.deductions.sum(deduction => disposable_rate(deduction))
-  of_gross = pay.deductions.sum(deduction => gross_rate(deduction))
-  after_taxes >= 0
-    and if promise is :take_home {
-      after_shares >= 0 and after_taxes * after_shares >= of_gross * whole_rate
-    }
-}
-
-spec fn rate_on_bonus(tax: Tax) -> Int {
-  if tax.base is :regular_pay { 0 } else { top_rate(tax.brackets) }
-}
-
-// The larger share of gross pay that a deduction's amount or its paycheck cap is.
-spec fn gross_rate(deduction: Deduction) -> Int {
-  max(
-    if deduction.amount is :of_gross(rate) { rate } else { 0 },
-    if deduction.paycheck_cap is some(:of_gross(rate)) { rate } else { 0 },
-  )
-}
-
-spec fn disposable_rate(deduction: Deduction) -> Int {
-  max(
-    if deduction.amount is :of_disposable(rate) { rate } else { 0 },
-    if deduction.paycheck_cap is some(:of_disposable(rate)) { rate } else { 0 },
-  )
 }
 
 // A pre-tax deduction never costs more tax, or leaves less for orders such as child support, than
