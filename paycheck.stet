@@ -158,7 +158,6 @@ fn Paycheck.wages_for(self, at: Size, deductions: [Line]) -> Cents {
     invariant wages == @gross() - sheltered(self, deductions, at, i)
     invariant regular == @regular - rules.sheltered_regular(self, deductions, at, i)
     invariant wages - @bonus <= regular <= @regular
-    invariant if has_no_pre_tax(self) { wages == @gross() }
 
     if deduction.before_taxes.has(at) {
       wages -= deductions[i].withheld

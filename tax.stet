@@ -58,6 +58,8 @@ fn Tax.exact(self, wages: Int) -> i128 {
   var total: i128 = 0, untaxed = wages
   for at, bracket in reverse @brackets {
     invariant 0 <= untaxed <= wages and 0 <= total <= (wages - untaxed) * whole_rate
+
+    // The lower brackets are still to be charged on what's untaxed.
     invariant total + tax_on(@brackets[..at], untaxed) == tax_on(@brackets, wages)
 
     if untaxed > bracket.over {

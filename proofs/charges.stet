@@ -30,17 +30,6 @@ pub proof fn charge_rises_slowly(tax: Tax, less: Int, more: Int, periods: Period
 
   rises_with_wages(tax.brackets, less * periods, more * periods)
   rises_with_wages(tax.brackets, tax.wages_to_date + less, tax.wages_to_date + more)
-  nearest_rises_slowly(
-    tax_on(tax.brackets, less * periods),
-    tax_on(tax.brackets, more * periods),
-    periods * whole_rate,
-    more - less,
-  )
-}
-
-proof fn nearest_rises_slowly(less: Int, more: Int, divisor: Int, steps: Int) {
-  require divisor > 0, 0 <= less <= more <= less + steps * divisor
-  claim nearest(more, divisor) <= nearest(less, divisor) + steps
 }
 
 // Rounding adds less than a cent to the top rate.

@@ -55,8 +55,6 @@ proof fn a_larger_bonus_leaves_as_much(
   before = less.regular + less.bonus - tax_due(less)
   after_taxes = whole_rate - less.taxes.sum(tax => rate_on_bonus(tax))
   taxes_follow_top_rates(less, more, less.taxes.size)
-  prove raise * after_taxes >= 0
-  prove (statement.disposable - before + less.taxes.size) * whole_rate >= raise * after_taxes
   prove statement.disposable >= before - less.taxes.size
 
   if promise is :take_home and before > 0 {
@@ -80,8 +78,6 @@ proof fn takes_home_what_is_left(pay: Paycheck, statement: Statement) {
     carries_shortfalls(pay, statement)
   claim statement.take_home
     == left_from(pay, statement.disposable) + after_tax(statement) - statement.disposable
-
-  prove statement.deductions.sum(line => line.due) == deductions_due(pay, statement.disposable)
 }
 
 proof fn taxes_follow_top_rates(less: Paycheck, more: Paycheck, count: Int) {
@@ -101,10 +97,6 @@ proof fn taxes_follow_top_rates(less: Paycheck, more: Paycheck, count: Int) {
       earnings_for(more, last),
       less.periods_per_year,
     )
-    prove (due_from(more, last) - due_from(less, last) - 1) * whole_rate
-      <= (more.bonus - less.bonus) * rate_on_bonus(last)
-    prove taxes.sum(tax => rate_on_bonus(tax))
-      == less.taxes[..count - 1].sum(tax => rate_on_bonus(tax)) + rate_on_bonus(last)
   }
 }
 
@@ -128,10 +120,6 @@ proof fn deductions_follow_their_rates(
     deductions_follow_their_rates(less, more, before, after, count - 1)
     last = less.deductions[count - 1]
     due_follows_its_rates(last, less.regular + less.bonus, more.regular + more.bonus, before, after)
-    prove deductions.sum(each => gross_rate(each))
-      == less.deductions[..count - 1].sum(each => gross_rate(each)) + gross_rate(last)
-    prove deductions.sum(each => disposable_rate(each))
-      == less.deductions[..count - 1].sum(each => disposable_rate(each)) + disposable_rate(last)
   }
 }
 
@@ -149,7 +137,6 @@ proof fn due_follows_its_rates(
   claim (due_for(deduction, more, after) - due_for(deduction, less, before) - 1) * whole_rate
     <= rise
 
-  prove rise >= 0
   worth_follows(
     deduction.amount,
     less,
@@ -178,20 +165,11 @@ proof fn worth_follows(
   require of_disposable >= if amount is :of_disposable(rate) { rate } else { 0 }
   claim (worth(amount, more, after) - worth(amount, less, before) - 1) * whole_rate
     <= (more - less) * of_gross + max(after - before, 0) * of_disposable
-
-  prove (more - less) * of_gross >= 0 and max(after - before, 0) * of_disposable >= 0
-
-  if amount is :of_gross(rate) { prove (more - less) * rate <= (more - less) * of_gross }
-  if amount is :of_disposable(rate) {
-    prove (after - before) * rate <= max(after - before, 0) * of_disposable
-  }
 }
 
 proof fn protected_follows(pay: Paycheck, before: Int, after: Int) {
   require before >= 0, after >= 0
   claim protected(pay, after) >= protected(pay, before) - max(before - after, 0)
-
-  prove (before - after) * pay.protection.of_disposable <= max(before - after, 0) * whole_rate
 }
 
 // `gain` is how much a raise adds to the disposable pay, which rounding lowers by up to `slack`.
@@ -209,11 +187,7 @@ proof fn a_raise_covers_the_shares(
   claim (gain + slack) * whole_rate >= raise * of_gross + max(gain, 0) * of_disposable
 
   kept = whole_rate - of_disposable
-  prove raise * after_taxes >= 0
   prove raise * (after_taxes * kept) >= raise * (of_gross * whole_rate)
-  prove (gain + slack) * whole_rate * kept >= raise * after_taxes * kept
-  prove (gain + slack) * kept >= raise * of_gross
-  prove (gain + slack) * of_disposable >= max(gain, 0) * of_disposable
 }
 
 // A cent more can round each tax up, and each share of disposable pay then falls by as much.
@@ -235,8 +209,6 @@ pub proof fn a_cent_more_leaves_little_more(less: CompletePaycheck, more: Comple
   deductions_fall_slowly(
     less, more, before.disposable, after.disposable, less.taxes.size, less.deductions.size,
   )
-  protected_follows(less, after.disposable, before.disposable)
-  prove less.taxes.size * less.deductions.size >= 0
 }
 
 proof fn a_cent_raises_each_tax_a_cent(less: Paycheck, more: Paycheck, count: Int) {
@@ -274,27 +246,5 @@ proof fn deductions_fall_slowly(
 
   if count > 0 {
     deductions_fall_slowly(less, more, before, after, fall, count - 1)
-    last = less.deductions[count - 1]
-    gross = less.regular + less.bonus
-    worth_falls_slowly(last.amount, gross, more.regular + more.bonus, before, after, fall)
-    if last.paycheck_cap is some(cap) {
-      worth_falls_slowly(cap, gross, more.regular + more.bonus, before, after, fall)
-    }
-
-    prove due_for(last, more.regular + more.bonus, after) >= due_for(last, gross, before) - fall
   }
-}
-
-proof fn worth_falls_slowly(
-  amount: Amount,
-  less: Int,
-  more: Int,
-  before: Int,
-  after: Int,
-  fall: Int,
-) {
-  require 0 <= less <= more, before >= 0, after >= 0, fall >= 0, after >= before - fall
-  claim worth(amount, more, after) >= worth(amount, less, before) - fall
-
-  if amount is :of_disposable(rate) { prove (before - after) * rate <= fall * whole_rate }
 }

@@ -17,8 +17,6 @@ proof fn a_cent_more_raises_tax_little(pay: Paycheck, disposable: Cents) {
       <= 1
   }
 
-  prove 0 <= pay.available(disposable + 1) - pay.available(disposable) <= 1
-  prove priority.are_a_cent_apart(pay.demands(disposable), pay.demands(disposable + 1))
   priority.a_cent_more_loses_little(
     pay.available(disposable),
     pay.demands(disposable),

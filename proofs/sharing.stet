@@ -16,21 +16,11 @@ spec fn due_up_to(demands: [Demand], priority: Int) -> Int {
 proof fn in_full_is_fair(available: Int, demands: [Demand], demand: Demand, covered: Int) {
   require demands.has(demand), due_up_to(demands, covered) <= available
   claim if demand.priority <= covered { is_fair_share(available, demands, demand, demand.due) }
-
-  if demand.priority <= covered {
-    prove due_ahead_of(demands, demand.priority) + due_at(demands, demand.priority)
-      <= due_up_to(demands, covered)
-    prove demand.due <= due_at(demands, demand.priority)
-  }
 }
 
 proof fn nothing_is_fair(available: Int, demands: [Demand], demand: Demand, short: Int) {
   require due_up_to(demands, short) > available
   claim if demand.priority > short { is_fair_share(available, demands, demand, 0) }
-
-  if demand.priority > short {
-    prove due_up_to(demands, short) <= due_ahead_of(demands, demand.priority)
-  }
 }
 
 // How much less the lines in `after` withhold than those in `before`, not counting any that gain.
@@ -62,8 +52,6 @@ pub proof fn a_cent_more_loses_little(
   claim lost(lines, more_lines, lines.size) <= 3 * lines.size
 
   prove every i, line in lines { more_lines[i].withheld <= line.withheld + 3 } by {
-    totals_never_fall(demands, more_demands, demands[i].priority, demands.size)
-    prove demands[i].due <= due_at(demands, demands[i].priority)
     a_share_gains_little(
       available - due_ahead_of(demands, demands[i].priority),
       due_at(demands, demands[i].priority),
@@ -105,14 +93,6 @@ proof fn a_share_gains_little(
     new_left <= left + 1,
     new_share <= new_due <= due + 1
   claim new_share <= share + 3
-
-  if 0 < new_left < new_wanted and left < wanted {
-    prove new_left * new_due <= new_left * due + new_wanted
-    prove new_left * due <= max(left, 0) * due + new_wanted
-    prove max(left, 0) * due <= (share + 1) * wanted
-    prove (share + 1) * wanted <= (share + 1) * new_wanted
-    prove (new_share - 1) * new_wanted < (share + 3) * new_wanted
-  }
 }
 
 proof fn losses_are_others_gains(before: [Line], after: [Line], count: Int) {

@@ -70,7 +70,6 @@ pub proof fn losses_raise_tax_little(
     losses_raise_tax_little(pay, before, after, most, at)
     losses_shelter_little_less(pay, before, after, at, before.size)
     wages = wages_after(pay, before, at)
-    prove wages_after(pay, after, at) <= wages + most
     charge_never_falls(
       pay.taxes[at],
       wages_after(pay, after, at),
