@@ -35,9 +35,12 @@
 - A deduction that's held back by its own cap leaves the money to lower priorities.
 - Disposable pay is the gross pay less taxes. Benefits aren't taken off it.
 - A pre-tax share of gross pay lowers regular and bonus wages by its share of each. If it's cut short,
-  it lowers regular wages first, as do arrears and any other pre-tax deduction.
+  it lowers regular wages first, as do arrears and any other pre-tax deduction. What one kind of pay
+  is too small to cover comes off the other.
 - Pre-tax deductions and taxes depend on each other, and rounding can leave no figure that fits both.
   The disposable pay is then set a cent or so low, and the employee keeps the difference.
+  Where several figures fit, the one with the least tax is taken.
+- If the take-home pay stays level at the promise, the bonus is the one that first reaches it.
 - A bonus that can't meet a promise exactly goes over it, and `excess` says by how much.
 - "After tax" counts tax arrears that the bonus would pay off, so the bonus covers those too.
 - All earnings are paid in cash, and none is negative. Reversals are left to the caller.

@@ -85,6 +85,7 @@ a pre-tax deduction lowers taxes whose rates add up to near 100% or more, it can
 
 ## What's proved
 For every valid paycheck (rules.stet has the exact words):
+- Both calls finish, and never panic. They can still run out of memory.
 - Take-home pay plus everything withheld is the gross pay, and no amount is negative.
 - No deduction passes its annual cap or its paycheck cap, or cuts into protected pay.
 - No deduction is taken until every tax is paid, and no lower priority until the higher ones have all
@@ -94,30 +95,44 @@ For every valid paycheck (rules.stet has the exact words):
   what was withheld before it, and one on regular or bonus pay by exactly that pay's part, as
   NOTES.md divides it. If the same deductions come before a tax on regular pay and one on bonus pay,
   the two are lowered by just what those withheld, so no cent is sheltered twice or missed.
-- What's due only goes unpaid when the statement's disposable pay, less the protected pay, is used
-  up. That figure is never over the pay after tax, and equals it if no deduction is pre-tax.
-  Otherwise it's only lower if the taxes wouldn't leave a cent more, and then by at most 3 cents
-  times the number of taxes times the number of deductions.
-- A pre-tax deduction never costs more tax, or leaves less disposable pay, than if it came after tax.
-- A bonus that's found keeps the promise, on the statement that `netpay_calculate` gives for it. It's
-  0, or else a cent less would fall short. None is returned only if the largest bonus would fall short.
+- What's due only goes unpaid when the statement's disposable pay, less the protected pay, is used up.
+- That figure is never over the pay after tax, and equals it if no deduction is pre-tax. Otherwise
+  it's only lower if the taxes wouldn't leave a cent more, and then by at most 3 cents times the
+  number of taxes times the number of deductions.
+- The tax is never higher, nor the disposable pay lower, than if no deduction were pre-tax.
+
+For a bonus (netpay.stet and bonus_rules.stet):
+- One that's found keeps the promise, on the statement that `netpay_calculate` gives for it. It's 0,
+  or else a cent less would fall short. None is returned only if the largest bonus would fall short.
 - If no deduction is pre-tax, a `more_after_tax` bonus is exact. A `take_home` bonus that isn't 0 is
   then over by at most a cent times the number of taxes times the number of deductions.
 - If a bonus keeps the promise, and so does each one for some way above it, then one is found that's
   no larger. That way is a quarter of the bonus, or the gross pay plus the promise if that's more.
-- If the top rates can't take over 100% of a bonus, and no deduction is pre-tax, then no smaller bonus
-  beats the promise by a cent for each tax and deduction. If none is returned, no bonus does. With
-  pre-tax deductions, that holds of what a bonus would leave without the tax that they save.
-- Both calls finish, and never panic. They can still run out of memory.
+- Say that the tables' top rates and the deductions' shares can't take over 100% of a bonus. If a
+  bonus then beats the promise by a cent for each tax and deduction, one is found that's no larger.
+  With pre-tax deductions, it has to beat the promise without the tax that they save.
 
 ## What's only tested
-- Who gets an odd cent, which is compared with a plain payroll in model.tests.
-- That the bonus is the smallest that would do. That's tested with taxes alone. With deductions, a
-  smaller one sometimes works too.
+model.tests compares random paychecks with a plain payroll, and with trying every answer in turn.
+- Who gets an odd cent.
+- Where several figures for the disposable pay would fit, that the highest is taken, apart from
+  rounding.
+- With pre-tax deductions and rates of up to 100%, that a bonus is within rounding of the smallest
+  when their tax saving is counted, and that its excess is only rounding.
+- That the bonus is the very smallest, which is tested with taxes alone. With deductions, rounding
+  sometimes lets a smaller one work too.
+- Where rates add up to over 100%, so that pay peaks and then falls, that a bonus just short of the
+  peak is found. **This can fail:** if pay rises and falls several times, or jumps, a short range of
+  bonuses can be missed. A larger bonus is then returned, or none.
 - The C side: refused input, memory, threads and size.
   An ordinary paycheck takes about 2 µs, and one with 100,000 deductions under a second.
 
+## What's checked on every call
+The input is checked against the table of bad input above. Nothing can check that a list's pointer
+and size are true, or that the totals and arrears are the ones from the last paycheck.
+
 ## Files
 netpay.stet has the two exports, and paycheck.stet and bonus.stet do their work. They use tax.stet,
-deduction.stet, priority.stet, search.stet and money.stet. test/hosts.sh builds the library and runs
-the programs in hosts/c. NOTES.md has the open questions and the finer rules.
+deduction.stet, priority.stet, search.stet and money.stet. proofs/ has the lemmas. test/hosts.sh
+builds the library and runs the programs in hosts/c. NOTES.md has the open questions and the finer
+rules.
