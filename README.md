@@ -117,8 +117,8 @@ model.tests compares random paychecks with a plain payroll, and with trying ever
 - Who gets an odd cent.
 - Where several figures for the disposable pay would fit, that the highest is taken, apart from
   rounding.
-- With pre-tax deductions and rates of up to 100%, that a bonus is within rounding of the smallest
-  when their tax saving is counted, and that its excess is only rounding.
+- With pre-tax deductions, that a bonus is within rounding of the smallest when their tax saving is
+  counted, and that its excess is only rounding. That's tried on up to four taxes of under 20% each.
 - That the bonus is the very smallest, which is tested with taxes alone. With deductions, rounding
   sometimes lets a smaller one work too.
 - Where rates add up to over 100%, so that pay peaks and then falls, that a bonus just short of the
