@@ -93,6 +93,26 @@ test "a bonus just short of where pay starts to fall is chosen over one where it
   expect 989_999_00 <= bonus.amount <= 990_001_00
 }
 
+// Keeps 8.35% of a bonus up to $8,000, and loses 1.65% of the rest. Less the loan, the take-home
+// pay peaks at $448, and it's the protected $435 on either side.
+fn just_over_protected_pay(annual_cap: Cents?) -> Paycheck {
+  brackets = [Bracket { over: 0, rate: 220_000 }, Bracket { over: 208_000_00, rate: 320_000 }]
+  Paycheck {
+    periods_per_year: 26,
+    taxes: [Tax { method: :annualized, brackets }, flat_tax(76_500)],
+    deductions: [fixed(1, 220_00), Deduction { amount: :of_gross(620_000), annual_cap }],
+    protection: Protection { minimum: 435_00 },
+  }
+}
+
+test "a bonus is found where the take-home pay only briefly rises above the protected pay" {
+  bonus = found(just_over_protected_pay(annual_cap: each(none, 23_000_00)), :take_home, 440_00)
+  expect bonus.statement.take_home == 440_00
+
+  // That's $660 divided by 8.35%, give or take a few cents of rounding.
+  expect 7_903_90 <= bonus.amount <= 7_904_50
+}
+
 test "there's no bonus for more than the most that any would leave" {
   expect find_bonus(saving_nearly_all(), :take_home, 10_000_02) is none
 }
