@@ -233,16 +233,13 @@ fn share_in(amount: Amount) -> Int {
   }
 }
 
-// What each bonus from 0 up does toward a promise.
-fn plain_deliveries(pay: Paycheck, promise: Promise, count: Size) -> List<Int> {
-  before = calculate(pay)
-  List.filled_by(count, amount => {
-    after = calculate(with_bonus(pay, amount))
-    match promise {
-      :more_after_tax => amount - (after.total_tax - before.total_tax)
-      :take_home => after.take_home
-    }
-  })
+// What a bonus does toward a promise.
+fn plain_delivery(pay: Paycheck, promise: Promise, amount: Cents) -> Int {
+  after = calculate(with_bonus(pay, amount))
+  match promise {
+    :more_after_tax => amount - (after.total_tax - calculate(pay).total_tax)
+    :take_home => after.take_home
+  }
 }
 
 // The claims leave out the tax that pre-tax deductions save, so this tries every bonus in turn.
@@ -255,13 +252,82 @@ test "with pre-tax deductions too, a bonus is within rounding of the smallest an
   }
 
   for promise in Promise.all {
-    deliveries = plain_deliveries(pay, promise, 800)
+    deliveries = List.filled_by(800, amount => plain_delivery(pay, promise, amount))
     for _ in 0..10 {
       promised = max(deliveries[rng.below(deliveries.size)] - rounding(pay), 0)
       bonus = find_bonus(pay, promise, promised) else panic("one of those bonuses would do")
       expect deliveries.first_items(bonus.amount).all(left => left < promised + rounding(pay))
       expect bonus.amount == 0 or bonus.excess <= rounding(pay)
     }
+  }
+}
+
+// A paycheck whose deductions take a little more than all of some bonuses, and often less of
+// others.
+fn saving_too_much(edit rng: random.Rng) -> Paycheck {
+  var pay = Paycheck { ..random_paycheck(edit rng, 400_000), protection: Protection {} }
+  amount = rng.below(20_000_00)
+  kept = calculate(with_bonus(pay, amount + 100_00)).take_home
+    - calculate(with_bonus(pay, amount)).take_home
+
+  pay.deductions.push(Deduction {
+    priority: u32(rng.below(4)),
+    amount: :of_gross((kept * 100 + rng.below(20_000)).clamp(0, million)),
+    annual_cap: if rng.below(2) == 0 { Cents(rng.below(30_000_00)) } else { none },
+  })
+
+  pay
+}
+
+// A paycheck whose taxes can take far over 100%. README.md says why none of it is pre-tax.
+fn taxed_too_much(edit rng: random.Rng) -> Paycheck {
+  var pay = random_paycheck(edit rng, 400_000, million)
+  for edit deduction in pay.deductions { deduction.before_taxes.clear() }
+  pay
+}
+
+// Some bonuses that do clearly more toward a promise than the ones tried on either side of them.
+fn peaks(pay: Paycheck, promise: Promise, spacing: Cents) -> List<Int> {
+  left = List.filled_by(30, i => plain_delivery(pay, promise, i * spacing))
+  List
+    .filled_by(28, i => i + 1)
+    .filter(i => left[i] > max(left[i - 1], left[i + 1]) + 2 * rounding(pay))
+    .map(i => i * spacing)
+}
+
+// Promises what each peak leaves, less rounding, and returns how many peaks there were.
+fn try_peaks(edit rng: random.Rng, pay: Paycheck, promise: Promise) -> Size {
+  bonuses = peaks(pay, promise, 100_00 + rng.below(1_000_00))
+  for known in bonuses {
+    promised = max(plain_delivery(pay, promise, known) - rounding(pay), 0)
+    expect find_bonus(pay, promise, promised) is some(bonus) and bonus.amount <= known
+
+    // Protected pay can hide all but the tip of a peak.
+    if promise is :take_home {
+      minimum = max(pay.protection.minimum, promised - 1 - rng.below(10_00))
+      hidden = Paycheck { ..pay, protection: Protection { ..pay.protection, minimum } }
+      expect find_bonus(hidden, promise, promised) is some(bonus) and bonus.amount <= known
+    }
+  }
+
+  bonuses.size
+}
+
+test "where deductions make the take-home pay peak, a bonus at the peak isn't passed over" (
+  seed: u32,
+) {
+  var rng = random.new(seed), tried = 0
+  while tried == 0 {
+    pay = saving_too_much(edit rng)
+    tried += try_peaks(edit rng, pay, :take_home)
+  }
+}
+
+test "where taxes make the pay peak, a bonus at the peak isn't passed over" (seed: u32) {
+  var rng = random.new(seed), tried = 0
+  while tried == 0 {
+    pay = taxed_too_much(edit rng)
+    for promise in Promise.all { tried += try_peaks(edit rng, pay, promise) }
   }
 }
 
