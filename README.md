@@ -121,11 +121,13 @@ model.tests compares random paychecks with a plain payroll, and with trying ever
   counted, and that its excess is only rounding. That's tried on up to four taxes of under 20% each.
 - That the bonus is the very smallest, which is tested with taxes alone. With deductions, rounding
   sometimes lets a smaller one work too.
-- Where rates add up to over 100%, so that pay peaks and then falls, that a bonus just short of the
-  peak is found. **This can fail:** if pay rises and falls several times, or jumps, a short range of
-  bonuses can be missed. A larger bonus is then returned, or none.
+- Where rates add up to over 100%, so that pay peaks and then falls, that a bonus near a peak is
+  found if it beats the promise by more than rounding. **This can fail** if a pre-tax deduction
+  lowers taxes whose own rates add up to near 100% or more. A larger bonus is then returned, or none.
 - The C side: refused input, memory, threads and size.
   An ordinary paycheck takes about 2 µs, and one with 100,000 deductions under a second.
+  If the top rates and shares add up to over 100%, finding a bonus takes longer with each bracket
+  that it crosses: about 0.2 s for 300 brackets, and minutes for 20,000.
 
 ## What's checked on every call
 The input is checked against the table of bad input above. Nothing can check that a list's pointer

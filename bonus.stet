@@ -54,9 +54,24 @@ pub fn find(pay: Paycheck, promise: Promise, promised: Cents) -> Bonus? {
     prove not search.passes_over(answer, modest, rules.reach(pay, promised, modest))
   }
 
-  amount = try answer
+  amount = try (at_peak(pay, promise, target, answer else limit) else answer)
   statement = with_bonus(pay, amount).settle()
   Bonus { amount, excess: promise.measure(statement) - target, statement }
+}
+
+// Looks for a bonus below `end` that meets the target on the way up to a peak in pay.
+fn at_peak(pay: Paycheck, promise: Promise, target: Size, end: Cents) -> Cents? {
+  require pay.gross() + end <= max_cents
+
+  if not pay.can_peak() { return none }
+  search.close_at_bend(
+    end,
+    guess => {
+      raised = with_bonus(pay, guess)
+      raised.sides(raised.settle().disposable)
+    },
+    guess => gap(pay, promise, target, guess),
+  )
 }
 
 // Returns how far the paycheck falls short of the target with this bonus.

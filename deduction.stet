@@ -37,6 +37,18 @@ pub fn Amount.cents(self, gross: Cents, disposable: Cents) -> Cents {
   }
 }
 
+fn Amount.rate(self) -> Rate {
+  match self {
+    :fixed(_) => 0
+    :of_gross(rate) | :of_disposable(rate) => rate
+  }
+}
+
+// Returns the most that this can ask of each further cent of pay.
+pub fn Deduction.highest_rate(self) -> Rate {
+  max(@amount.rate(), @paycheck_cap.map(cap => cap.rate()) else 0)
+}
+
 pub fn Deduction.demand(self, gross: Cents, disposable: Cents) -> Demand {
   var owed = @arrears + @amount.cents(gross, disposable)
   var due = owed

@@ -32,8 +32,9 @@ export fn calculate(pay: CompletePaycheck) -> Statement {
 }
 
 // Finds the bonus to add to a paycheck so that it leaves the promised sum. Returns none if it finds
-// none, and even the largest bonus wouldn't do. Where the rates add up to over 100%, so that pay
-// rises and falls, it can miss a short range of bonuses that would.
+// none, and even the largest bonus wouldn't do. Where pay rises and falls, it can miss a bonus that
+// only just would. It can miss others if a pre-tax deduction lowers taxes whose rates add up to
+// near 100% or more.
 export fn find_bonus(pay: CompletePaycheck, promise: Promise, promised: Cents) -> Bonus? {
   claim never panics
   claim terminates

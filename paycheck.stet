@@ -3,7 +3,7 @@
 part proofs/settling
 
 import ./deduction { Deduction }
-import ./money { Cents, Rate, max_cents, share_of }
+import ./money { Cents, Rate, max_cents, share_of, whole_rate }
 import ./priority { Demand, Line, share_out }
 import ./rules { earnings_for, has_no_pre_tax, is_right_wages, sheltered, tax_due, tax_due_after }
 import ./search
@@ -83,6 +83,34 @@ pub fn Paycheck.settle(self) -> Statement {
     deductions,
     take_home: @gross() - total_tax - total(deductions),
   }
+}
+
+// Whether the rates can add up to over 100%, so that more pay could leave less.
+pub fn Paycheck.can_peak(self) -> Bool {
+  @taxes.sum(tax => i128(tax.highest_rate()))
+      + @deductions.sum(deduction => i128(deduction.highest_rate()))
+    > whole_rate
+}
+
+// Pay can peak where a tax's wages cross a bracket or run out, and where a pre-tax deduction moves
+// on from regular pay to the bonus. This returns which side of each such bend the paycheck is on.
+pub fn Paycheck.sides(self, disposable: Cents) -> List<Bool> {
+  require disposable <= @gross()
+  claim never panics
+
+  deductions = @withhold_deductions(disposable)
+  var sides = List<Bool>()
+  for at, wages in @taxable_wages(deductions) {
+    tax = @taxes[at]
+    sides.push(wages > 0)
+    for bracket in tax.brackets { sides.push(tax.reaches(bracket, wages, @periods_per_year)) }
+  }
+
+  for i, line in deductions {
+    sides.push(@deductions[i].regular_part(line.withheld, @regular) < line.withheld)
+  }
+
+  sides
 }
 
 // Deductions depend on the pay after tax, and taxes depend on the pre-tax deductions. So this looks

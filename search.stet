@@ -106,6 +106,42 @@ pub fn close_gap(
   walk_back(too_low, guess, gap)
 }
 
+// Looks below `end` for a range where the gap closes too briefly for `close_gap` to land in it, and
+// returns where that begins. A gap that closes and opens again has to bend in between, so this
+// tries the bends. `sides` tells which side of each one a number is on.
+pub fn close_at_bend(
+  end: Cents,
+  sides: pure fn(Cents) -> List<Bool>,
+  gap: pure fn(Cents) -> Int,
+) -> Cents? {
+  claim if result is some(found) {
+    found < end and gap(found) <= 0 and (found == 0 or gap(found - 1) > 0)
+  }
+
+  // A side can change and then change back, so it isn't enough to compare 0 with `end`.
+  var low = 0, low_sides = sides(0)
+  while low < end {
+    invariant 0 <= low <= end
+    decreases end - low
+
+    high = min(2 * low + 1, end)
+    high_sides = sides(high)
+    var closed = high
+    for i, side in high_sides {
+      invariant low <= closed <= high and (closed == high or gap(closed) <= 0)
+
+      if low_sides.get(i) == side { continue }
+      bend = bisect(low, high, n => sides(n).get(i) == side) - 1
+      if bend < closed and gap(bend) <= 0 { closed = bend }
+    }
+
+    if closed < high { return walk_back(-1, closed, gap) }
+    (low, low_sides) = (high, high_sides)
+  }
+
+  none
+}
+
 // Returns a number above `too_low` and up to `closed` at which the gap closes.
 fn walk_back(too_low: Int, closed: Cents, gap: pure fn(Cents) -> Int) -> Cents {
   require -1 <= too_low < closed

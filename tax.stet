@@ -50,6 +50,16 @@ pub fn Tax.charge(self, wages: Cents, periods: Periods) -> Cents {
   }
 }
 
+// Whether one paycheck's wages reach into this bracket.
+pub fn Tax.reaches(self, bracket: Bracket, wages: Cents, periods: Periods) -> Bool {
+  match @method {
+    :annualized => wages * periods > bracket.over
+    :cumulative => @wages_to_date + wages > bracket.over
+  }
+}
+
+pub fn Tax.highest_rate(self) -> Rate { @brackets.max_by(bracket => bracket.rate)?.rate else 0 }
+
 // Returns the tax on a year's wages, in millionths of a cent.
 fn Tax.exact(self, wages: Int) -> i128 {
   require wages >= 0
