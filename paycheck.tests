@@ -204,3 +204,24 @@ test "where many figures would fit, the one with the least tax is taken" {
   expect statement.taxable_wages == [9_999_51]
   expect statement.take_home == 100_00
 }
+
+test "the least tax is taken, though only a short range of wages leaves the protected pay" {
+  // Wages of $13,000 leave $130. More leave less, until the first tax ends at $13,200.
+  brackets = [
+    Bracket { over: 0, rate: 500_000 },
+    Bracket { over: 13_000_00, rate: 600_000 },
+    Bracket { over: 13_200_00, rate: 0 },
+  ]
+
+  statement = calculate(Paycheck {
+    regular: 30_000_00,
+    periods_per_year: 26,
+    taxes: [Tax { method: :cumulative, brackets }, flat_tax(490_000)],
+    deductions: [pre_tax(fixed(1, 30_000_00), [0, 1])],
+    protection: Protection { minimum: 129_80 },
+  })
+
+  // Each tax can round off half a cent, and a cent is 1% of a dollar of wages.
+  expect 12_979_00 <= statement.taxable_wages[0] <= 12_981_00
+  expect statement.take_home == 129_80
+}
