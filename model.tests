@@ -6,7 +6,7 @@ import ./deduction { Amount, Deduction }
 import ./money { Cents, Rate }
 import ./netpay { calculate, find_bonus }
 import ./paycheck { Paycheck, Protection }
-import ./samples { withheld }
+import ./samples { flat_tax, withheld }
 import ./tax { Base, Bracket, Method, Tax }
 
 const million = 1_000_000
@@ -214,6 +214,35 @@ test "the taxes wouldn't leave any higher disposable pay, with more than roundin
     for higher in calculate(pay).disposable + 1..=pay.gross() {
       expect plain_after_tax(pay, higher) < higher + rounding(pay)
     }
+  }
+}
+
+test "where taxes are close to 100%, a benefit still gets all that the protected pay allows" (
+  seed: u32,
+) {
+  var rng = random.new(seed), brackets: List<Bracket> = [Bracket { over: 0, rate: 500_000 }]
+  for _ in 0..4 {
+    over = brackets[brackets.size - 1].over + 1 + rng.below([500_00, 10_000_00][rng.below(2)])
+    brackets.push(Bracket { over, rate: rng.below(million) })
+  }
+
+  var pay = Paycheck {
+    regular: 50_000_00,
+    periods_per_year: 1,
+    taxes: [
+      Tax { method: Method.all[rng.below(2)], brackets },
+      flat_tax(500_000 - rng.below(20_000)),
+    ],
+    deductions: [Deduction { amount: :fixed(50_000_00), before_taxes: [0, 1] }],
+  }
+
+  // Protects what some wages are known to leave, less rounding.
+  for bracket in brackets {
+    wages = max(bracket.over - rng.below(10_00), 0)
+    left = wages - plain_taxes(pay, [pay.regular - wages]).sum()
+    if left < rounding(pay) { continue }
+    pay.protection.minimum = left - rounding(pay)
+    expect calculate(pay).deductions[0].withheld >= pay.regular - wages
   }
 }
 
