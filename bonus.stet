@@ -64,14 +64,28 @@ fn at_peak(pay: Paycheck, promise: Promise, target: Size, end: Cents) -> Cents? 
   require pay.gross() + end <= max_cents
 
   if not pay.can_peak() { return none }
-  search.close_at_bend(
+
+  // Pay can peak where a tax changes its rate.
+  found = search.close_at_bend(
     end,
-    guess => {
-      raised = with_bonus(pay, guess)
-      raised.sides(raised.settle().disposable)
-    },
+    guess => pay.tax_stretches(with_bonus(pay, guess).settle().taxable_wages),
     guess => gap(pay, promise, target, guess),
   )
+
+  // It can also peak where a pre-tax deduction moves on from regular pay to the bonus.
+  search.close_at_bend(
+    found else end,
+    guess => taken_from_bonus(with_bonus(pay, guess)),
+    guess => gap(pay, promise, target, guess),
+  ) else found
+}
+
+// Returns 1 for each deduction that counts partly against the bonus, and 0 for the others.
+fn taken_from_bonus(pay: Paycheck) -> List<Size> {
+  lines = pay.settle().deductions
+  List<Size>.filled_by(pay.deductions.size, i => {
+    min(lines[i].withheld - pay.deductions[i].regular_part(lines[i].withheld, pay.regular), 1)
+  })
 }
 
 // Returns how far the paycheck falls short of the target with this bonus.

@@ -7,7 +7,7 @@ import ./money { Cents, Rate, max_cents, share_of, whole_rate }
 import ./priority { Demand, Line, share_out }
 import ./rules { earnings_for, has_no_pre_tax, is_right_wages, sheltered, tax_due, tax_due_after }
 import ./search
-import ./tax { Periods, Tax }
+import ./tax { Base, Periods, Tax }
 
 // The pay that deductions have to leave, which is the larger of these two. It doesn't limit taxes.
 pub data Protection { minimum: Cents = 0, of_disposable: Rate = 0 }
@@ -92,25 +92,12 @@ pub fn Paycheck.can_peak(self) -> Bool {
     > whole_rate
 }
 
-// Pay can peak where a tax's wages cross a bracket or run out, and where a pre-tax deduction moves
-// on from regular pay to the bonus. This returns which side of each such bend the paycheck is on.
-pub fn Paycheck.sides(self, disposable: Cents) -> List<Bool> {
-  require disposable <= @gross()
-  claim never panics
+// Returns the stretch of its table that each tax is on.
+pub fn Paycheck.tax_stretches(self, wages: [Cents]) -> List<Size> {
+  require wages.size == @taxes.size
+  claim result.size == @taxes.size
 
-  deductions = @withhold_deductions(disposable)
-  var sides = List<Bool>()
-  for at, wages in @taxable_wages(deductions) {
-    tax = @taxes[at]
-    sides.push(wages > 0)
-    for bracket in tax.brackets { sides.push(tax.reaches(bracket, wages, @periods_per_year)) }
-  }
-
-  for i, line in deductions {
-    sides.push(@deductions[i].regular_part(line.withheld, @regular) < line.withheld)
-  }
-
-  sides
+  List<Size>.filled_by(@taxes.size, at => @taxes[at].stretch(wages[at], @periods_per_year))
 }
 
 // Deductions depend on the pay after tax, and taxes depend on the pre-tax deductions. So this looks
@@ -121,10 +108,37 @@ fn Paycheck.set_aside(self) -> Cents {
   claim result <= tax_due(self)
   claim result == 0 or @taxes_with(result) == result or @taxes_with(result - 1) >= result
 
-  search.close_gap(@gross(), guess => {
+  enough = search.close_gap(@gross(), guess => {
     prove guess <= @gross()
     @taxes_with(guess) - guess
   }, trusts_exact_step: true) else panic("taxes never take more than the gross pay")
+
+  @set_aside_below(enough) else enough
+}
+
+// Where a pre-tax cent can save more than a cent of tax, a short range of smaller sums may cover
+// the taxes too. This returns the start of that range, if it finds one.
+fn Paycheck.set_aside_below(self, enough: Cents) -> Cents? {
+  require enough <= @gross()
+  claim never panics
+  claim if result is some(less) {
+    less < enough and @taxes_with(less) <= less and (less == 0 or @taxes_with(less - 1) >= less)
+  }
+
+  if @deductions.all(deduction => deduction.before_taxes.is_empty()) { return none }
+  if max(@highest_tax_on(:regular_pay), @highest_tax_on(:bonus_pay)) <= whole_rate { return none }
+  search.close_at_bend(
+    enough,
+    guess => @tax_stretches(@taxable_wages(@withhold_deductions(@gross() - guess))),
+    guess => @taxes_with(guess) - guess,
+  )
+}
+
+// Returns the top rates of the taxes on one kind of pay, added up.
+fn Paycheck.highest_tax_on(self, base: Base) -> i128 {
+  @taxes.sum(
+    tax => i128(if tax.base == base or tax.base is :all_pay { tax.highest_rate() } else { 0 })
+  )
 }
 
 // Returns what the taxes come to, if the deductions are taken as though they came to `set_aside`.

@@ -108,35 +108,39 @@ pub fn close_gap(
 
 // Looks below `end` for a range where the gap closes too briefly for `close_gap` to land in it, and
 // returns where that begins. A gap that closes and opens again has to bend in between, so this
-// tries the bends. `sides` tells which side of each one a number is on.
+// tries the bends. They're wherever one of the counts that `stretches` returns goes up or down.
 pub fn close_at_bend(
   end: Cents,
-  sides: pure fn(Cents) -> List<Bool>,
+  stretches: pure fn(Cents) -> List<Size>,
   gap: pure fn(Cents) -> Int,
 ) -> Cents? {
   claim if result is some(found) {
     found < end and gap(found) <= 0 and (found == 0 or gap(found - 1) > 0)
   }
 
-  // A side can change and then change back, so it isn't enough to compare 0 with `end`.
-  var low = 0, low_sides = sides(0)
+  // A count can change and then change back, so it isn't enough to compare 0 with `end`.
+  var low = 0, at_low = stretches(0)
   while low < end {
     invariant 0 <= low <= end
     decreases end - low
 
     high = min(2 * low + 1, end)
-    high_sides = sides(high)
+    at_high = stretches(high)
     var closed = high
-    for i, side in high_sides {
+    for i, last in at_high {
       invariant low <= closed <= high and (closed == high or gap(closed) <= 0)
 
-      if low_sides.get(i) == side { continue }
-      bend = bisect(low, high, n => sides(n).get(i) == side) - 1
-      if bend < closed and gap(bend) <= 0 { closed = bend }
+      first = at_low[i]
+      for count in min(first, last)..max(first, last) {
+        invariant low <= closed <= high and (closed == high or gap(closed) <= 0)
+
+        bend = bisect(low, high, n => (stretches(n)[i] > count) == (last > count)) - 1
+        if bend < closed and gap(bend) <= 0 { closed = bend }
+      }
     }
 
     if closed < high { return walk_back(-1, closed, gap) }
-    (low, low_sides) = (high, high_sides)
+    (low, at_low) = (high, at_high)
   }
 
   none

@@ -32,24 +32,30 @@ test "a gap that closes only briefly is found, wherever that is" (at: u32) {
   expect close_gap(10_000_000_000, n => (n - Int(at)).abs() / 1_000) == max(Int(at) - 999, 0)
 }
 
+// How many of these bends are below a number.
+fn passed(n: Int, bends: [Int]) -> Size { bends.count(bend => bend < n) }
+
 test "a gap that's level, but for a notch at a bend, is closed in that notch" (at: u32) {
-  found = close_at_bend(10_000_000_000, n => [n > at], n => min((n - Int(at)).abs() - 5, 1))
+  found =
+    close_at_bend(10_000_000_000, n => [passed(n, [Int(at)])], n => min((n - Int(at)).abs() - 5, 1))
   expect found == max(Int(at) - 5, 0)
 }
 
-test "the first notch that closes is the one that's found, in whatever order the bends are listed" {
-  notches = [(900, 3), (700, 2), (600, -1), (800, 4)]
+test "the first notch that closes is the one that's found, whichever count it's in" {
+  notches = [(600, -1), (700, 2), (800, 4), (900, 3)]
   found = close_at_bend(
     1_000,
-    n => notches.map(((at, _)) => n > at),
+    n => [passed(n, [900]), passed(n, [600, 700]), passed(n, [800])],
     n => notches.map(((at, depth)) => (n - at).abs() - depth).min() else 1,
   )
 
   expect found == 698
 }
 
-test "a bend is found though its side changes back" {
-  expect close_at_bend(1_000_000, n => [500 < n < 5_000], n => (n - 500).abs()) == 500
+test "a bend is found though its count changes back, whether it's on the way up or down" {
+  notch = each(500, 5_000)
+  expect close_at_bend(1_000_000, n => [passed(n, [500, 5_000]) % 2], n => (n - notch).abs())
+    == notch
 }
 
 test "a dip that never closes is passed by" {

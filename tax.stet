@@ -50,12 +50,15 @@ pub fn Tax.charge(self, wages: Cents, periods: Periods) -> Cents {
   }
 }
 
-// Whether one paycheck's wages reach into this bracket.
-pub fn Tax.reaches(self, bracket: Bracket, wages: Cents, periods: Periods) -> Bool {
-  match @method {
-    :annualized => wages * periods > bracket.over
-    :cumulative => @wages_to_date + wages > bracket.over
+// A tax follows its wages at one rate until they cross a bracket or run out. This numbers those
+// stretches in order, and returns the one that these wages are on.
+pub fn Tax.stretch(self, wages: Cents, periods: Periods) -> Size {
+  yearly = match @method {
+    :annualized => wages * periods
+    :cumulative => @wages_to_date + wages
   }
+
+  @brackets.count(bracket => yearly > bracket.over) + min(wages, 1)
 }
 
 pub fn Tax.highest_rate(self) -> Rate { @brackets.max_by(bracket => bracket.rate)?.rate else 0 }
