@@ -10,9 +10,19 @@
   which binds every deduction. An order's own legal limit is its paycheck cap.
 - **Is the promised sum after tax, or after deductions too?** SPEC.md says both, so there's a call
   for each.
+- **Should "after tax" count tax that's saved on regular pay?** It does. On a short paycheck, a bonus
+  pays off a pre-tax deduction, which lowers the tax on regular pay. So a bonus of 261.54 can keep a
+  promise of 300.00, and the take-home pay not rise at all.
+- **Should a fixed pre-tax sum that names only a tax on bonuses lower it?** It counts against regular
+  pay first, so it saves nothing until it's more than the regular pay. A caller can't say that a sum
+  is deferred from the bonus.
 - **Should rates that add up to over 100% be refused?** They're accepted, since a table may only
   reach such rates far above the pay. There, a larger bonus can leave less, and with a pre-tax
-  deduction one more cent can leave thousands more. A bonus then goes far over its promise.
+  deduction one more cent can leave thousands more. A bonus then goes far over its promise, or a
+  short range of bonuses can be missed. Both take a pre-tax deduction, and taxes whose own rates
+  come to near 100% or more.
+- **Should a refusal say which field, tax or deduction is wrong?** It only quotes the rule. Saying
+  more would change what the calls return.
 
 ## Rules that must always hold
 1. My take-home pay plus everything withheld is my gross pay, to the cent, and none of it is negative.

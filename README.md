@@ -58,7 +58,8 @@ tax or deduction broke it.
 | An unknown `kind`, `method`, `base` or promise | Only `at the boundary`, whichever it was |
 
 Leave your lists' `capacity` 0, and free each result with `netpay_drop_Statement` or
-`netpay_drop_Bonus`.
+`netpay_drop_Bonus`. If you pass a heap in place of the `NULL`, **a refusal frees every earlier result
+from that heap,** and the heap can't be used again.
 
 ## How a paycheck is worked out
 1. Taxes are taken first, on the wages that are left after the pre-tax deductions really withheld.
@@ -68,6 +69,7 @@ Leave your lists' `capacity` 0, and free each result with `netpay_drop_Statement
 
 Afterward, add each `taxable_wages` to its tax's `wages_to_date` and each `withheld` to its
 deduction's `withheld_to_date`. Pass each `shortfall` as the next `arrears`, or 0 to let it lapse.
+A total or a shortfall that grows past `netpay_max_cents` is refused when it's passed back.
 
 | For | Pass |
 |-|-|
@@ -79,7 +81,8 @@ deduction's `withheld_to_date`. Pass each `shortfall` as the next `arrears`, or 
 | A debt that's garnished until it's paid | An amount of 0, the balance as `arrears`, and a `paycheck_cap` |
 
 `netpay_find_bonus` takes one of two promises. With `more_after_tax`, the bonus raises the pay after
-tax by the promised sum. With `take_home`, the whole paycheck takes home that sum, after deductions too.
+tax by the promised sum, though deductions may then take any or all of that. With `take_home`, the
+whole paycheck takes home that sum, after deductions too.
 **Look at `excess` before you pay.** Unless no bonus was needed, it's usually 0 or a few cents. But if
 a pre-tax deduction lowers taxes whose rates add up to near 100% or more, it can be any amount.
 
@@ -90,7 +93,8 @@ For every valid paycheck (rules.stet has the exact words):
 - No deduction passes its annual cap or its paycheck cap, or cuts into protected pay.
 - No deduction is taken until every tax is paid, and no lower priority until the higher ones have all
   that they're due. Equal priorities get the same fraction of that, each to within a cent.
-- The arrears and the new charge are withheld or carried forward, to the cent.
+- The arrears and the new charge are withheld or carried forward, to the cent, except that a new
+  charge is dropped where it would pass the annual cap.
 - Each tax is what its table says for its wages. A tax on all pay has its wages lowered by exactly
   what was withheld before it, and one on regular or bonus pay by exactly that pay's part, as
   NOTES.md divides it. If the same deductions come before a tax on regular pay and one on bonus pay,
@@ -116,11 +120,11 @@ For a bonus (netpay.stet and bonus_rules.stet):
 model.tests compares random paychecks with a plain payroll, and with trying every answer in turn.
 - Who gets an odd cent.
 - Where several figures for the disposable pay would fit, that the highest is taken, apart from
-  rounding.
+  rounding. That only arises where a pre-tax deduction lowers taxes that come to near 100% or more.
 - With pre-tax deductions, that a bonus is within rounding of the smallest when their tax saving is
   counted, and that its excess is only rounding. That's tried on up to four taxes of under 20% each.
-- That the bonus is the very smallest, which is tested with taxes alone. With deductions, rounding
-  sometimes lets a smaller one work too.
+- That the bonus is the very smallest, which is tested with taxes alone and no arrears. With
+  deductions or tax arrears, rounding sometimes lets a slightly smaller one work too.
 - Where rates add up to over 100%, so that pay peaks and then falls, that a bonus near a peak is
   found if it beats the promise by more than rounding. **This can fail** if a pre-tax deduction
   lowers taxes whose own rates add up to near 100% or more. A larger bonus is then returned, or none.
