@@ -27,6 +27,8 @@ pub data Deduction {
   arrears: Cents = 0,
   // The taxes whose wages this lowers, as positions from 0 in the paycheck's `taxes`.
   before_taxes: List<Size> = [],
+  // The limit that may cut this, as a position from 0 in the paycheck's `limits`.
+  held_by: Size? = none,
 }
 
 pub fn Amount.cents(self, gross: Cents, disposable: Cents) -> Cents {

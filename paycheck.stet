@@ -3,6 +3,7 @@
 part proofs/settling
 
 import ./deduction { Deduction }
+import ./limit { Limit }
 import ./money { Cents, Rate, max_cents, share_of, whole_rate }
 import ./priority { Demand, Line, share_out }
 import ./rules { earnings_for, has_no_pre_tax, is_right_wages, sheltered, tax_due, tax_due_after }
@@ -21,11 +22,18 @@ pub data Paycheck {
   taxes: List<Tax> = [],
   deductions: List<Deduction> = [],
   protection: Protection = Protection {},
+  limits: List<Limit> = [],
 } where regular + bonus <= max_cents, "the gross pay is over max_cents"
 
-// What the exports accept. C is shown the whole of a type's `where` when it's refused, so this rule
-// has a type of its own, to tell it from the one above.
-pub type CompletePaycheck = Paycheck
+// C is shown the whole of a type's `where` when it's refused, so each further rule has a type of
+// its own, to tell it from the others.
+pub type WithKnownLimits = Paycheck
+  where every deduction in it.deductions {
+    if deduction.held_by is some(at) { at < it.limits.size }
+  }, "a deduction names a limit that isn't on the paycheck"
+
+// What the exports accept.
+pub type CompletePaycheck = WithKnownLimits
   where every deduction in it.deductions {
     every at in deduction.before_taxes { at < it.taxes.size }
   }, "a deduction comes before a tax that isn't on the paycheck"
@@ -43,6 +51,8 @@ pub data Statement {
   protected_pay: Cents,
   deductions: List<Line>,
   take_home: Cents,
+  // What each limit's held deductions withheld between them.
+  limit_totals: List<Cents>,
 }
 
 pub fn Paycheck.gross(self) -> Cents { @regular + @bonus }
@@ -82,6 +92,7 @@ pub fn Paycheck.settle(self) -> Statement {
     protected_pay: @protection.cents(disposable),
     deductions,
     take_home: @gross() - total_tax - total(deductions),
+    limit_totals: limit.totals(@limits.size, @deductions, deductions),
   }
 }
 
@@ -170,6 +181,10 @@ fn Paycheck.available(self, disposable: Cents) -> Cents {
 }
 
 fn Paycheck.demands(self, disposable: Cents) -> List<Demand> {
+  if not @limits.is_empty() {
+    return limit.demands(@limits, @deductions, @gross(), disposable)
+  }
+
   @deductions.map(deduction => deduction.demand(@gross(), disposable))
 }
 

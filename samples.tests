@@ -1,7 +1,9 @@
 // Taxes and deductions that several modules' tests use. Amounts are written as dollars_cents.
 
 import ./deduction { Deduction }
+import ./limit { Limit }
 import ./money { Cents, Rate }
+import ./paycheck { Paycheck }
 import ./priority { Line, Priority }
 import ./tax { Base, Bracket, Tax }
 
@@ -11,6 +13,19 @@ pub fn flat_tax(rate: Rate, base: Base = :all_pay) -> Tax {
 
 pub fn fixed(priority: Priority, cents: Cents) -> Deduction {
   Deduction { priority, amount: :fixed(cents) }
+}
+
+pub const half = Limit { paycheck_cap: :of_disposable(500_000) }
+pub const creditors = Limit { paycheck_cap: :of_disposable(250_000), floor: 435_00 }
+
+pub fn held(deduction: Deduction, by: Size) -> Deduction { Deduction { ..deduction, held_by: by } }
+
+// $5,000 that's garnished until it's paid.
+pub fn debt(held_by: Size) -> Deduction { Deduction { ..fixed(2, 0), arrears: 5_000_00, held_by } }
+
+// A paycheck with a tax of 20%.
+pub fn limited(regular: Cents, limits: [Limit], deductions: [Deduction]) -> Paycheck {
+  Paycheck { regular, periods_per_year: 26, taxes: [flat_tax(200_000)], deductions, limits }
 }
 
 pub fn withheld(lines: [Line]) -> List<Int> { lines.map(line => Int(line.withheld)) }

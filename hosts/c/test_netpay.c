@@ -47,11 +47,12 @@ static void test_bonus(void) {
 
 // Words that are in just one rule's refusal. The generated header refuses an unknown case itself,
 // and doesn't say which field has it.
-typedef enum { CENTS, RATE, PERIODS, SIZE, GROSS, BRACKETS, BEFORE_TAXES, UNKNOWN_CASE } Rule;
+typedef enum { CENTS, RATE, PERIODS, SIZE, GROSS, BRACKETS, BEFORE_TAXES, UNKNOWN_CASE, UNKNOWN_LIMIT } Rule;
 static const char *const rule_words[] = {
   [CENTS] = "valid Cents",       [RATE] = "valid Rate",       [PERIODS] = "valid Periods",
   [SIZE] = "valid Size",         [GROSS] = "regular + bonus", [BRACKETS] = "brackets",
   [BEFORE_TAXES] = "before_taxes", [UNKNOWN_CASE] = "at the boundary",
+  [UNKNOWN_LIMIT] = "limits.size",
 };
 
 // Whether a call was refused in words that name this rule, and no other.
@@ -82,10 +83,16 @@ static bool is_deduction_refused(netpay_Deduction deduction, Rule rule) {
   return is_refused(pay, rule);
 }
 
-// Tries it as a deduction's amount, and as its paycheck cap.
+static bool is_limit_refused(netpay_Limit limit, Rule rule) {
+  netpay_Limit second[] = {{.floor = {0}}, limit};
+  return is_refused((netpay_Paycheck){.periods_per_year = 26, .limits = LIST(second)}, rule);
+}
+
+// Tries it as a deduction's amount, as its paycheck cap, and as a limit's.
 static bool is_amount_refused(netpay_Amount amount, Rule rule) {
   return is_deduction_refused((netpay_Deduction){.amount = amount}, rule)
-    && is_deduction_refused((netpay_Deduction){.paycheck_cap = {.is_some = true, .value = amount}}, rule);
+    && is_deduction_refused((netpay_Deduction){.paycheck_cap = {.is_some = true, .value = amount}}, rule)
+    && is_limit_refused((netpay_Limit){.paycheck_cap = {.is_some = true, .value = amount}}, rule);
 }
 
 static void test_numbers_out_of_range(void) {
@@ -104,6 +111,7 @@ static void test_numbers_out_of_range(void) {
     EXPECT(is_deduction_refused((netpay_Deduction){.annual_cap = {.is_some = true, .value = bad}}, CENTS));
     EXPECT(is_deduction_refused((netpay_Deduction){.withheld_to_date = bad}, CENTS));
     EXPECT(is_deduction_refused((netpay_Deduction){.arrears = bad}, CENTS));
+    EXPECT(is_limit_refused((netpay_Limit){.floor = {.is_some = true, .value = bad}}, CENTS));
     EXPECT(broke(netpay_try_find_bonus(NULL, &sample, netpay_Promise_take_home, bad, &found), CENTS));
   }
 
@@ -131,6 +139,9 @@ static void test_fields_that_disagree(void) {
   int64_t unknown_tax[] = {0, COUNT(taxes)}, negative_tax[] = {-1};
   EXPECT(is_deduction_refused((netpay_Deduction){.before_taxes = LIST(unknown_tax)}, BEFORE_TAXES));
   EXPECT(is_deduction_refused((netpay_Deduction){.before_taxes = LIST(negative_tax)}, SIZE));
+
+  EXPECT(is_deduction_refused((netpay_Deduction){.held_by = {.is_some = true, .value = 0}}, UNKNOWN_LIMIT));
+  EXPECT(is_deduction_refused((netpay_Deduction){.held_by = {.is_some = true, .value = -1}}, SIZE));
 }
 
 static void test_unknown_cases(void) {
