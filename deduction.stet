@@ -51,18 +51,30 @@ pub fn Deduction.highest_rate(self) -> Rate {
   max(@amount.rate(), @paycheck_cap.map(cap => cap.rate()) else 0)
 }
 
+// Returns what this asks of a paycheck, unless a limit holds it back.
 pub fn Deduction.demand(self, gross: Cents, disposable: Cents) -> Demand {
-  var owed = @arrears + @amount.cents(gross, disposable)
-  var due = owed
-  if @annual_cap is some(cap) {
-    due = min(due, max(cap - @withheld_to_date, 0))
+  this_year = @within_annual_cap(gross, disposable)
+  @demand_for(this_year, @within_paycheck_cap(this_year, gross, disposable))
+}
 
-    // The cap stops new charges. It doesn't forgive what was already owed.
-    owed = max(due, @arrears)
-  }
+// Returns as much of the arrears and the new charge as the annual cap allows.
+pub fn Deduction.within_annual_cap(self, gross: Cents, disposable: Cents) -> Size {
+  asked = @arrears + @amount.cents(gross, disposable)
+  cap = @annual_cap else return asked
+  min(asked, max(cap - @withheld_to_date, 0))
+}
 
-  if @paycheck_cap is some(cap) { due = min(due, cap.cents(gross, disposable)) }
-  Demand { priority: @priority, owed, due }
+pub fn Deduction.within_paycheck_cap(self, asked: Size, gross: Cents, disposable: Cents) -> Size {
+  cap = @paycheck_cap else return asked
+  min(asked, cap.cents(gross, disposable))
+}
+
+// Returns the demand, given what annual caps allow, and how much of that is due from this paycheck.
+pub fn Deduction.demand_for(self, this_year: Size, due: Size) -> Demand {
+  require due <= this_year
+
+  // An annual cap stops new charges. It doesn't forgive what was already owed.
+  Demand { priority: @priority, owed: max(this_year, @arrears), due }
 }
 
 // Returns how much of what was withheld counts against regular pay. The rest is what a share of

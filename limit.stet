@@ -10,7 +10,14 @@ pub data Limit {
   paycheck_cap: Amount? = none,
   // The disposable pay that its deductions must leave. Unlike protected pay, it binds no others.
   floor: Cents? = none,
+  // The most to withhold in a year, with arrears. Charges stop there, and aren't carried forward.
+  annual_cap: Cents? = none,
+  // What the year's earlier paychecks withheld for the deductions that this holds.
+  withheld_to_date: Cents = 0,
 }
+
+// Returns the most that a limit's deductions may still take this year, if it limits that.
+fn Limit.annual_room(self) -> Cents? { @annual_cap.map(cap => max(cap - @withheld_to_date, 0)) }
 
 // Returns the most that a limit's deductions may be due from this paycheck, if it limits that.
 fn Limit.paycheck_room(self, gross: Cents, disposable: Cents) -> Cents? {
@@ -38,21 +45,32 @@ fn group(deductions: [Deduction], count: Size) -> List<Group> {
   groups
 }
 
-// Returns what each deduction asks of a paycheck, after its own caps and its limit.
-pub fn demands(
-  limits: [Limit],
-  deductions: [Deduction],
-  gross: Cents,
-  disposable: Cents,
-) -> List<Demand> {
+// What's left of each deduction's arrears and new charge after each cut, in the order they're made.
+pub data Cuts {
+  own_annual: List<Size>,
+  shared_annual: List<Size>,
+  own_paycheck: List<Size>,
+  due: List<Size>,
+}
+
+pub fn cut(limits: [Limit], deductions: [Deduction], gross: Cents, disposable: Cents) -> Cuts {
   groups = group(deductions, limits.size)
-  own = deductions.map(deduction => deduction.demand(gross, disposable))
-  var due = own.map(demand => demand.due)
+  own_annual = deductions.map(deduction => deduction.within_annual_cap(gross, disposable))
+  var shared_annual = copy own_annual
+  for at, limit in limits {
+    share_room(limit.annual_room(), deductions, groups[at].held, edit shared_annual)
+  }
+
+  own_paycheck = List<Size>.filled_by(deductions.size, i => {
+    deductions[i].within_paycheck_cap(shared_annual[i], gross, disposable)
+  })
+
+  var due = copy own_paycheck
   for at, limit in limits {
     share_room(limit.paycheck_room(gross, disposable), deductions, groups[at].held, edit due)
   }
 
-  List.filled_by(own.size, i => Demand { ..own[i], due: due[i] })
+  Cuts { own_annual, shared_annual, own_paycheck, due }
 }
 
 // Cuts the amounts at the positions in `held`, so that they fit in `room` between them.

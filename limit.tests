@@ -50,3 +50,54 @@ test "a limit with no parts limits nothing, and one that holds nothing has a tot
   expect dues(statement.deductions) == [5_000_00]
   expect statement.limit_totals == [0, 800_00]
 }
+
+fn owed(lines: [Line]) -> List<Int> { lines.map(line => Int(line.owed)) }
+
+const nearly_full = Limit { annual_cap: 23_000_00, withheld_to_date: 22_900_00 }
+
+test "two plans share what's left of an annual cap, and carry nothing forward" {
+  statement = calculate(
+    limited(
+      8_000_00,
+      [nearly_full],
+      [
+        Deduction { priority: 1, amount: :of_gross(60_000), before_taxes: [0], held_by: 0 },
+        Deduction { priority: 1, amount: :of_gross(50_000), held_by: 0 },
+      ],
+    )
+  )
+
+  expect withheld(statement.deductions) == [54_55, 45_45]
+  expect shortfalls(statement.deductions) == [0, 0]
+  expect statement.total_tax == 1_589_09
+  expect statement.taxable_wages == [7_945_45]
+  expect statement.limit_totals == [100_00]
+  expect statement.take_home == 6_310_91
+}
+
+test "annual room is shared before a deduction's own paycheck cap, and arrears aren't dropped" {
+  statement = calculate(
+    limited(
+      8_000_00,
+      [nearly_full],
+      [
+        Deduction { ..fixed(1, 80_00), paycheck_cap: :fixed(70_00), held_by: 0 },
+        Deduction { ..fixed(2, 50_00), arrears: 30_00, held_by: 0 },
+      ],
+    )
+  )
+
+  expect owed(statement.deductions) == [80_00, 30_00]
+  expect withheld(statement.deductions) == [70_00, 20_00]
+  expect shortfalls(statement.deductions) == [10_00, 10_00]
+  expect statement.limit_totals == [90_00]
+  expect statement.take_home == 6_310_00
+}
+
+test "a limit that's at its annual cap, or past it, leaves only the arrears owed" {
+  full = Limit { ..nearly_full, withheld_to_date: each(23_000_00, 24_000_00) }
+  plan = Deduction { ..fixed(1, 50_00), arrears: 30_00, held_by: 0 }
+  statement = calculate(limited(8_000_00, [full], [plan]))
+  expect withheld(statement.deductions) == [0]
+  expect shortfalls(statement.deductions) == [30_00]
+}

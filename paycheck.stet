@@ -51,7 +51,7 @@ pub data Statement {
   protected_pay: Cents,
   deductions: List<Line>,
   take_home: Cents,
-  // What each limit's held deductions withheld between them.
+  // What each limit's held deductions withheld. Add it to that limit's `withheld_to_date`.
   limit_totals: List<Cents>,
 }
 
@@ -181,11 +181,15 @@ fn Paycheck.available(self, disposable: Cents) -> Cents {
 }
 
 fn Paycheck.demands(self, disposable: Cents) -> List<Demand> {
-  if not @limits.is_empty() {
-    return limit.demands(@limits, @deductions, @gross(), disposable)
+  if @limits.is_empty() {
+    return @deductions.map(each => each.demand(@gross(), disposable))
   }
 
-  @deductions.map(deduction => deduction.demand(@gross(), disposable))
+  cuts = limit.cut(@limits, @deductions, @gross(), disposable)
+  List.filled_by(
+    @deductions.size,
+    i => @deductions[i].demand_for(cuts.shared_annual[i], cuts.due[i]),
+  )
 }
 
 fn Protection.cents(self, disposable: Cents) -> Cents {

@@ -112,6 +112,8 @@ static void test_numbers_out_of_range(void) {
     EXPECT(is_deduction_refused((netpay_Deduction){.withheld_to_date = bad}, CENTS));
     EXPECT(is_deduction_refused((netpay_Deduction){.arrears = bad}, CENTS));
     EXPECT(is_limit_refused((netpay_Limit){.floor = {.is_some = true, .value = bad}}, CENTS));
+    EXPECT(is_limit_refused((netpay_Limit){.annual_cap = {.is_some = true, .value = bad}}, CENTS));
+    EXPECT(is_limit_refused((netpay_Limit){.withheld_to_date = bad}, CENTS));
     EXPECT(broke(netpay_try_find_bonus(NULL, &sample, netpay_Promise_take_home, bad, &found), CENTS));
   }
 
