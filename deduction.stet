@@ -29,6 +29,9 @@ pub data Deduction {
   before_taxes: List<Size> = [],
   // The limit that may cut this, as a position from 0 in the paycheck's `limits`.
   held_by: Size? = none,
+  // The other limits whose paycheck room this uses up, as positions too. They never cut it. Its
+  // priority number has to be smaller than that of every deduction that they hold.
+  counted_toward: List<Size> = [],
 }
 
 pub fn Amount.cents(self, gross: Cents, disposable: Cents) -> Cents {

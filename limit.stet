@@ -19,8 +19,17 @@ pub data Limit {
 // Returns the most that a limit's deductions may still take this year, if it limits that.
 fn Limit.annual_room(self) -> Cents? { @annual_cap.map(cap => max(cap - @withheld_to_date, 0)) }
 
-// Returns the most that a limit's deductions may be due from this paycheck, if it limits that.
-fn Limit.paycheck_room(self, gross: Cents, disposable: Cents) -> Cents? {
+// Returns the most that they may be due from this paycheck, if it limits that, given what its
+// counted deductions are due.
+fn Limit.paycheck_room(self, gross: Cents, disposable: Cents, counted: i128) -> Cents? {
+  require counted >= 0
+
+  allowance = try @allowance(gross, disposable)
+  Cents(max(i128(allowance) - counted, 0))
+}
+
+// Returns the smaller of the paycheck cap and the disposable pay over the floor.
+fn Limit.allowance(self, gross: Cents, disposable: Cents) -> Cents? {
   cap = @paycheck_cap.map(cap => cap.cents(gross, disposable))
   floor = @floor else return cap
   over_floor = max(disposable - floor, 0)
@@ -28,7 +37,12 @@ fn Limit.paycheck_room(self, gross: Cents, disposable: Cents) -> Cents? {
 }
 
 // The deductions that name one limit, as positions in the paycheck's `deductions`.
-data Group { held: List<Size> = [] }
+data Group {
+  held: List<Size> = [],
+  counted: List<Size> = [],
+  // The smallest priority number that it holds. If it holds nothing, this is past them all.
+  first_priority: Int = 1 << 32,
+}
 
 // Returns a group for each of the first `count` limits.
 fn group(deductions: [Deduction], count: Size) -> List<Group> {
@@ -39,10 +53,23 @@ fn group(deductions: [Deduction], count: Size) -> List<Group> {
 
   var groups = List.filled(count, Group {})
   for i, deduction in deductions {
-    if deduction.held_by is some(at) and at < count { groups[at].held.push(i) }
+    if deduction.held_by is some(at) and at < count {
+      groups[at].held.push(i)
+      groups[at].first_priority = min(groups[at].first_priority, deduction.priority)
+    }
+
+    for at in deduction.counted_toward {
+      if at < count and groups[at].counted.last() != i { groups[at].counted.push(i) }
+    }
   }
 
   groups
+}
+
+// Whether each counted deduction has a smaller priority number than all those that its limit holds.
+pub fn counted_come_first(limits: [Limit], deductions: [Deduction]) -> Bool {
+  group(deductions, limits.size)
+    .all(each => each.counted.all(i => deductions[i].priority < each.first_priority))
 }
 
 // What's left of each deduction's arrears and new charge after each cut, in the order they're made.
@@ -65,9 +92,12 @@ pub fn cut(limits: [Limit], deductions: [Deduction], gross: Cents, disposable: C
     deductions[i].within_paycheck_cap(shared_annual[i], gross, disposable)
   })
 
-  var due = copy own_paycheck
-  for at, limit in limits {
-    share_room(limit.paycheck_room(gross, disposable), deductions, groups[at].held, edit due)
+  // In this order, a counted deduction has been cut by its own limit before another one counts it.
+  var due = copy own_paycheck, order = List<Size>.filled_by(limits.size, at => at)
+  order.sort_by_int(at => groups[at].first_priority)
+  for at in order {
+    room = limits[at].paycheck_room(gross, disposable, groups[at].counted.sum(i => i128(due[i])))
+    share_room(room, deductions, groups[at].held, edit due)
   }
 
   Cuts { own_annual, shared_annual, own_paycheck, due }

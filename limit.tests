@@ -1,6 +1,6 @@
 import ./netpay { calculate }
-import ./paycheck { Paycheck, Protection }
-import ./samples { creditors, debt, fixed, half, held, limited, shortfalls, withheld }
+import ./paycheck { CompletePaycheck, Paycheck, Protection }
+import ./samples { counted, creditors, debt, fixed, half, held, limited, shortfalls, withheld }
 
 fn dues(lines: [Line]) -> List<Int> { lines.map(line => Int(line.due)) }
 
@@ -100,4 +100,71 @@ test "a limit that's at its annual cap, or past it, leaves only the arrears owed
   statement = calculate(limited(8_000_00, [full], [plan]))
   expect withheld(statement.deductions) == [0]
   expect shortfalls(statement.deductions) == [30_00]
+}
+
+// Support that's held by the first limit, and counted toward the second.
+fn support(cents: Cents) -> Deduction { counted(held(fixed(1, cents), 0), [1]) }
+
+test "a creditor gets its share less the support" {
+  statement = calculate(limited(1_500_00, [half, creditors], [support(250_00), debt(1)]))
+  expect withheld(statement.deductions) == [250_00, 50_00]
+  expect shortfalls(statement.deductions) == [0, 4_950_00]
+  expect statement.limit_totals == [250_00, 50_00]
+  expect statement.take_home == 900_00
+
+  crowded = calculate(limited(1_500_00, [half, creditors], [support(350_00), debt(1)]))
+  expect withheld(crowded.deductions) == [350_00, 0]
+  expect crowded.take_home == 850_00
+}
+
+test "a counted deduction uses up the pay over a floor, but isn't cut by it" {
+  statement = calculate(limited(600_00, [creditors], [counted(fixed(1, 60_00), [0]), debt(0)]))
+  expect withheld(statement.deductions) == [60_00, 0]
+  expect statement.take_home == 420_00
+}
+
+test "naming a limit twice counts once" {
+  twice = counted(support(100_00), [1, 2, 1])
+  statement = calculate(limited(1_500_00, [half, creditors, half], [twice, debt(1)]))
+  expect withheld(statement.deductions) == [100_00, 200_00]
+}
+
+test "a deduction counts for what its own limit leaves it, wherever they're listed" {
+  order = counted(held(fixed(1, 250_00), 1), [0])
+  own = each(Limit { paycheck_cap: :fixed(100_00) }, Limit { annual_cap: 100_00 })
+  expect withheld(calculate(limited(1_500_00, [creditors, own], [debt(0), order])).deductions)
+    == [200_00, 100_00]
+}
+
+test "a counted deduction doesn't touch a limit's annual cap, or its total" {
+  statement = calculate(limited(1_500_00, [half, nearly_full], [support(250_00), debt(1)]))
+  expect statement.limit_totals == [250_00, 100_00]
+}
+
+test "a floor of 0 is still a floor" {
+  deductions = [counted(fixed(1, 300_00), [0]), debt(0)]
+  expect dues(calculate(limited(1_000_00, [Limit { floor: 0 }], deductions)).deductions)
+    == [300_00, 500_00]
+}
+
+test "counted deductions may add up to more than 64 bits can hold" {
+  huge = List.filled(20_000, counted(fixed(1, 1_000_000_000_000_000), [0]))
+  expect calculate(limited(1_000_00, [half], huge + [debt(0)])).deductions[20_000].due == 0
+}
+
+fn is_accepted(deductions: [Deduction]) -> Bool {
+  CompletePaycheck.of(limited(1_500_00, [half, creditors], deductions)) is not none
+}
+
+test "a limit has to be on the paycheck" {
+  expect is_accepted([support(250_00), debt(1)])
+  expect not is_accepted([support(250_00), debt(2)])
+  expect not is_accepted([counted(support(250_00), [2]), debt(1)])
+}
+
+test "a counted deduction has to come before all that its limit holds" {
+  expect not is_accepted([Deduction { ..support(250_00), priority: each(2, 3) }, debt(1)])
+  expect not is_accepted([counted(support(250_00), [0]), debt(1)])
+  expect not is_accepted([debt(1), held(fixed(0, 1), 1), support(250_00)])
+  expect is_accepted([Deduction { ..support(250_00), priority: u32.max_value() }])
 }

@@ -29,11 +29,16 @@ pub data Paycheck {
 // its own, to tell it from the others.
 pub type WithKnownLimits = Paycheck
   where every deduction in it.deductions {
-    if deduction.held_by is some(at) { at < it.limits.size }
+    (if deduction.held_by is some(at) { at < it.limits.size })
+      and every at in deduction.counted_toward { at < it.limits.size }
   }, "a deduction names a limit that isn't on the paycheck"
 
+pub type WithCountedFirst = WithKnownLimits
+  where limit.counted_come_first(it.limits, it.deductions),
+    "a counted deduction must come before every deduction that its limit holds"
+
 // What the exports accept.
-pub type CompletePaycheck = WithKnownLimits
+pub type CompletePaycheck = WithCountedFirst
   where every deduction in it.deductions {
     every at in deduction.before_taxes { at < it.taxes.size }
   }, "a deduction comes before a tax that isn't on the paycheck"

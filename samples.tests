@@ -20,6 +20,10 @@ pub const creditors = Limit { paycheck_cap: :of_disposable(250_000), floor: 435_
 
 pub fn held(deduction: Deduction, by: Size) -> Deduction { Deduction { ..deduction, held_by: by } }
 
+pub fn counted(deduction: Deduction, toward: [Size]) -> Deduction {
+  Deduction { ..deduction, counted_toward: toward }
+}
+
 // $5,000 that's garnished until it's paid.
 pub fn debt(held_by: Size) -> Deduction { Deduction { ..fixed(2, 0), arrears: 5_000_00, held_by } }
 

@@ -47,12 +47,14 @@ static void test_bonus(void) {
 
 // Words that are in just one rule's refusal. The generated header refuses an unknown case itself,
 // and doesn't say which field has it.
-typedef enum { CENTS, RATE, PERIODS, SIZE, GROSS, BRACKETS, BEFORE_TAXES, UNKNOWN_CASE, UNKNOWN_LIMIT } Rule;
+typedef enum {
+  CENTS, RATE, PERIODS, SIZE, GROSS, BRACKETS, BEFORE_TAXES, UNKNOWN_CASE, UNKNOWN_LIMIT, COUNTED_LATE
+} Rule;
 static const char *const rule_words[] = {
   [CENTS] = "valid Cents",       [RATE] = "valid Rate",       [PERIODS] = "valid Periods",
   [SIZE] = "valid Size",         [GROSS] = "regular + bonus", [BRACKETS] = "brackets",
   [BEFORE_TAXES] = "before_taxes", [UNKNOWN_CASE] = "at the boundary",
-  [UNKNOWN_LIMIT] = "limits.size",
+  [UNKNOWN_LIMIT] = "limits.size", [COUNTED_LATE] = "counted_come_first",
 };
 
 // Whether a call was refused in words that name this rule, and no other.
@@ -146,6 +148,53 @@ static void test_fields_that_disagree(void) {
   EXPECT(is_deduction_refused((netpay_Deduction){.held_by = {.is_some = true, .value = -1}}, SIZE));
 }
 
+// Support, and then a creditor, on 1,500.00 that's taxed at 20%.
+static netpay_Bracket fifth[] = {{0, 200000}};
+static netpay_Tax flat_tax[] = {{.method = netpay_Method_cumulative, .brackets = LIST(fifth)}};
+static netpay_Limit limits[] = {
+  {.paycheck_cap = {true, {.kind = netpay_Amount_of_disposable, .of_disposable = 500000}}},
+  {.paycheck_cap = {true, {.kind = netpay_Amount_of_disposable, .of_disposable = 250000}}, .floor = {true, 43500}},
+};
+static int64_t creditors[] = {1};
+static netpay_Deduction orders[] = {
+  {.priority = 1, .amount = {.fixed = 25000}, .held_by = {true, 0}, .counted_toward = LIST(creditors)},
+  {.priority = 2, .arrears = 500000, .held_by = {true, 1}},
+};
+static const netpay_Paycheck garnished = {.regular = 150000, .periods_per_year = 26, .taxes = LIST(flat_tax),
+                                          .deductions = LIST(orders), .limits = LIST(limits)};
+
+static void check_limits(netpay_Heap *heap) {
+  netpay_Statement statement;
+  EXPECT(netpay_try_calculate(heap, &garnished, &statement) == netpay_RETURNED);
+  EXPECT(statement.limit_totals.size == 2 && statement.take_home == 90000);
+  EXPECT(statement.limit_totals.data[0] == 25000 && statement.limit_totals.data[1] == 5000);
+  EXPECT(netpay_try_drop_Statement(heap, &statement) == netpay_RETURNED);
+
+  netpay_BonusOrNone found;
+  EXPECT(netpay_try_find_bonus(heap, &garnished, netpay_Promise_take_home, 96000, &found) == netpay_RETURNED);
+  EXPECT(found.is_some && found.value.statement.take_home == 96000);
+  EXPECT(netpay_try_drop_Bonus(heap, &found.value) == netpay_RETURNED);
+}
+
+static bool are_orders_refused(uint32_t support_priority, int64_t counted_toward, int64_t debt_held_by, Rule rule) {
+  netpay_Deduction changed[] = {orders[0], orders[1]};
+  changed[0].priority = support_priority;
+  changed[0].counted_toward.data = &counted_toward;
+  changed[1].held_by.value = debt_held_by;
+  netpay_Paycheck pay = garnished;
+  pay.deductions = (netpay_DeductionList)LIST(changed);
+  return is_refused(pay, rule);
+}
+
+static void test_limits_that_disagree(void) {
+  EXPECT(are_orders_refused(1, 1, 2, UNKNOWN_LIMIT));
+  EXPECT(are_orders_refused(1, 2, 1, UNKNOWN_LIMIT));
+  EXPECT(are_orders_refused(1, 1, -1, SIZE));
+  EXPECT(are_orders_refused(1, -1, 1, SIZE));
+  EXPECT(are_orders_refused(2, 1, 1, COUNTED_LATE));
+  EXPECT(are_orders_refused(1, 0, 1, COUNTED_LATE));
+}
+
 static void test_unknown_cases(void) {
   EXPECT(is_tax_refused((netpay_Tax){.base = netpay_Base_bonus_pay + 1}, UNKNOWN_CASE));
   EXPECT(is_tax_refused((netpay_Tax){.method = netpay_Method_cumulative + 1}, UNKNOWN_CASE));
@@ -185,6 +234,7 @@ static void test_nothing_leaks(void) {
     EXPECT(netpay_try_drop_Statement(&heap, &statement) == netpay_RETURNED);
   }
   for (int i = 0; i < 20000; i++) check_short_paycheck(&heap);
+  for (int i = 0; i < 20000; i++) check_limits(&heap);
   netpay_free_heap(&heap);
 }
 
@@ -192,6 +242,7 @@ static void *calculate_often(void *unused) {
   for (int i = 0; i < 10000; i++) test_taxes();
   for (int i = 0; i < 1000; i++) {
     check_short_paycheck(NULL);
+    check_limits(NULL);
     test_fields_that_disagree();  // Each thread is told about its own refusals.
   }
   return unused;
@@ -208,6 +259,7 @@ int main(void) {
   test_bonus();
   test_numbers_out_of_range();
   test_fields_that_disagree();
+  test_limits_that_disagree();
   test_unknown_cases();
   test_taxes();  // A refusal doesn't affect the next call.
   test_nothing_leaks();
