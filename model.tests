@@ -3,6 +3,7 @@
 import random
 import ./bonus { Promise, with_bonus }
 import ./deduction { Amount, Deduction }
+import ./limit { Limit }
 import ./money { Cents, Rate }
 import ./netpay { calculate, find_bonus }
 import ./paycheck { Paycheck, Protection }
@@ -82,6 +83,41 @@ fn random_amount(edit rng: random.Rng, scale: Int) -> Amount {
   }
 }
 
+// A random paycheck with up to three limits, which hold most of its deductions.
+fn random_limited(edit rng: random.Rng, scale: Int, top_rate: Rate = 200_000) -> Paycheck {
+  var pay = random_paycheck(edit rng, scale, top_rate)
+  pay.deductions.push(random_deduction(edit rng, scale, pay.taxes.size))
+  for _ in 0..=rng.below(3) {
+    pay.limits.push(Limit {
+      paycheck_cap: if rng.below(2) == 0 { random_amount(edit rng, scale) } else { none },
+      floor: if rng.below(2) == 0 { Cents(rng.below(scale)) } else { none },
+      annual_cap: if rng.below(3) == 0 { Cents(rng.below(scale)) } else { none },
+      withheld_to_date: sometimes(edit rng, scale / 2),
+    })
+  }
+
+  for edit deduction in pay.deductions {
+    if rng.below(4) > 0 { deduction.held_by = rng.below(pay.limits.size) }
+  }
+
+  for i in 0..pay.deductions.size {
+    for _ in 0..rng.below(4) {
+      at = rng.below(pay.limits.size)
+      if held_by(pay, at).all(k => pay.deductions[i].priority < pay.deductions[k].priority) {
+        pay.deductions[i].counted_toward.push(at)
+      }
+    }
+  }
+
+  pay
+}
+
+fn positions(pay: Paycheck) -> List<Int> { List.filled_by(pay.deductions.size, i => Int(i)) }
+
+fn held_by(pay: Paycheck, at: Size) -> List<Int> {
+  positions(pay).filter(i => pay.deductions[i].held_by == at)
+}
+
 // Pays one priority after another, and hands out odd cents one at a time.
 fn plain_sharing(available: Int, priorities: [u32], dues: [Int]) -> List<Int> {
   var paid = List.filled(dues.size, 0), left = available
@@ -112,15 +148,51 @@ fn plain_amount(amount: Amount, gross: Int, disposable: Int) -> Int {
 
 fn nearest(n: Int, divisor: Int) -> Int { (2 * n + divisor) / (2 * divisor) }
 
-fn plain_deductions(pay: Paycheck, disposable: Int) -> List<Int> {
-  gross = pay.regular + pay.bonus
-  dues = pay.deductions.map(deduction => {
-    var due = deduction.arrears + plain_amount(deduction.amount, gross, disposable)
-    if deduction.paycheck_cap is some(cap) { due = min(due, plain_amount(cap, gross, disposable)) }
-    if deduction.annual_cap is some(cap) { due = min(due, cap - deduction.withheld_to_date) }
-    max(due, 0)
-  })
+// Returns a held deduction's share of a room, given what each that its limit holds would take.
+fn plain_share(pay: Paycheck, i: Int, room: Int, before: fn(Int) -> Int) -> Int {
+  held = positions(pay).filter(k => pay.deductions[k].held_by == pay.deductions[i].held_by)
+  shares = plain_sharing(max(room, 0), held.map(k => pay.deductions[k].priority), held.map(before))
+  shares[held.find(i) else panic("it's one of them")]
+}
 
+fn after_own_annual_cap(pay: Paycheck, disposable: Int, i: Int) -> Int {
+  deduction = pay.deductions[i]
+  asked = deduction.arrears + plain_amount(deduction.amount, pay.regular + pay.bonus, disposable)
+  cap = deduction.annual_cap else return asked
+  max(min(asked, cap - deduction.withheld_to_date), 0)
+}
+
+fn after_annual_room(pay: Paycheck, disposable: Int, i: Int) -> Int {
+  at = pay.deductions[i].held_by else return after_own_annual_cap(pay, disposable, i)
+  cap = pay.limits[at].annual_cap else return after_own_annual_cap(pay, disposable, i)
+  room = cap - pay.limits[at].withheld_to_date
+  plain_share(pay, i, room, k => after_own_annual_cap(pay, disposable, k))
+}
+
+fn after_own_paycheck_cap(pay: Paycheck, disposable: Int, i: Int) -> Int {
+  left = after_annual_room(pay, disposable, i)
+  cap = pay.deductions[i].paycheck_cap else return left
+  min(left, plain_amount(cap, pay.regular + pay.bonus, disposable))
+}
+
+fn plain_due(pay: Paycheck, disposable: Int, i: Int) -> Int {
+  at = pay.deductions[i].held_by else return after_own_paycheck_cap(pay, disposable, i)
+  var bounds = List<Int>()
+  if pay.limits[at].floor is some(floor) { bounds.push(disposable - floor) }
+  if pay.limits[at].paycheck_cap is some(cap) {
+    bounds.push(plain_amount(cap, pay.regular + pay.bonus, disposable))
+  }
+
+  var room = bounds.min() else return after_own_paycheck_cap(pay, disposable, i)
+  for k, other in pay.deductions {
+    if other.counted_toward.has(at) { room -= plain_due(pay, disposable, k) }
+  }
+
+  plain_share(pay, i, room, k => after_own_paycheck_cap(pay, disposable, k))
+}
+
+fn plain_deductions(pay: Paycheck, disposable: Int) -> List<Int> {
+  dues = positions(pay).map(i => plain_due(pay, disposable, i))
   by_share = disposable * (million - pay.protection.of_disposable) / million
   available = max(min(by_share, disposable - pay.protection.minimum), 0)
   plain_sharing(available, pay.deductions.map(deduction => deduction.priority), dues)
@@ -187,19 +259,40 @@ test "every line agrees with the plain payroll" (seed: u32) {
     for i in 0..40 {
       // Half of them have rates that can add up to far over 100%.
       pay = random_paycheck(edit rng, scale, if i < 20 { 200_000 } else { million })
-      statement = calculate(pay)
-      deducted = plain_deductions(pay, statement.disposable)
-      expect withheld(statement.deductions) == deducted
-      expect withheld(statement.taxes) == plain_taxes(pay, deducted)
-      for at, wages in statement.taxable_wages { expect wages == plain_wages(pay, at, deducted) }
-
-      // The disposable pay is exactly what the taxes leave, or else they wouldn't leave a cent
-      // more.
-      next = statement.disposable + 1
-      expect statement.disposable == plain_after_tax(pay, statement.disposable)
-        or plain_after_tax(pay, next) < next
+      expect_plain_answers(pay)
     }
   }
+}
+
+test "with limits too, every line agrees with the plain payroll" (seed: u32) {
+  var rng = random.new(seed)
+  for scale in scales {
+    for i in 0..40 {
+      expect_plain_answers(random_limited(edit rng, scale, if i < 20 { 200_000 } else { million }))
+    }
+  }
+}
+
+fn expect_plain_answers(pay: Paycheck) {
+  statement = calculate(pay)
+  deducted = plain_deductions(pay, statement.disposable)
+  expect withheld(statement.deductions) == deducted
+  expect withheld(statement.taxes) == plain_taxes(pay, deducted)
+  for at, wages in statement.taxable_wages { expect wages == plain_wages(pay, at, deducted) }
+  for at in 0..pay.limits.size {
+    expect statement.limit_totals[at] == held_by(pay, at).sum(i => deducted[i])
+  }
+
+  for i, line in statement.deductions {
+    expect line.due == plain_due(pay, statement.disposable, i)
+    expect line.withheld + line.shortfall
+      == max(after_annual_room(pay, statement.disposable, i), pay.deductions[i].arrears)
+  }
+
+  // The disposable pay is exactly what the taxes leave, or else they wouldn't leave a cent more.
+  next = statement.disposable + 1
+  expect statement.disposable == plain_after_tax(pay, statement.disposable)
+    or plain_after_tax(pay, next) < next
 }
 
 // A cent for each tax and each deduction.
@@ -210,9 +303,10 @@ test "the taxes wouldn't leave any higher disposable pay, with more than roundin
 ) {
   var rng = random.new(seed)
   for top_rate in [200_000, million] {
-    pay = random_paycheck(edit rng, 400, top_rate)
-    for higher in calculate(pay).disposable + 1..=pay.gross() {
-      expect plain_after_tax(pay, higher) < higher + rounding(pay)
+    for pay in [random_paycheck(edit rng, 400, top_rate), random_limited(edit rng, 400, top_rate)] {
+      for higher in calculate(pay).disposable + 1..=pay.gross() {
+        expect plain_after_tax(pay, higher) < higher + rounding(pay)
+      }
     }
   }
 }
@@ -414,5 +508,38 @@ test "over a year, no cap is passed, and all that was charged is withheld or sti
     charged = 26 * plain_amount(deduction.amount, 0, 0)
     expect deduction.withheld_to_date + deduction.arrears
       == min(charged, deduction.annual_cap else charged)
+  }
+}
+
+test "over a year, no limit's annual cap is passed, and nothing is dropped until it's reached" (
+  seed: u32,
+) {
+  var rng = random.new(seed), pay = random_limited(edit rng, 400_000)
+  for edit limit in pay.limits {
+    limit = Limit { ..limit, annual_cap: Cents(rng.below(4_000_000)), withheld_to_date: 0 }
+  }
+
+  for edit deduction in pay.deductions {
+    amount = Amount.fixed(rng.below(100_000))
+    deduction = Deduction { ..deduction, amount, annual_cap: none, withheld_to_date: 0, arrears: 0 }
+  }
+
+  for _ in 0..26 {
+    pay.regular = sometimes(edit rng, 400_000)
+    statement = calculate(pay)
+    for at, total in statement.limit_totals { pay.limits[at].withheld_to_date += total }
+    for i, line in statement.deductions {
+      pay.deductions[i].withheld_to_date += line.withheld
+      pay.deductions[i].arrears = line.shortfall
+    }
+  }
+
+  for at, limit in pay.limits {
+    cap = limit.annual_cap else panic("each was given one")
+    held = held_by(pay, at).map(i => pay.deductions[i])
+    paid = held.sum(deduction => Int(deduction.withheld_to_date))
+    charged = held.sum(deduction => 26 * plain_amount(deduction.amount, 0, 0))
+    expect paid == limit.withheld_to_date and paid <= cap
+    expect min(charged, cap) <= paid + held.sum(deduction => Int(deduction.arrears)) <= charged
   }
 }
