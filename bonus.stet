@@ -2,8 +2,10 @@
 
 part proofs/finding
 
+import ./limit
 import ./money { Cents, max_cents }
 import ./paycheck { Paycheck, Statement }
+import ./priority { Line }
 import ./rules
 import ./search
 
@@ -39,9 +41,9 @@ pub fn find(pay: Paycheck, promise: Promise, promised: Cents) -> Bonus? {
     :take_home => promised
   }
 
-  limit = max_cents - pay.gross()
-  answer = search.close_gap(limit, guess => {
-    prove guess <= limit
+  most = max_cents - pay.gross()
+  answer = search.close_gap(most, guess => {
+    prove guess <= most
     gap(pay, promise, target, guess)
   })
 
@@ -54,7 +56,7 @@ pub fn find(pay: Paycheck, promise: Promise, promised: Cents) -> Bonus? {
     prove not search.passes_over(answer, modest, rules.reach(pay, promised, modest))
   }
 
-  amount = try (at_peak(pay, promise, target, answer else limit) else answer)
+  amount = try (at_peak(pay, promise, target, answer else most) else answer)
   statement = with_bonus(pay, amount).settle()
   Bonus { amount, excess: promise.measure(statement) - target, statement }
 }
@@ -62,6 +64,15 @@ pub fn find(pay: Paycheck, promise: Promise, promised: Cents) -> Bonus? {
 // Looks for a bonus below `end` that meets the target on the way up to a peak in pay.
 fn at_peak(pay: Paycheck, promise: Promise, target: Size, end: Cents) -> Cents? {
   require pay.gross() + end <= max_cents
+
+  // A limit can make pay peak whatever the rates are, as it does where pay passes a floor.
+  if limits_matter(pay, promise) {
+    return search.close_on_stretch(
+      end,
+      guess => stretches(with_bonus(pay, guess)),
+      guess => gap(pay, promise, target, guess),
+    )
+  }
 
   if not pay.can_peak() { return none }
 
@@ -75,14 +86,34 @@ fn at_peak(pay: Paycheck, promise: Promise, target: Size, end: Cents) -> Cents? 
   // It can also peak where a pre-tax deduction moves on from regular pay to the bonus.
   search.close_at_bend(
     found else end,
-    guess => taken_from_bonus(with_bonus(pay, guess)),
+    guess => taken_from_bonus(pay, with_bonus(pay, guess).settle().deductions),
     guess => gap(pay, promise, target, guess),
   ) else found
 }
 
+// Whether a limit can change what a bonus does toward this promise.
+fn limits_matter(pay: Paycheck, promise: Promise) -> Bool {
+  has_pre_tax = pay.deductions.any(deduction => not deduction.before_taxes.is_empty())
+  pay.deductions.any(deduction => deduction.held_by is not none)
+    and (promise is :take_home or has_pre_tax)
+}
+
+// Returns numbers that change wherever a tax, a cut, protected pay or a lack of money changes how
+// the next cent of a bonus is divided.
+fn stretches(pay: Paycheck) -> List<Size> {
+  statement = pay.settle()
+  lines = statement.taxes + statement.deductions
+  pay.tax_stretches(statement.taxable_wages)
+    + taken_from_bonus(pay, statement.deductions)
+    + limit.stretches(pay.limits, pay.deductions, statement.gross, statement.disposable)
+    + [min(statement.protected_pay - pay.protection.minimum, 1)]
+    + lines.map(line => priority.stretch(line.due, line.withheld))
+}
+
 // Returns 1 for each deduction that counts partly against the bonus, and 0 for the others.
-fn taken_from_bonus(pay: Paycheck) -> List<Size> {
-  lines = pay.settle().deductions
+fn taken_from_bonus(pay: Paycheck, lines: [Line]) -> List<Size> {
+  require lines.size == pay.deductions.size
+
   List<Size>.filled_by(pay.deductions.size, i => {
     min(lines[i].withheld - pay.deductions[i].regular_part(lines[i].withheld, pay.regular), 1)
   })

@@ -1,7 +1,8 @@
 import ./deduction { Deduction }
+import ./limit { Limit }
 import ./netpay { calculate, find_bonus }
 import ./paycheck { Protection }
-import ./samples { fixed, flat_tax, withheld }
+import ./samples { creditors, debt, fixed, flat_tax, limited, withheld }
 import ./tax { Bracket, Tax }
 
 fn found(pay: Paycheck, promise: Promise, promised: Cents) -> Bonus {
@@ -162,4 +163,32 @@ test "a pre-tax deduction that saves 99% magnifies each cent of a bonus a hundre
 
   bonus = found(pay, :more_after_tax, 250_01)
   expect (bonus.amount, bonus.excess) == (2_51, 99)
+}
+
+// As the bonus grows, take-home pay rises from $280 to $380.62, falls to $362.50, and rises again.
+fn near_a_floor() -> Paycheck {
+  limited(400_00, [creditors], [debt(0), Deduction { priority: 3, amount: :of_gross(100_000) }])
+}
+
+test "a bonus before the dip at a floor is chosen over one after it" {
+  (promised, amount) = each((378_00, 140_00), (380_00, 142_86), (400_00, 399_99))
+  bonus = found(near_a_floor(), :take_home, promised)
+  expect (bonus.amount, bonus.excess) == (amount, 0)
+}
+
+test "so it is where protected pay hides all but the last cent of the peak" {
+  pay = Paycheck { ..near_a_floor(), protection: Protection { minimum: 380_61 } }
+  bonus = found(pay, :take_home, 380_62)
+  expect bonus.excess == 0
+  for amount in 0..bonus.amount { expect calculate(with_bonus(pay, amount)).take_home < 380_62 }
+}
+
+test "a bonus after tax makes up for the pre-tax deduction that a limit holds back" {
+  plan = Deduction { amount: :of_gross(500_000), before_taxes: [0], held_by: 0 }
+  pay = limited(1_000_00, [Limit { paycheck_cap: :fixed(600_00) }], [plan])
+
+  // The first $200 of it leaves $180, and the rest leaves 80%.
+  bonus = found(pay, :more_after_tax, 260_00)
+  expect (bonus.amount, bonus.excess) == (300_00, 0)
+  expect bonus.statement.limit_totals == [600_00]
 }

@@ -60,9 +60,14 @@ pub fn Deduction.demand(self, gross: Cents, disposable: Cents) -> Demand {
   @demand_for(this_year, @within_paycheck_cap(this_year, gross, disposable))
 }
 
-// Returns as much of the arrears and the new charge as the annual cap allows.
+// Returns the arrears plus the new charge.
+pub fn Deduction.asked(self, gross: Cents, disposable: Cents) -> Size {
+  @arrears + @amount.cents(gross, disposable)
+}
+
+// Returns as much of that as the annual cap allows.
 pub fn Deduction.within_annual_cap(self, gross: Cents, disposable: Cents) -> Size {
-  asked = @arrears + @amount.cents(gross, disposable)
+  asked = @asked(gross, disposable)
   cap = @annual_cap else return asked
   min(asked, max(cap - @withheld_to_date, 0))
 }

@@ -115,6 +115,30 @@ fn share_room(room: Cents?, deductions: [Deduction], held: [Size], edit amounts:
   for k, i in held { amounts[i] = lines[k].withheld }
 }
 
+// What's due follows the pay at one rate until a cut starts or stops, or takes everything, or a cap
+// takes over from a floor. This returns numbers that change at each of those places.
+pub fn stretches(
+  limits: [Limit],
+  deductions: [Deduction],
+  gross: Cents,
+  disposable: Cents,
+) -> List<Size> {
+  cuts = cut(limits, deductions, gross, disposable)
+  var counts = limits.map(limit => Size(if limit.is_at_cap(gross, disposable) { 1 } else { 0 }))
+  for i, deduction in deductions {
+    counts.push(priority.stretch(deduction.asked(gross, disposable), cuts.own_annual[i]))
+    counts.push(priority.stretch(cuts.own_annual[i], cuts.shared_annual[i]))
+    counts.push(priority.stretch(cuts.shared_annual[i], cuts.own_paycheck[i]))
+    counts.push(priority.stretch(cuts.own_paycheck[i], cuts.due[i]))
+  }
+
+  counts
+}
+
+fn Limit.is_at_cap(self, gross: Cents, disposable: Cents) -> Bool {
+  @paycheck_cap is some(cap) and @allowance(gross, disposable) == cap.cents(gross, disposable)
+}
+
 // Returns, for each of the first `count` limits, what the deductions that it holds withheld.
 pub fn totals(count: Size, deductions: [Deduction], lines: [Line]) -> List<Cents> {
   var sums = List<Cents>.filled(count, 0)

@@ -454,6 +454,39 @@ test "where taxes make the pay peak, a bonus at the peak isn't passed over" (see
   }
 }
 
+// A paycheck with debts, whose bonuses pass its limits' floors.
+fn below_its_floors(edit rng: random.Rng) -> Paycheck {
+  var pay = random_limited(edit rng, 400_000)
+  (pay.regular, pay.bonus, pay.protection) = (rng.below(200_000), 0, Protection {})
+  for edit deduction in pay.deductions { deduction.arrears = sometimes(edit rng, 400_000) }
+  for edit limit in pay.limits {
+    if rng.below(2) == 0 { limit.floor = Cents(rng.below(800_000)) }
+  }
+
+  pay
+}
+
+test "where limits make the take-home pay peak, a bonus at the peak isn't passed over" (seed: u32) {
+  var rng = random.new(seed), tried = 0
+  while tried == 0 {
+    pay = below_its_floors(edit rng)
+    tried += try_peaks(edit rng, pay, :take_home)
+  }
+}
+
+test "with limits, no smaller bonus beats either promise by more than rounding" (seed: u32) {
+  var rng = random.new(seed)
+  pay = random_limited(edit rng, 400)
+  for promise in Promise.all {
+    deliveries = List.filled_by(800, amount => plain_delivery(pay, promise, amount))
+    for _ in 0..10 {
+      promised = max(deliveries[rng.below(deliveries.size)] - rounding(pay), 0)
+      bonus = find_bonus(pay, promise, promised) else panic("one of those bonuses would do")
+      expect deliveries.first_items(bonus.amount).all(left => left < promised + rounding(pay))
+    }
+  }
+}
+
 test "nothing falls short if the paycheck would cover it all when worked straight through" (
   seed: u32,
 ) {

@@ -146,6 +146,76 @@ pub fn close_at_bend(
   none
 }
 
+// How often a count may go down before `close_on_stretch` takes its changes for rounding. Two
+// shares that are equal but for rounding can change places at every cent.
+const most_falls = 16
+
+// How far on either side of a bend rounding is taken to matter.
+const near_bend = 64
+
+// As `close_at_bend`, for a gap whose bends may lie close together and undo each other. This takes
+// them in order, so the counts that `stretches` returns must never all come back to earlier values.
+pub fn close_on_stretch(
+  end: Cents,
+  stretches: pure fn(Cents) -> List<Size>,
+  gap: pure fn(Cents) -> Int,
+) -> Cents? {
+  claim if result is some(found) {
+    found < end and gap(found) <= 0 and (found == 0 or gap(found - 1) > 0)
+  }
+
+  var low = 0, at_low = stretches(0), falls = List.filled(at_low.size, 0)
+  while low < end {
+    invariant 0 <= low <= end
+    decreases end - low
+
+    bend = bisect(low, end, n => has_moved(at_low, stretches(n), falls))
+    if (closed_between(low, bend, gap) else closed_near(bend, end, gap)) is some(closed) {
+      return walk_back(-1, closed, gap)
+    }
+
+    at_bend = stretches(bend)
+    for i, count in at_bend {
+      if count < at_low[i] { falls[i] = min(falls[i] + 1, most_falls) }
+    }
+
+    (low, at_low) = (bend, at_bend)
+  }
+
+  none
+}
+
+fn has_moved(before: [Size], after: [Size], falls: [Int]) -> Bool {
+  for i, count in after {
+    if count != before[i] and falls[i] < most_falls { return true }
+  }
+
+  false
+}
+
+// Returns a number from `low` up to `high` that leaves no gap, if it meets one on the way downhill.
+// Shares in proportion can curve the gap, so its lowest point needn't be at a bend.
+fn closed_between(low: Cents, high: Cents, gap: pure fn(Cents) -> Int) -> Cents? {
+  require low < high
+  claim if result is some(closed) { closed < high and gap(closed) <= 0 }
+
+  middle = (low + high) / 2
+  if gap(middle) <= 0 { middle } else { closed_in_dip(low - 1, middle, high, gap) }
+}
+
+// Returns the first number that's near a bend, and below `end`, that leaves no gap.
+fn closed_near(bend: Cents, end: Cents, gap: pure fn(Cents) -> Int) -> Cents? {
+  require bend <= end
+  claim if result is some(closed) { closed < end and gap(closed) <= 0 }
+
+  if gap(bend) > near_bend { return none }
+  for n in max(bend - near_bend, 0)..min(bend + near_bend, end) {
+    if gap(n) <= 0 { return n }
+  }
+
+  none
+}
+
 // Returns a number above `too_low` and up to `closed` at which the gap closes.
 fn walk_back(too_low: Int, closed: Cents, gap: pure fn(Cents) -> Int) -> Cents {
   require -1 <= too_low < closed
@@ -157,8 +227,8 @@ fn walk_back(too_low: Int, closed: Cents, gap: pure fn(Cents) -> Int) -> Cents {
   bisect(too_low, closed - 1, n => gap(n) <= 0)
 }
 
-// Given that the gap is smaller at `middle` than at `low` and `high`, follows it downhill, and
-// returns a number between those two that leaves none, if it meets one.
+// Follows the gap downhill from `middle`, and returns another number between `low` and `high` that
+// leaves none, if it meets one.
 fn closed_in_dip(low: Int, middle: Cents, high: Cents, gap: pure fn(Cents) -> Int) -> Cents? {
   require -1 <= low < middle < high
   claim if result is some(closed) { low < closed < high and gap(closed) <= 0 }

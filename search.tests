@@ -61,3 +61,35 @@ test "a bend is found though its count changes back, whether it's on the way up 
 test "a dip that never closes is passed by" {
   expect close_gap(1_000_000, n => min(1 + (n - 5_000).abs() / 100, 900_000 - n)) == 900_000
 }
+
+test "a notch is found between bends that lie close together, though a count changes back" (
+  at: u32,
+) {
+  notch = Int(at) + 1_000
+  found = close_on_stretch(
+    10_000_000_000,
+    n => [passed(n, [notch, notch + 500]) % 2, passed(n, [notch + 250])],
+    n => min((n - notch).abs() - 5, 1),
+  )
+
+  expect found == notch - 5
+}
+
+test "a gap that's lowest between two bends is closed there" {
+  expect close_on_stretch(1_000_000, _ => [0], n => (n - 300_000).abs() - 5) == 299_995
+}
+
+test "a gap that only a wobble beside a bend closes is closed there" {
+  expect close_on_stretch(1_000_000, n => [passed(n, [500])], n => min((n - 490).abs(), 1)) == 490
+}
+
+test "counts that change at every cent don't hide a bend, or hold up the search" {
+  bend = 900_000_000_000
+  found = close_on_stretch(
+    1_000_000_000_000,
+    n => [n % 2, n / 2 % 2, n / 4 % 2, n / 8 % 2, passed(n, [bend])],
+    n => min((n - bend).abs(), 1),
+  )
+
+  expect found == bend
+}
