@@ -10,6 +10,8 @@ static netpay_Bracket brackets[BRACKETS];
 static netpay_Tax taxes[TAXES];
 static int64_t tax_positions[TAXES];
 static netpay_Deduction deductions[DEDUCTIONS];
+static netpay_Limit limits[DEDUCTIONS];
+static int64_t limit_positions[DEDUCTIONS];
 
 // Builds a paycheck whose deductions come to about `wanted`. Half of them are pre-tax.
 static netpay_Paycheck paycheck_of(size_t tax_count, size_t bracket_count, size_t deduction_count, int64_t wanted) {
@@ -30,12 +32,32 @@ static netpay_Paycheck paycheck_of(size_t tax_count, size_t bracket_count, size_
                            .protection = {.minimum = 43500}};
 }
 
+// Divides the deductions among some limits, and counts each toward the limit that holds the next few.
+// The limits are listed in the opposite order, and have a cent too little annual room.
+static void add_limits(netpay_Paycheck *pay, size_t limit_count) {
+  size_t each = pay->deductions.size / limit_count;
+  for (size_t at = 0; at < limit_count; at++) {
+    limits[at] = (netpay_Limit){.paycheck_cap = {true, {.kind = netpay_Amount_of_disposable, .of_disposable = 250000}},
+                                .floor = {true, 43500 + at}, .annual_cap = {true, -1}};
+    limit_positions[at] = at;
+  }
+  for (size_t i = 0; i < pay->deductions.size; i++) {
+    size_t at = limit_count - 1 - i / each;
+    deductions[i].priority = i / each;
+    deductions[i].held_by = (netpay_IntOrNone){true, at};
+    if (at > 0) deductions[i].counted_toward = (netpay_IntList){.data = &limit_positions[at - 1], .size = 1};
+    limits[at].annual_cap.value += deductions[i].amount.fixed;
+  }
+  pay->limits = (netpay_LimitList){.data = limits, .size = limit_count};
+}
+
 static void check_paycheck(const netpay_Paycheck *pay) {
   netpay_Statement statement = netpay_calculate(pay);
   int64_t total = statement.take_home;
   for (size_t i = 0; i < statement.taxes.size; i++) total += statement.taxes.data[i].withheld;
   for (size_t i = 0; i < statement.deductions.size; i++) total += statement.deductions.data[i].withheld;
   assert(total == pay->regular);
+  for (size_t at = 0; at < pay->limits.size; at++) assert(statement.limit_totals.data[at] <= statement.disposable / 4);
   assert(statement.take_home >= pay->protection.minimum);
   netpay_drop_Statement(&statement);
 }
@@ -72,4 +94,30 @@ int main(void) {
   pay = paycheck_of(TAXES, BRACKETS, 100, netpay_max_cents / 4);
   check_bonus(&pay, 43501);
   report("A bonus that has to clear 100 huge deductions to leave one more cent");
+
+  pay = paycheck_of(5, 7, 8, 100000);
+  add_limits(&pay, 2);
+  for (int i = 0; i < 100000; i++) {
+    pay.regular = 80000 + 4 * i;
+    check_paycheck(&pay);
+  }
+  report("100,000 paychecks with two limits");
+
+  pay.regular = 50000;
+  for (int i = 0; i < 100; i++) check_bonus(&pay, 50000 + 1000 * i);
+  report("100 bonuses that pass their floors");
+
+  size_t limit_counts[] = {2, DEDUCTIONS};
+  for (size_t i = 0; i < 2; i++) {
+    pay = paycheck_of(TAXES, BRACKETS, DEDUCTIONS, netpay_max_cents / 2);
+    add_limits(&pay, limit_counts[i]);
+    pay.regular = netpay_max_cents;
+    check_paycheck(&pay);
+  }
+  report("The largest pay, with 100,000 deductions under two limits, and then under one each");
+
+  pay = paycheck_of(5, 7, 100, 10000000);
+  add_limits(&pay, 50);
+  check_bonus(&pay, 10000000);
+  report("A bonus that has to clear 100 deductions under 50 limits");
 }
