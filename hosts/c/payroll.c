@@ -37,20 +37,36 @@ static netpay_Tax taxes[] = {
 static int64_t every_tax[] = {INCOME_TAX, BONUS_TAX, SOCIAL_SECURITY};
 static int64_t income_taxes[] = {INCOME_TAX, BONUS_TAX};
 
-enum { SUPPORT, HEALTH, DENTAL, RETIREMENT };
-static const char *const deduction_names[] = {"Child support", "Health plan", "Dental plan", "Retirement"};
+// Support orders share half of the pay after tax. Creditors get a quarter of it less the support,
+// and nothing from the first 435.00.
+enum { ORDERS, CREDITORS };
+static netpay_Limit limits[] = {
+  [ORDERS] = {.paycheck_cap = {.is_some = true,
+                               .value = {.kind = netpay_Amount_of_disposable, .of_disposable = BASIS_POINTS(5000)}}},
+  [CREDITORS] = {.paycheck_cap = {.is_some = true,
+                                  .value = {.kind = netpay_Amount_of_disposable, .of_disposable = BASIS_POINTS(2500)}},
+                 .floor = {.is_some = true, .value = DOLLARS(435)}},
+};
+static int64_t toward_creditors[] = {CREDITORS};
+
+enum { SUPPORT, HEALTH, DENTAL, DEBT, RETIREMENT };
+static const char *const deduction_names[] = {"Child support", "Health plan", "Dental plan", "Creditor", "Retirement"};
 static netpay_Deduction deductions[] = {
   [SUPPORT] = {.priority = 1,
                .amount = {.kind = netpay_Amount_fixed, .fixed = DOLLARS(300)},
-               .paycheck_cap = {.is_some = true,
-                                .value = {.kind = netpay_Amount_of_disposable, .of_disposable = BASIS_POINTS(5000)}}},
+               .held_by = {.is_some = true, .value = ORDERS},
+               .counted_toward = LIST(toward_creditors)},
   [HEALTH] = {.priority = 2,
               .amount = {.kind = netpay_Amount_fixed, .fixed = DOLLARS(120)},
               .before_taxes = LIST(every_tax)},
   [DENTAL] = {.priority = 2,
               .amount = {.kind = netpay_Amount_fixed, .fixed = DOLLARS(30)},
               .before_taxes = LIST(every_tax)},
-  [RETIREMENT] = {.priority = 3,
+  [DEBT] = {.priority = 3,
+            .amount = {.kind = netpay_Amount_fixed, .fixed = 0},
+            .arrears = DOLLARS(5000),
+            .held_by = {.is_some = true, .value = CREDITORS}},
+  [RETIREMENT] = {.priority = 4,
                   .amount = {.kind = netpay_Amount_of_gross, .of_gross = BASIS_POINTS(500)},
                   .annual_cap = {.is_some = true, .value = DOLLARS(23000)},
                   .withheld_to_date = DOLLARS(22800),
@@ -59,7 +75,8 @@ static netpay_Deduction deductions[] = {
 
 static netpay_Paycheck paycheck_of(int64_t regular) {
   return (netpay_Paycheck){.regular = regular, .periods_per_year = 26, .taxes = LIST(taxes),
-                           .deductions = LIST(deductions), .protection = {.minimum = DOLLARS(435)}};
+                           .deductions = LIST(deductions), .protection = {.minimum = DOLLARS(435)},
+                           .limits = LIST(limits)};
 }
 
 static void print_row(const char *name, int64_t cents, int64_t shortfall) {
@@ -91,6 +108,9 @@ static void record(const netpay_Statement *statement) {
   for (size_t i = 0; i < statement->deductions.size; i++) {
     deductions[i].withheld_to_date += statement->deductions.data[i].withheld;
     deductions[i].arrears = statement->deductions.data[i].shortfall;
+  }
+  for (size_t i = 0; i < statement->limit_totals.size; i++) {
+    limits[i].withheld_to_date += statement->limit_totals.data[i];
   }
 }
 

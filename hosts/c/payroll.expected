@@ -5,8 +5,9 @@ A full paycheck
   Child support      300.00
   Health plan        120.00
   Dental plan         30.00
+  Creditor           220.30   4779.70 carried forward
   Retirement         120.00
-  Take-home pay     1511.21
+  Take-home pay     1290.91
 A short one
   Gross pay          900.00
   Income tax          24.85
@@ -14,6 +15,7 @@ A short one
   Child support      300.00
   Health plan         71.94   48.06 carried forward
   Dental plan         17.99   12.01 carried forward
+  Creditor             0.00   4779.70 carried forward
   Retirement           0.00   45.00 carried forward
   Take-home pay      435.00
 Catching up, and reaching the retirement cap
@@ -23,8 +25,9 @@ Catching up, and reaching the retirement cap
   Child support      300.00
   Health plan        168.06
   Dental plan         42.01
+  Creditor           221.83   4557.87 carried forward
   Retirement          80.00
-  Take-home pay     1497.27
+  Take-home pay     1275.44
 With a bonus that leaves 1000.00 after tax
   Gross pay         3792.76
   Income tax         193.69
@@ -33,5 +36,6 @@ With a bonus that leaves 1000.00 after tax
   Child support      300.00
   Health plan        120.00
   Dental plan         30.00
-  Take-home pay     2616.81
+  Creditor           466.70   4091.17 carried forward
+  Take-home pay     2150.11
   The bonus was     1392.76
