@@ -30,6 +30,17 @@ pub data Bonus {
 
 pub fn find(pay: Paycheck, promise: Promise, promised: Cents) -> Bonus? {
   claim never panics
+  claim if result is some(found) {
+    pay.gross() + found.amount <= max_cents
+      and found.statement == with_bonus(pay, found.amount).settle()
+      and rules.delivered(promise, pay.settle(), found.statement) == promised + found.excess
+  }
+
+  spec too_small = if result is some(found) { found.amount - 1 } else { max_cents - pay.gross() }
+  claim if too_small >= 0 {
+    rules.delivered(promise, pay.settle(), with_bonus(pay, too_small).settle()) < promised
+  }
+
   claim every modest: Cents {
     if rules.stays_kept(pay, promise, promised, modest) {
       result is some(found) and found.amount <= modest
@@ -64,6 +75,11 @@ pub fn find(pay: Paycheck, promise: Promise, promised: Cents) -> Bonus? {
 // Looks for a bonus below `end` that meets the target on the way up to a peak in pay.
 fn at_peak(pay: Paycheck, promise: Promise, target: Size, end: Cents) -> Cents? {
   require pay.gross() + end <= max_cents
+  claim if result is some(found) {
+    found < end
+      and gap(pay, promise, target, found) <= 0
+      and (found == 0 or gap(pay, promise, target, found - 1) > 0)
+  }
 
   // A limit can make pay peak whatever the rates are, as it does where pay passes a floor.
   if limits_matter(pay, promise) {
@@ -101,6 +117,9 @@ fn limits_matter(pay: Paycheck, promise: Promise) -> Bool {
 // Returns numbers that change wherever a tax, a cut, protected pay or a lack of money changes how
 // the next cent of a bonus is divided.
 fn stretches(pay: Paycheck) -> List<Size> {
+  claim never panics
+  claim result.size == 2 * pay.taxes.size + 6 * pay.deductions.size + pay.limits.size + 1
+
   statement = pay.settle()
   lines = statement.taxes + statement.deductions
   pay.tax_stretches(statement.taxable_wages)

@@ -26,7 +26,7 @@ pub spec fn reach(pay: Paycheck, promised: Cents, bonus: Cents) -> Int {
 }
 
 // Whether this bonus would keep a promise with a cent to spare for each tax and deduction, even if
-// none were pre-tax, on a paycheck whose rates can't take over 100%.
+// none were pre-tax or held by a limit, on a paycheck whose rates can't take over 100%.
 pub spec fn is_ample(pay: Paycheck, promise: Promise, promised: Cents, bonus: Cents) -> Bool {
   opaque
   pay.regular + pay.bonus + bonus <= max_cents
@@ -92,11 +92,13 @@ spec fn disposable_rate(deduction: Deduction) -> Int {
   )
 }
 
-// With no pre-tax deduction, `is_ample` is about what a bonus really leaves.
+// With no pre-tax deduction, and none held, `is_ample` is about what a bonus really leaves.
 pub proof fn no_relief_is_left_out(pay: CompletePaycheck) {
   require has_no_pre_tax(pay)
   claim left_without_relief(pay, :more_after_tax) == after_tax(calculate(pay))
-  claim left_without_relief(pay, :take_home) == calculate(pay).take_home
+  claim if has_none_held(pay) {
+    left_without_relief(pay, :take_home) == calculate(pay).take_home
+  }
 
   takes_home_what_is_left(pay, calculate(pay))
 }

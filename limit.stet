@@ -1,8 +1,11 @@
 // Keeps groups of deductions within the limits that they share.
 
+part proofs/cutting
+
 import ./deduction { Amount, Deduction }
-import ./money { Cents }
+import ./money { Cents, max_cents }
 import ./priority { Demand, Line, share_out }
+import ./rules { amounts_at, counted_toward, held_by, is_room_shared, lowers_only_held }
 
 // A limit on what several deductions take between them. A part that's left out limits nothing.
 pub data Limit {
@@ -44,22 +47,42 @@ data Group {
   first_priority: Int = 1 << 32,
 }
 
-// Returns a group for each of the first `count` limits.
-fn group(deductions: [Deduction], count: Size) -> List<Group> {
-  claim result.size == count
-  claim every each in result {
-    every i in each.held { i < deductions.size }
-  }
+// Returns each limit's group. The exports refuse a position that has no limit.
+fn group(limits: [Limit], deductions: [Deduction]) -> List<Group> {
+  claim never panics
+  claim result.size == limits.size
+  claim every at, each in result { is_group(each, deductions, at) }
 
-  var groups = List.filled(count, Group {})
+  var groups = List.filled(limits.size, Group {})
   for i, deduction in deductions {
-    if deduction.held_by is some(at) and at < count {
+    invariant groups.size == limits.size
+    invariant every at, each in groups { is_group(each, deductions[..i], at) }
+
+    // No list can outgrow `deductions`, so a proof can count on this call to return.
+    invariant every each in groups { each.held.size <= i and each.counted.size <= i }
+
+    if deduction.held_by is some(at) and at < limits.size {
       groups[at].held.push(i)
       groups[at].first_priority = min(groups[at].first_priority, deduction.priority)
     }
 
-    for at in deduction.counted_toward {
-      if at < count and groups[at].counted.last() != i { groups[at].counted.push(i) }
+    for k, at in deduction.counted_toward {
+      invariant groups.size == limits.size
+      invariant every other, each in groups { has_held(each, deductions[..i + 1], other) }
+
+      // The same goes here.
+      invariant every each in groups {
+        each.held.size <= i + 1
+          and each.counted.size <= if each.counted.last() == i { i + 1 } else { i }
+      }
+
+      invariant every other, each in groups {
+        earlier = counted_toward(deductions[..i], other)
+        each.counted
+          == if deduction.counted_toward[..k].has(other) { earlier + [i] } else { earlier }
+      }
+
+      if at < limits.size and groups[at].counted.last() != i { groups[at].counted.push(i) }
     }
   }
 
@@ -68,7 +91,10 @@ fn group(deductions: [Deduction], count: Size) -> List<Group> {
 
 // Whether each counted deduction has a smaller priority number than all those that its limit holds.
 pub fn counted_come_first(limits: [Limit], deductions: [Deduction]) -> Bool {
-  group(deductions, limits.size)
+  claim never panics
+  claim result == rules.has_counted_first(limits, deductions)
+
+  group(limits, deductions)
     .all(each => each.counted.all(i => deductions[i].priority < each.first_priority))
 }
 
@@ -81,38 +107,190 @@ pub data Cuts {
 }
 
 pub fn cut(limits: [Limit], deductions: [Deduction], gross: Cents, disposable: Cents) -> Cuts {
-  groups = group(deductions, limits.size)
-  own_annual = deductions.map(deduction => deduction.within_annual_cap(gross, disposable))
-  var shared_annual = copy own_annual
-  for at, limit in limits {
-    share_room(limit.annual_room(), deductions, groups[at].held, edit shared_annual)
+  claim never panics
+  claim rules.has_own_cuts(limits, deductions, gross, disposable, result)
+  claim if rules.has_counted_first(limits, deductions) {
+    rules.are_right_cuts(limits, deductions, gross, disposable, result)
   }
 
+  groups = group(limits, deductions)
+  own_annual = deductions.map(deduction => deduction.within_annual_cap(gross, disposable))
+  shared_annual = share_annual_rooms(limits, deductions, groups, own_annual)
   own_paycheck = List<Size>.filled_by(deductions.size, i => {
     deductions[i].within_paycheck_cap(shared_annual[i], gross, disposable)
   })
 
-  // In this order, a counted deduction has been cut by its own limit before another one counts it.
-  var due = copy own_paycheck, order = List<Size>.filled_by(limits.size, at => at)
-  order.sort_by_int(at => groups[at].first_priority)
-  for at in order {
-    room = limits[at].paycheck_room(gross, disposable, groups[at].counted.sum(i => i128(due[i])))
-    share_room(room, deductions, groups[at].held, edit due)
+  due = share_paycheck_rooms(limits, deductions, groups, own_paycheck, gross, disposable)
+  Cuts { own_annual, shared_annual, own_paycheck, due }
+}
+
+fn share_annual_rooms(
+  limits: [Limit],
+  deductions: [Deduction],
+  groups: [Group],
+  before: [Size],
+) -> List<Size> {
+  proved require groups.size == limits.size and before.size == deductions.size
+  proved require every at, each in groups { is_group(each, deductions, at) }
+  claim never panics
+  claim lowers_only_held(limits, deductions, before, result)
+  claim every at, limit in limits {
+    is_room_shared(rules.annual_room(limit), deductions, held_by(deductions, at), before, result)
   }
 
-  Cuts { own_annual, shared_annual, own_paycheck, due }
+  var amounts = copy before
+  for at, limit in limits {
+    invariant lowers_only_held(limits[..at], deductions, before, amounts)
+    invariant every done in 0..at {
+      is_room_shared(
+        rules.annual_room(limits[done]),
+        deductions,
+        held_by(deductions, done),
+        before,
+        amounts,
+      )
+    }
+
+    spec earlier = amounts
+    share_room(limit.annual_room(), deductions, groups[at].held, edit amounts)
+    prove rules.demands_at(held_by(deductions, at), deductions, earlier)
+      == rules.demands_at(held_by(deductions, at), deductions, before)
+    prove every done in 0..at {
+      amounts_at(held_by(deductions, done), earlier)
+        == amounts_at(held_by(deductions, done), amounts)
+    } by {
+      stays_shared(held_by(deductions, done), earlier, amounts)
+    }
+  }
+
+  amounts
+}
+
+fn share_paycheck_rooms(
+  limits: [Limit],
+  deductions: [Deduction],
+  groups: [Group],
+  before: [Size],
+  gross: Cents,
+  disposable: Cents,
+) -> List<Size> {
+  proved require groups.size == limits.size and before.size == deductions.size
+  proved require every at, each in groups { is_group(each, deductions, at) }
+  claim never panics
+  claim lowers_only_held(limits, deductions, before, result)
+  claim if rules.has_counted_first(limits, deductions) {
+    every at, limit in limits {
+      rules.shares_paycheck_room(limit, at, deductions, gross, disposable, before, result)
+    }
+  }
+
+  // In this order, a counted deduction has been cut by its own limit before another one counts it.
+  order = in_priority_order(groups)
+  var due = copy before
+  for k, at in order {
+    invariant lowers_only_held(limits, deductions, before, due)
+    invariant every later in k..order.size {
+      every i in held_by(deductions, order[later]) { due[i] == before[i] }
+    }
+
+    invariant if rules.has_counted_first(limits, deductions) {
+      every done in 0..k {
+        rules.shares_paycheck_room(
+          limits[order[done]],
+          order[done],
+          deductions,
+          gross,
+          disposable,
+          before,
+          due,
+        )
+      }
+    }
+
+    spec earlier = due
+    room = limits[at].paycheck_room(gross, disposable, groups[at].counted.sum(i => i128(due[i])))
+    prove room == rules.paycheck_room(
+      limits[at],
+      gross,
+      disposable,
+      amounts_at(counted_toward(deductions, at), due).sum(),
+    )
+    share_room(room, deductions, groups[at].held, edit due)
+    prove rules.demands_at(held_by(deductions, at), deductions, earlier)
+      == rules.demands_at(held_by(deductions, at), deductions, before)
+    prove every done in 0..k {
+      amounts_at(held_by(deductions, order[done]), earlier)
+        == amounts_at(held_by(deductions, order[done]), due)
+    } by {
+      stays_shared(held_by(deductions, order[done]), earlier, due)
+    }
+
+    prove if rules.has_counted_first(limits, deductions) {
+      every done in 0..=k {
+        amounts_at(counted_toward(deductions, order[done]), earlier)
+          == amounts_at(counted_toward(deductions, order[done]), due)
+      }
+    } by {
+      prove every done in 0..=k {
+        amounts_at(counted_toward(deductions, order[done]), earlier)
+          == amounts_at(counted_toward(deductions, order[done]), due)
+      } by {
+        counted_are_final(limits, deductions, order[done], at, earlier, due)
+      }
+    }
+  }
+
+  due
+}
+
+// Returns the limits' positions, by the smallest priority number that each holds.
+fn in_priority_order(groups: [Group]) -> List<Size> {
+  claim never panics
+  claim result.size == groups.size and every at in result { at < groups.size }
+  claim every at in 0..groups.size { result.has(at) }
+  claim every k in 0..result.size {
+    every j in 0..k {
+      result[j] != result[k]
+        and groups[result[j]].first_priority <= groups[result[k]].first_priority
+    }
+  }
+
+  var order = List<Size>.filled_by(groups.size, at => at)
+  order.sort_by_int(at => groups[at].first_priority)
+  order
 }
 
 // Cuts the amounts at the positions in `held`, so that they fit in `room` between them.
 fn share_room(room: Cents?, deductions: [Deduction], held: [Size], edit amounts: List<Size>) {
-  available = room else return
-  lines = share_out(available, held.map(i => Demand {
-    priority: deductions[i].priority,
-    owed: amounts[i],
-    due: amounts[i],
-  }))
+  proved require amounts.size == deductions.size and every i in held { i < deductions.size }
+  proved require every k in 0..held.size {
+    every j in 0..k { held[j] < held[k] }
+  }
 
-  for k, i in held { amounts[i] = lines[k].withheld }
+  claim never panics
+  claim amounts.size == deductions.size
+  claim every i, amount in amounts {
+    amount <= (old amounts)[i] and (held.has(i) or amount == (old amounts)[i])
+  }
+
+  claim is_room_shared(room, deductions, held, old amounts, amounts)
+
+  available = room else return
+  demands =
+    held.map(i => Demand { priority: deductions[i].priority, owed: amounts[i], due: amounts[i] })
+  lines = share_out(available, demands)
+  prove demands == rules.demands_at(held, deductions, amounts)
+  for k, i in held {
+    invariant amounts.size == deductions.size
+    invariant every j in 0..k { amounts[held[j]] == lines[j].withheld }
+    invariant every other, amount in amounts {
+      amount <= (old amounts)[other] and (held.has(other) or amount == (old amounts)[other])
+    }
+
+    amounts[i] = lines[k].withheld
+  }
+
+  prove amounts_at(held, amounts) == lines.map(line => Int(line.withheld))
 }
 
 // What's due follows the pay at one rate until a cut starts or stops, or takes everything, or a cap
@@ -123,9 +301,14 @@ pub fn stretches(
   gross: Cents,
   disposable: Cents,
 ) -> List<Size> {
+  claim never panics
+  claim result.size == limits.size + 4 * deductions.size
+
   cuts = cut(limits, deductions, gross, disposable)
   var counts = limits.map(limit => Size(if limit.is_at_cap(gross, disposable) { 1 } else { 0 }))
   for i, deduction in deductions {
+    invariant counts.size == limits.size + 4 * i
+
     counts.push(priority.stretch(deduction.asked(gross, disposable), cuts.own_annual[i]))
     counts.push(priority.stretch(cuts.own_annual[i], cuts.shared_annual[i]))
     counts.push(priority.stretch(cuts.shared_annual[i], cuts.own_paycheck[i]))
@@ -139,11 +322,22 @@ fn Limit.is_at_cap(self, gross: Cents, disposable: Cents) -> Bool {
   @paycheck_cap is some(cap) and @allowance(gross, disposable) == cap.cents(gross, disposable)
 }
 
-// Returns, for each of the first `count` limits, what the deductions that it holds withheld.
-pub fn totals(count: Size, deductions: [Deduction], lines: [Line]) -> List<Cents> {
-  var sums = List<Cents>.filled(count, 0)
+// Returns, for each limit, what the deductions that it holds withheld.
+pub fn totals(limits: [Limit], deductions: [Deduction], lines: [Line]) -> List<Cents> {
+  proved require lines.size == deductions.size and lines.sum(line => line.withheld) <= max_cents
+  claim never panics
+  claim result.size == limits.size
+  claim every at, sum in result { sum == rules.withheld_at(held_by(deductions, at), lines) }
+
+  var sums = List<Cents>.filled(limits.size, 0)
   for i, deduction in deductions {
-    if deduction.held_by is some(at) and at < count { sums[at] += lines[i].withheld }
+    invariant sums.size == limits.size
+    invariant every sum in sums { sum <= lines[..i].sum(line => line.withheld) }
+    invariant every at, sum in sums {
+      sum == rules.withheld_at(held_by(deductions[..i], at), lines)
+    }
+
+    if deduction.held_by is some(at) and at < limits.size { sums[at] += lines[i].withheld }
   }
 
   sums

@@ -4,6 +4,7 @@
 must only panic explicitly
 
 import ./bonus { Bonus, Promise, with_bonus }
+import ./limit
 import ./money { Cents, max_cents }
 import ./paycheck { CompletePaycheck, Statement }
 import ./rules
@@ -19,6 +20,10 @@ export fn calculate(pay: CompletePaycheck) -> Statement {
   claim rules.keeps_priorities(result)
   claim rules.takes_all_it_may(pay, result)
   claim rules.carries_shortfalls(pay, result)
+  claim rules.keeps_limits(pay, result)
+  claim rules.leaves_what_limits_protect(pay, result)
+  claim rules.holds_back_only_what_it_must(pay, result)
+  claim rules.is_cut_in_order(pay, result)
   claim rules.taxes_the_right_wages(pay, result)
   claim rules.shelters_each_cent_once(pay, result)
   claim rules.is_no_worse_for_pre_tax(pay, result)
@@ -27,6 +32,10 @@ export fn calculate(pay: CompletePaycheck) -> Statement {
 
   statement = pay.settle()
   proof rules.right_wages_shelter_once(pay, statement)
+
+  spec cuts = limit.cut(pay.limits, pay.deductions, statement.gross, statement.disposable)
+  prove rules.follows_cuts(pay, statement, cuts)
+  proof rules.right_cuts_keep_limits(pay, statement, cuts)
 
   statement
 }
@@ -72,9 +81,9 @@ export fn find_bonus(pay: CompletePaycheck, promise: Promise, promised: Cents) -
     found.excess == 0
   }
 
-  // Only a pre-tax deduction can make it miss by more than rounding.
+  // Only a pre-tax deduction or a limit can make it miss by more than this much rounding.
   claim if result is some(found) and found.amount > 0 and rules.has_no_pre_tax(pay) {
-    found.excess <= pay.taxes.size * pay.deductions.size
+    if rules.has_none_held(pay) { found.excess <= pay.taxes.size * pay.deductions.size }
   }
 
   claim if result is none {

@@ -65,6 +65,7 @@ pub fn Paycheck.gross(self) -> Cents { @regular + @bonus }
 pub fn Paycheck.settle(self) -> Statement {
   claim never panics
   claim terminates
+  claim result.deductions.size == @deductions.size and result.taxes.size == @taxes.size
   claim result.gross == @gross() and result.total_tax <= result.gross
   claim rules.is_no_worse_for_pre_tax(self, result)
   claim rules.has_close_disposable(self, result)
@@ -85,7 +86,9 @@ pub fn Paycheck.settle(self) -> Statement {
   total_tax = total(taxes)
   prove total_tax == @taxes_with(set_aside)
   prove total_tax <= set_aside
-  proof if set_aside > 0 { a_cent_more_raises_tax_little(self, disposable) }
+  proof if set_aside > 0 and rules.has_none_held(self) {
+    a_cent_more_raises_tax_little(self, disposable)
+  }
 
   prove total(deductions) <= disposable
   Statement {
@@ -97,7 +100,7 @@ pub fn Paycheck.settle(self) -> Statement {
     protected_pay: @protection.cents(disposable),
     deductions,
     take_home: @gross() - total_tax - total(deductions),
-    limit_totals: limit.totals(@limits.size, @deductions, deductions),
+    limit_totals: limit.totals(@limits, @deductions, deductions),
   }
 }
 
@@ -186,15 +189,39 @@ fn Paycheck.available(self, disposable: Cents) -> Cents {
 }
 
 fn Paycheck.demands(self, disposable: Cents) -> List<Demand> {
+  claim never panics
+  claim result.size == @deductions.size
+  claim every i, demand in result { demand.priority == @deductions[i].priority }
+
+  spec all_cuts = limit.cut(@limits, @deductions, @gross(), disposable)
+  claim every i, demand in result {
+    demand.owed == max(all_cuts.shared_annual[i], @deductions[i].arrears)
+      and demand.due == all_cuts.due[i]
+  }
+
+  claim if rules.has_none_held(self) {
+    every i, demand in result { demand == @deductions[i].demand(@gross(), disposable) }
+  }
+
   if @limits.is_empty() {
     return @deductions.map(each => each.demand(@gross(), disposable))
   }
 
+  // With `filled_by`, the prover couldn't tell that this returns, which the bonus's claims need.
   cuts = limit.cut(@limits, @deductions, @gross(), disposable)
-  List.filled_by(
-    @deductions.size,
-    i => @deductions[i].demand_for(cuts.shared_annual[i], cuts.due[i]),
-  )
+  var demands = List<Demand>()
+  for i, deduction in @deductions {
+    invariant demands.size == i
+    invariant every k, demand in demands {
+      demand.priority == @deductions[k].priority
+        and demand.owed == max(cuts.shared_annual[k], @deductions[k].arrears)
+        and demand.due == cuts.due[k]
+    }
+
+    demands.push(deduction.demand_for(cuts.shared_annual[i], cuts.due[i]))
+  }
+
+  demands
 }
 
 fn Protection.cents(self, disposable: Cents) -> Cents {

@@ -62,7 +62,12 @@ pub spec fn is_shared_fairly(available: Int, demands: [Demand], lines: [Line]) -
     }
 }
 
-spec fn is_fair_share(available: Int, demands: [Demand], demand: Demand, withheld: Int) -> Bool {
+pub spec fn is_fair_share(
+  available: Int,
+  demands: [Demand],
+  demand: Demand,
+  withheld: Int,
+) -> Bool {
   left = available - due_ahead_of(demands, demand.priority)
   is_share_of(left, due_at(demands, demand.priority), demand.due, withheld)
 }

@@ -1,13 +1,14 @@
 // What has to be true of every statement. These are only used in claims, and never run.
 
-part bonus_rules, proofs/wages, proofs/raises
+part bonus_rules, limit_rules, proofs/wages, proofs/raises, proofs/limiting
 
 import ./bonus { Promise, with_bonus }
 import ./deduction { Amount, Deduction }
+import ./limit { Cuts, Limit }
 import ./money { Cents, max_cents, whole_rate }
 import ./netpay { calculate }
 import ./paycheck { CompletePaycheck, Paycheck, Statement }
-import ./priority { Line, is_in_priority_order, is_in_proportion, lost }
+import ./priority { Demand, Line, is_fair_share, is_in_priority_order, is_in_proportion, lost }
 import ./tax { Tax, charge_never_falls, charge_on, charge_rises_slowly, top_rate }
 
 pub spec fn total_withheld(lines: [Line]) -> Int { lines.sum(line => line.withheld) }
@@ -178,11 +179,18 @@ pub spec fn carries_shortfalls(pay: Paycheck, statement: Statement) -> Bool {
       accounts_for(statement.taxes[i], owed, owed)
     })
     and (every i, deduction in pay.deductions {
-      accounts_for(
-        statement.deductions[i],
-        owed_for(deduction, statement.gross, statement.disposable),
-        due_for(deduction, statement.gross, statement.disposable),
-      )
+      line = statement.deductions[i]
+      owed = owed_for(deduction, statement.gross, statement.disposable)
+      due = due_for(deduction, statement.gross, statement.disposable)
+
+      // limit_rules.stet says how far a limit lowers these.
+      if is_held(pay.limits, deduction) {
+        deduction.arrears <= line.owed <= owed
+          and line.due <= due
+          and accounts_for(line, line.owed, line.due)
+      } else {
+        accounts_for(line, owed, due)
+      }
     })
 }
 
@@ -234,9 +242,11 @@ pub spec fn is_no_worse_for_pre_tax(pay: Paycheck, statement: Statement) -> Bool
 }
 
 // Only rounding can set the disposable pay under the pay after tax. That can move up to 3 cents
-// from one deduction to another, and each tax can follow them.
+// from one deduction to another, and each tax can follow them. Limits can pass a cent on, and
+// multiply it, so that bound is only for paychecks on which they hold nothing.
 pub spec fn has_close_disposable(pay: Paycheck, statement: Statement) -> Bool {
-  0 <= after_tax(statement) - statement.disposable <= pay.taxes.size * (3 * pay.deductions.size)
+  low_by = after_tax(statement) - statement.disposable
+  low_by >= 0 and if has_none_held(pay) { low_by <= pay.taxes.size * (3 * pay.deductions.size) }
 }
 
 // All the tax that would be due if no deduction were pre-tax.

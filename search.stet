@@ -167,6 +167,7 @@ pub fn close_on_stretch(
   var low = 0, at_low = stretches(0), falls = List.filled(at_low.size, 0)
   while low < end {
     invariant 0 <= low <= end
+    invariant at_low.size == stretches(0).size and falls.size == at_low.size
     decreases end - low
 
     bend = bisect(low, end, n => has_moved(at_low, stretches(n), falls))
@@ -176,6 +177,8 @@ pub fn close_on_stretch(
 
     at_bend = stretches(bend)
     for i, count in at_bend {
+      invariant falls.size == at_low.size
+
       if count < at_low[i] { falls[i] = min(falls[i] + 1, most_falls) }
     }
 
@@ -186,6 +189,8 @@ pub fn close_on_stretch(
 }
 
 fn has_moved(before: [Size], after: [Size], falls: [Int]) -> Bool {
+  require before.size == after.size and falls.size == after.size
+
   for i, count in after {
     if count != before[i] and falls[i] < most_falls { return true }
   }

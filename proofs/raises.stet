@@ -34,6 +34,7 @@ spec fn is_raised(less: Paycheck, more: Paycheck) -> Bool {
     and less.taxes == more.taxes
     and less.deductions == more.deductions
     and less.protection == more.protection
+    and less.limits == more.limits
 }
 
 proof fn a_larger_bonus_leaves_as_much(
@@ -76,8 +77,10 @@ proof fn takes_home_what_is_left(pay: Paycheck, statement: Statement) {
   require balances(pay, statement),
     takes_all_it_may(pay, statement),
     carries_shortfalls(pay, statement)
-  claim statement.take_home
-    == left_from(pay, statement.disposable) + after_tax(statement) - statement.disposable
+
+  spec left = left_from(pay, statement.disposable) + after_tax(statement) - statement.disposable
+  claim statement.take_home >= left
+  claim if has_none_held(pay) { statement.take_home == left }
 }
 
 proof fn taxes_follow_top_rates(less: Paycheck, more: Paycheck, count: Int) {
@@ -194,8 +197,10 @@ proof fn a_raise_covers_the_shares(
 pub proof fn a_cent_more_leaves_little_more(less: CompletePaycheck, more: CompletePaycheck) {
   require is_raised(less, more), more.bonus == less.bonus + 1, has_no_pre_tax(less)
   claim after_tax(calculate(more)) <= after_tax(calculate(less)) + 1
-  claim calculate(more).take_home
-    <= calculate(less).take_home + 1 + less.taxes.size * less.deductions.size
+  claim if has_none_held(less) {
+    calculate(more).take_home
+      <= calculate(less).take_home + 1 + less.taxes.size * less.deductions.size
+  }
 
   before = calculate(less)
   after = calculate(more)

@@ -3,7 +3,7 @@
 part of paycheck
 
 proof fn a_cent_more_raises_tax_little(pay: Paycheck, disposable: Cents) {
-  require disposable < max_cents
+  require disposable < max_cents, rules.has_none_held(pay)
   claim tax_due_after(pay, pay.withhold_deductions(disposable + 1))
     <= tax_due_after(pay, pay.withhold_deductions(disposable))
       + pay.taxes.size * (3 * pay.deductions.size)
@@ -17,6 +17,7 @@ proof fn a_cent_more_raises_tax_little(pay: Paycheck, disposable: Cents) {
       <= 1
   }
 
+  prove priority.are_a_cent_apart(pay.demands(disposable), pay.demands(disposable + 1))
   priority.a_cent_more_loses_little(
     pay.available(disposable),
     pay.demands(disposable),
