@@ -255,9 +255,10 @@ fn in_priority_order(groups: [Group]) -> List<Size> {
     }
   }
 
-  var order = List<Size>.filled_by(groups.size, at => at)
-  order.sort_by_int(at => groups[at].first_priority)
-  order
+  // Sorting by a key would make every proof rest on one of std's assumed claims.
+  var keyed = List<(Int, Size)>.filled_by(groups.size, at => (groups[at].first_priority, at))
+  keyed.sort()
+  keyed.map(((_, at)) => at)
 }
 
 // Cuts the amounts at the positions in `held`, so that they fit in `room` between them.
