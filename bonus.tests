@@ -2,7 +2,7 @@ import ./deduction { Deduction }
 import ./limit { Limit }
 import ./netpay { calculate, find_bonus }
 import ./paycheck { Protection }
-import ./samples { creditors, debt, fixed, flat_tax, limited, withheld }
+import ./samples { counted, creditors, debt, fixed, flat_tax, limited, withheld }
 import ./tax { Bracket, Tax }
 
 fn found(pay: Paycheck, promise: Promise, promised: Cents) -> Bonus {
@@ -191,4 +191,18 @@ test "a bonus after tax makes up for the pre-tax deduction that a limit holds ba
   bonus = found(pay, :more_after_tax, 260_00)
   expect (bonus.amount, bonus.excess) == (300_00, 0)
   expect bonus.statement.limit_totals == [600_00]
+}
+
+test "a deduction that's counted toward several limits multiplies a cent of a bonus" {
+  // Each cent of the share takes a cent from each of four debts.
+  share = counted(Deduction { amount: :of_gross(10_000) }, [0, 1, 2, 3])
+  pay = Paycheck {
+    periods_per_year: 26,
+    deductions: [share, debt(0), debt(1), debt(2), debt(3)],
+    limits: List.filled(4, Limit { paycheck_cap: :fixed(100_00) }),
+  }
+
+  // With no taxes and no limits, the excess would be 0.
+  bonus = found(pay, :take_home, 630_50)
+  expect (bonus.amount, bonus.excess) == (1_000_50, 3)
 }

@@ -152,6 +152,29 @@ test "counted deductions may add up to more than 64 bits can hold" {
   expect calculate(limited(1_000_00, [half], huge + [debt(0)])).deductions[20_000].due == 0
 }
 
+test "a chain of limits can multiply a cent, and set the disposable pay well under the pay after tax" {
+  // Each pair of debts has a limit each, and is counted toward the next pair's. So from one cent
+  // more of disposable pay, the last pair moves by 512 cents each, and the first of them is
+  // pre-tax.
+  var limits = List.filled(2, Limit { floor: 7_000_00 }), deductions = List<Deduction>()
+  for level in 0..10 {
+    next = if level < 9 { [2 * level + 2, 2 * level + 3] } else { List<Size>() }
+    for at in [2 * level, 2 * level + 1] {
+      deductions.push(Deduction { ..counted(debt(at), next), priority: u32(level) })
+    }
+
+    if level < 9 {
+      limits += List.filled(2, Limit { paycheck_cap: :fixed(300_00) })
+    }
+  }
+
+  deductions[18].before_taxes = [0]
+
+  // Without limits, these could differ by at most 3 cents for each of the 20 deductions.
+  statement = calculate(limited(8_851_00, limits, deductions))
+  expect (statement.disposable, statement.gross - statement.total_tax) == (7_100_00, 7_100_80)
+}
+
 fn is_accepted(deductions: [Deduction]) -> Bool {
   CompletePaycheck.of(limited(1_500_00, [half, creditors], deductions)) is not none
 }
