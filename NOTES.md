@@ -5,6 +5,13 @@
   doesn't, as the ticket's case 5 has it. The room is shared before paycheck caps apply, so one
   deduction's new charge can be dropped while the limit's total stays under its annual cap. The rest
   of the room is left for what's carried forward.
+- **Must the least tax be found where limits let several disposable figures fit?** It can be missed,
+  if pre-tax deductions under several limits save over a cent of tax for each cent of disposable pay,
+  and shrink again at higher pay. Take pay of 10,000.00 taxed at 40%, and five limits with a floor of
+  4,000.00 and a cap of 3,500.00. Each holds a pre-tax debt, and 35% of disposable pay is counted toward
+  all five. The debts get nothing at 6,000.00, which fits, though a higher figure fits too. The nine
+  rules hold at either. Searching every limit's bends would make a paycheck's time grow with the
+  square of its size.
 
 ## Rules that must always hold
 1. My take-home pay plus everything withheld is my gross pay, to the cent, and none of it is negative.
@@ -37,7 +44,7 @@
   nothing until it's more than the regular pay.
 - Pre-tax deductions and taxes depend on each other, and rounding can leave no figure that fits both.
   The disposable pay is then set a cent or so low, and the employee keeps the difference.
-  Where several figures fit, the one with the least tax is taken.
+  Where several figures fit, the one with the least tax is taken, except as the question above says.
 - If the take-home pay stays level at the promise, the bonus is the one that first reaches it.
 - A bonus that can't meet a promise exactly goes over it, and `excess` says by how much.
 - "After tax" counts tax arrears that the bonus would pay off, so the bonus covers those too. It also

@@ -1,8 +1,9 @@
 # netpay
 Gross to net pay, as a library for a payroll program in C. You pass in earnings, year-to-date
-totals, your own tax tables and deductions. `netpay_calculate` returns each amount withheld, each
-shortfall to carry forward, and the take-home pay. `netpay_find_bonus` works backward from a promised
-sum. The library remembers nothing between calls, so threads can share one set of tables.
+totals, your own tax tables, deductions and any limits that they share. `netpay_calculate` returns
+each amount withheld, each shortfall to carry forward, and the take-home pay. `netpay_find_bonus`
+works backward from a promised sum. The library remembers nothing between calls, so threads can share
+one set of tables.
 
 ## Try it
 Save this as example.c. Money is in cents, and rates are in millionths, so 6.2% is 62000.
@@ -40,12 +41,13 @@ cc -iquote out example.c out/netpay_rt.c out/netpay_try.c out/libnetpay.a -pthre
 out/example
 ```
 [hosts/c/payroll.c](hosts/c/payroll.c) is a fuller caller, which builds the same way. It keeps records
-over four paychecks and finds a bonus, and [this is what it prints](hosts/c/payroll.expected).
+over four paychecks with support and a creditor, and finds a bonus.
+[This is what it prints](hosts/c/payroll.expected).
 out/netpay.h describes every field.
 
 **Use the `netpay_try_` forms.** They refuse bad input with a status other than `netpay_RETURNED`,
 where the plain forms abort. `netpay_stopped()` then quotes the rule, but doesn't say which field,
-tax or deduction broke it.
+tax, deduction or limit broke it.
 
 | Bad input | `netpay_stopped()` mentions |
 |-|-|
@@ -55,6 +57,8 @@ tax or deduction broke it.
 | Periods outside 1 to 366 | `valid Periods` |
 | Brackets out of order | `brackets` |
 | A `before_taxes` position that has no tax | `before_taxes`, or `valid Size` if it's negative |
+| A `held_by` or `counted_toward` position that has no limit | `limits.size`, or `valid Size` if it's negative |
+| A counted deduction that doesn't come before all that its limit holds | `counted_come_first` |
 | An unknown `kind`, `method`, `base` or promise | Only `at the boundary`, whichever it was |
 
 Leave your lists' `capacity` 0, and free each result with `netpay_drop_Statement` or
@@ -64,11 +68,12 @@ from that heap,** and the heap can't be used again.
 ## How a paycheck is worked out
 1. Taxes are taken first, on the wages that are left after the pre-tax deductions really withheld.
 2. Protected pay is set aside. It's the larger of a minimum and a share of the pay after tax.
-3. Deductions get the rest, smallest priority number first, each up to its caps. Where the money
-   runs out, equal priorities share in proportion to what they're due.
+3. Deductions get the rest, smallest priority number first, each up to its caps and its limit.
+   Where the money runs out, equal priorities share in proportion to what they're due.
 
-Afterward, add each `taxable_wages` to its tax's `wages_to_date` and each `withheld` to its
-deduction's `withheld_to_date`. Pass each `shortfall` as the next `arrears`, or 0 to let it lapse.
+Afterward, add each `taxable_wages` to its tax's `wages_to_date`, each `withheld` to its deduction's
+`withheld_to_date`, and each of the `limit_totals` to its limit's `withheld_to_date`. Pass each
+`shortfall` as the next `arrears`, or 0 to let it lapse.
 A total or a shortfall that grows past `netpay_max_cents` is refused when it's passed back.
 
 | For | Pass |
@@ -79,59 +84,100 @@ A total or a shortfall that grows past `netpay_max_cents` is refused when it's p
 | A pre-tax benefit | A deduction whose `before_taxes` lists the taxes that it lowers |
 | Support, limited to half of the pay after tax | A `fixed` amount, and a `paycheck_cap` that's `of_disposable` |
 | A debt that's garnished until it's paid | An amount of 0, the balance as `arrears`, and a `paycheck_cap` |
+| Several orders that share half of the pay after tax | A limit with that `paycheck_cap`, and each order `held_by` it |
+| A creditor who gets 25% less the support | A limit with that `paycheck_cap` which holds the debt, and the support `counted_toward` it |
+| Pay that's safe from a creditor, but not from support | A `floor` on the creditor's limit |
+| A 401(k) and a Roth plan with one annual cap | A limit with that `annual_cap`, which holds both |
+
+A deduction's arrears and new charge are cut by its own annual cap, its limit's annual room, its own
+paycheck cap and its limit's paycheck room, in that order. The first two drop a new charge, and the
+last two carry it forward. A counted deduction uses up paycheck room without being cut, and needs a
+smaller priority number than every deduction that the limit holds. NOTES.md defines the rooms.
 
 `netpay_find_bonus` takes one of two promises. With `more_after_tax`, the bonus raises the pay after
 tax by the promised sum, though deductions may then take any or all of that. With `take_home`, the
 whole paycheck takes home that sum, after deductions too.
 **Look at `excess` before you pay.** Unless no bonus was needed, it's usually 0 or a few cents. But if
 a pre-tax deduction lowers taxes whose rates add up to near 100% or more, it can be any amount.
+Limits can raise it too, as [Rounding with limits](#rounding-with-limits) says.
 
 ## What's proved
-For every valid paycheck (rules.stet has the exact words):
+For every valid paycheck, with limits or without (rules.stet and limit_rules.stet have the exact words):
 - Both calls finish, and never panic. They can still run out of memory.
 - Take-home pay plus everything withheld is the gross pay, and no amount is negative.
 - No deduction passes its annual cap or its paycheck cap, or cuts into protected pay.
 - No deduction is taken until every tax is paid, and no lower priority until the higher ones have all
   that they're due. Equal priorities get the same fraction of that, each to within a cent.
 - The arrears and the new charge are withheld or carried forward, to the cent, except that a new
-  charge is dropped where it would pass the annual cap.
+  charge is dropped where it would pass an annual cap, the deduction's own or its limit's.
+- What each deduction is owed and due comes from the four cuts, in order. Held deductions share a room
+  by priority, and equal priorities in proportion, each to within a cent.
+- A limit's total is what its held deductions withheld, and is within its annual room and its paycheck
+  room. If they take anything, then they and the counted ones together keep to its paycheck cap, and
+  leave its floor out of the pay after tax.
+- A limit drops a charge only if what its deductions are owed fills its annual room. Short of that, it
+  lowers what they're due only if that fills its paycheck room, at the statement's disposable pay.
 - Each tax is what its table says for its wages. A tax on all pay has its wages lowered by exactly
   what was withheld before it, and one on regular or bonus pay by exactly that pay's part, as
   NOTES.md divides it. If the same deductions come before a tax on regular pay and one on bonus pay,
   the two are lowered by just what those withheld, so no cent is sheltered twice or missed.
 - What's due only goes unpaid when the statement's disposable pay, less the protected pay, is used up.
 - That figure is never over the pay after tax, and equals it if no deduction is pre-tax. Otherwise
-  it's only lower if the taxes wouldn't leave a cent more, and then by at most 3 cents times the
-  number of taxes times the number of deductions.
+  it's only lower if the taxes wouldn't leave a cent more. If no limit holds a deduction, it's then
+  lower by at most 3 cents times the number of taxes times the number of deductions.
 - The tax is never higher, nor the disposable pay lower, than if no deduction were pre-tax.
 
 For a bonus (netpay.stet and bonus_rules.stet):
 - One that's found keeps the promise, on the statement that `netpay_calculate` gives for it. It's 0,
   or else a cent less would fall short. None is returned only if the largest bonus would fall short.
-- If no deduction is pre-tax, a `more_after_tax` bonus is exact. A `take_home` bonus that isn't 0 is
-  then over by at most a cent times the number of taxes times the number of deductions.
+- If no deduction is pre-tax, a `more_after_tax` bonus is exact. If none is held by a limit either, a
+  `take_home` bonus that isn't 0 is over by at most a cent times the number of taxes times the number
+  of deductions.
 - If a bonus keeps the promise, and so does each one for some way above it, then one is found that's
   no larger. That way is a quarter of the bonus, or the gross pay plus the promise if that's more.
 - Say that the tables' top rates and the deductions' shares can't take over 100% of a bonus. If a
   bonus then beats the promise by a cent for each tax and deduction, one is found that's no larger.
-  With pre-tax deductions, it has to beat the promise without the tax that they save.
+  It has to do that without the tax that pre-tax deductions save, or what limits hold back.
+
+## Rounding with limits
+A limit passes a cent from one deduction to another. A deduction that's counted toward several limits
+takes that cent from each, and a chain of such deductions can double it at every link.
+
+| Bound | Where a limit holds a deduction |
+|-|-|
+| The balance, every cap, room and floor, protected pay, and a kept promise | Holds exactly |
+| Equal priorities are in proportion to within a cent | Holds, at each step that shares |
+| With nothing pre-tax, the disposable pay and a `more_after_tax` bonus are exact | Holds |
+| A bonus that beats the promise by a cent for each tax and deduction isn't passed over | Holds if it would beat it with no limits, on the terms above |
+| The disposable pay is low by at most 3 cents times the taxes times the deductions | **Doesn't hold.** A chain of ten links in limit.tests sets it 80 cents low |
+| A `take_home` bonus is over by at most a cent times the taxes times the deductions | **Doesn't hold.** In bonus.tests, one is 3 cents over with no taxes |
 
 ## What's only tested
 model.tests compares random paychecks with a plain payroll, and with trying every answer in turn.
 - Who gets an odd cent.
 - Where several figures for the disposable pay would fit, that the highest is taken, apart from
-  rounding. That only arises where a pre-tax deduction lowers taxes that come to near 100% or more.
+  rounding. That arises where a pre-tax deduction lowers taxes that come to near 100% or more, or where
+  several limits together let pre-tax deductions save over a cent of tax for each cent of disposable
+  pay. **The second can fail,** if those deductions shrink again at higher pay. A lower figure that
+  fits is then taken, with more tax. At a tax of 40%, the example in NOTES.md has five such limits.
 - With pre-tax deductions, that a bonus is within rounding of the smallest when their tax saving is
-  counted, and that its excess is only rounding. That's tried on up to four taxes of under 20% each.
+  counted, and that its excess is only rounding. That's tried on up to four taxes of under 20% each,
+  and the excess only without limits.
 - That the bonus is the very smallest, which is tested with taxes alone and no arrears. With
   deductions or tax arrears, rounding sometimes lets a slightly smaller one work too.
 - Where rates add up to over 100%, so that pay peaks and then falls, that a bonus near a peak is
   found if it beats the promise by more than rounding. **This can fail** if a pre-tax deduction
   lowers taxes whose own rates add up to near 100% or more. A larger bonus is then returned, or none.
+- With limits, that a bonus before a dip in take-home pay, as at a floor, is found if it beats the
+  promise by more than rounding. That's tried on up to three limits and six deductions. One that only
+  just keeps the promise is nearly always found too.
 - The C side: refused input, memory, threads and size.
-  An ordinary paycheck takes about 2 µs, and one with 100,000 deductions under a second.
+  An ordinary paycheck takes about 2 µs, and one with 100,000 deductions about a second.
   If the top rates and shares add up to over 100%, finding a bonus takes longer with each bracket
   that it crosses: about 0.2 s for 300 brackets, and minutes for 20,000.
+  Two limits make a paycheck about four times as slow, and 100,000 limits take about a second. With
+  limits, finding a bonus takes longer with each floor, cap and bracket that it crosses: about 10 ms
+  for 8 deductions under 2 limits, and 7 s for 100 under 50, half of them pre-tax.
 
 ## What's checked on every call
 The input is checked against the table of bad input above. Nothing can check that a list's pointer
@@ -139,6 +185,6 @@ and size are true, or that the totals and arrears are the ones from the last pay
 
 ## Files
 netpay.stet has the two exports, and paycheck.stet and bonus.stet do their work. They use tax.stet,
-deduction.stet, priority.stet, search.stet and money.stet. proofs/ has the lemmas. test/hosts.sh
-builds the library and runs the programs in hosts/c. NOTES.md has the open questions and the finer
-rules.
+deduction.stet, limit.stet, priority.stet, search.stet and money.stet. proofs/ has the lemmas.
+test/hosts.sh builds the library and runs the programs in hosts/c. NOTES.md has the open questions and
+the finer rules.

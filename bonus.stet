@@ -22,7 +22,7 @@ pub data Bonus {
   // How far past the promise that goes. Unless the paycheck was past it already, that's 0 or a few
   // cents of rounding. But where a pre-tax deduction lowers taxes whose rates add up to near 100%
   // or more, one more cent can pay for far more of it, and the tax that it saves can be any amount.
-  // So look at this before you pay.
+  // Limits can multiply the rounding too. So look at this before you pay.
   excess: Size,
   // The paycheck with the bonus added.
   statement: Statement,

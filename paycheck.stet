@@ -51,7 +51,8 @@ pub data Statement {
   taxes: List<Line>,
   total_tax: Cents,
   // The pay after tax, which protected pay and shares of disposable pay were worked out from. With
-  // pre-tax deductions, rounding can leave it a few cents under the gross pay less the taxes.
+  // pre-tax deductions, rounding can leave it a few cents under the gross pay less the taxes,
+  // or more where a chain of limits multiplies it.
   disposable: Cents,
   protected_pay: Cents,
   deductions: List<Line>,

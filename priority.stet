@@ -17,7 +17,7 @@ pub data Line {
   priority: Priority,
   // This period's charge, plus the arrears.
   owed: Size,
-  // As much of `owed` as the caps allow from this paycheck.
+  // As much of `owed` as the caps and limits allow from this paycheck.
   due: Size,
   withheld: Size,
   // What's still owed. Pass it as the next paycheck's `arrears`.
