@@ -1,17 +1,15 @@
 # Notes
 
 ## Open questions
-- **Should annual room that a deduction can't use today go to the others that its limit holds?** It
-  doesn't, as the ticket's case 5 has it. The room is shared before paycheck caps apply, so one
-  deduction's new charge can be dropped while the limit's total stays under its annual cap. The rest
-  of the room is left for what's carried forward.
-- **Must the least tax be found where limits let several disposable figures fit?** It can be missed,
-  if pre-tax deductions under several limits save over a cent of tax for each cent of disposable pay,
-  and shrink again at higher pay. Take pay of 10,000.00 taxed at 40%, and five limits with a floor of
-  4,000.00 and a cap of 3,500.00. Each holds a pre-tax debt, and 35% of disposable pay is counted toward
-  all five. The debts get nothing at 6,000.00, which fits, though a higher figure fits too. The nine
-  rules hold at either. Searching every limit's bends would make a paycheck's time grow with the
-  square of its size.
+- **What should a round bonus be where rounding up would break the promise?** More pay can leave
+  less, so there the ticket's amount clashes with rule 7. The rule is kept: the search goes on to a
+  larger round bonus that keeps the promise, and there's no answer if it finds none. Giving no answer
+  at once would keep the rule too, but would turn away ordinary paychecks like the first of these.
+  - Pay is 1,035.44, with taxes of 22%, 6.2% and 1.45%. A bonus of 503.99 takes home 1,083.00, but
+    504.00 takes home less, as the taxes round up. A step of 1.00 gives 505.00.
+  - Pay is 400.00, with a tax of 20%, a plan that takes 10%, and a debt that's limited to 25% and a
+    floor of 435.00. A bonus of 142.86 takes home 380.00, but 200.00 takes home 375.00, and 300.00
+    takes home 365.00. A step of 100.00 gives 400.00.
 
 ## Rules that must always hold
 1. My take-home pay plus everything withheld is my gross pay, to the cent, and none of it is negative.
@@ -23,6 +21,9 @@
 7. A bonus never leaves me less than I was promised.
 8. The deductions that a limit holds never together take more than its paycheck room or its annual room.
 9. A limit holds back no more than it has to, and a new charge is only ever dropped by an annual cap.
+10. A round bonus is always a whole number of steps.
+11. Its statement is just the one that I get by calculating the paycheck with that bonus added.
+12. A step of 0.01 gives the same answer as finding a bonus does.
 
 ## Other rules
 - A tax, and a share of gross pay, are rounded to the nearest cent, and half a cent goes up. A share
@@ -44,7 +45,8 @@
   nothing until it's more than the regular pay.
 - Pre-tax deductions and taxes depend on each other, and rounding can leave no figure that fits both.
   The disposable pay is then set a cent or so low, and the employee keeps the difference.
-  Where several figures fit, the one with the least tax is taken, except as the question above says.
+  Where several figures fit, the one with the least tax is taken. Under several limits it may be
+  missed, so long as README.md says so.
 - If the take-home pay stays level at the promise, the bonus is the one that first reaches it.
 - A bonus that can't meet a promise exactly goes over it, and `excess` says by how much.
 - "After tax" counts tax arrears that the bonus would pay off, so the bonus covers those too. It also
@@ -65,7 +67,17 @@
   paycheck cap and its limit's paycheck room, in that order. The first two drop a new charge, and the
   last two carry it forward.
 - Held deductions share a room as they would money, in proportion to what the step before left them.
+- Annual room that one deduction can't use, because of a paycheck cap, isn't passed to the others. So
+  a new charge can be dropped while the limit's total stays under its annual cap.
 - Protected pay is one figure, which binds every deduction. A floor binds only those its limit holds.
 - A paycheck is refused if a deduction names a limit that isn't on it, or is counted toward a limit
   without a smaller priority number than every deduction which that limit holds.
 - Take-home pay can dip as pay passes a floor. A bonus before the dip is chosen over a larger one.
+
+### Round bonuses
+- A round bonus is the found bonus, rounded up to a whole number of steps, wherever that keeps the
+  promise. One that's round already stays as it is, and so does 0.
+- Only the amount to add is rounded, and not a bonus that's already on the paycheck.
+- There's no answer where no bonus is found, or where the round one would take the gross pay over the
+  largest amount.
+- A step is from 0.01 to the largest amount. Any other is refused, even if no bonus is needed.

@@ -159,7 +159,9 @@ model.tests compares random paychecks with a plain payroll, and with trying ever
   rounding. That arises where a pre-tax deduction lowers taxes that come to near 100% or more, or where
   several limits together let pre-tax deductions save over a cent of tax for each cent of disposable
   pay. **The second can fail,** if those deductions shrink again at higher pay. A lower figure that
-  fits is then taken, with more tax. At a tax of 40%, the example in NOTES.md has five such limits.
+  fits is then taken, with more tax. Take pay of 10,000.00 taxed at 40%, and five limits with a floor
+  of 4,000.00 and a cap of 3,500.00. Each holds a pre-tax debt, and 35% of disposable pay is counted
+  toward all five. The debts get nothing at 6,000.00, which fits, though a higher figure fits too.
 - With pre-tax deductions, that a bonus is within rounding of the smallest when their tax saving is
   counted, and that its excess is only rounding. That's tried on up to four taxes of under 20% each,
   and the excess only without limits.
