@@ -16,13 +16,17 @@ pub type Promise =
   // The whole paycheck's take-home pay, after deductions too.
   | take_home
 
+// What a round bonus is a whole number of, in cents.
+pub type Step = Int where 1 <= it <= max_cents
+
 pub data Bonus {
   // What to add to the paycheck's `bonus`.
   amount: Cents,
   // How far past the promise that goes. Unless the paycheck was past it already, that's 0 or a few
   // cents of rounding. But where a pre-tax deduction lowers taxes whose rates add up to near 100%
   // or more, one more cent can pay for far more of it, and the tax that it saves can be any amount.
-  // Limits can multiply the rounding too. So look at this before you pay.
+  // Limits can multiply the rounding too, and a round bonus adds whatever its extra pay leaves. So
+  // look at this before you pay.
   excess: Size,
   // The paycheck with the bonus added.
   statement: Statement,
@@ -47,11 +51,7 @@ pub fn find(pay: Paycheck, promise: Promise, promised: Cents) -> Bonus? {
     }
   }
 
-  target = match promise {
-    :more_after_tax => promise.measure(pay.settle()) + promised
-    :take_home => promised
-  }
-
+  target = promise.target(pay, promised)
   most = max_cents - pay.gross()
   answer = search.close_gap(most, guess => {
     prove guess <= most
@@ -68,6 +68,23 @@ pub fn find(pay: Paycheck, promise: Promise, promised: Cents) -> Bonus? {
   }
 
   amount = try (at_peak(pay, promise, target, answer else most) else answer)
+  statement = with_bonus(pay, amount).settle()
+  Bonus { amount, excess: promise.measure(statement) - target, statement }
+}
+
+pub fn find_round(pay: Paycheck, promise: Promise, promised: Cents, step: Step) -> Bonus? {
+  unrounded = try find(pay, promise, promised)
+  rounded = unrounded.amount.round_up(step)
+  most = max_cents - pay.gross()
+  if rounded > most { return none }
+
+  // More pay can leave less, so keeping the promise may take further steps. It seldom takes any.
+  target = promise.target(pay, promised)
+  further = try search.close_gap((most - rounded) / step, steps => {
+    gap(pay, promise, target, rounded + steps * step).ceil_div(step)
+  })
+
+  amount = rounded + further * step
   statement = with_bonus(pay, amount).settle()
   Bonus { amount, excess: promise.measure(statement) - target, statement }
 }
@@ -150,6 +167,14 @@ pub fn with_bonus(pay: Paycheck, amount: Cents) -> Paycheck {
   claim result.bonus == pay.bonus + amount and Paycheck { ..result, bonus: pay.bonus } == pay
 
   Paycheck { ..pay, bonus: pay.bonus + amount }
+}
+
+// Returns what a paycheck has to measure, with its bonus, to keep this promise.
+fn Promise.target(self, pay: Paycheck, promised: Cents) -> Size {
+  match self {
+    :more_after_tax => @measure(pay.settle()) + promised
+    :take_home => promised
+  }
 }
 
 fn Promise.measure(self, statement: Statement) -> Int {

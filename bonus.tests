@@ -1,8 +1,8 @@
 import ./deduction { Deduction }
 import ./limit { Limit }
-import ./netpay { calculate, find_bonus }
+import ./netpay { calculate, find_bonus, find_round_bonus }
 import ./paycheck { Protection }
-import ./samples { counted, creditors, debt, fixed, flat_tax, limited, withheld }
+import ./samples { counted, creditors, debt, fixed, flat_tax, limited, shortfalls, withheld }
 import ./tax { Bracket, Tax }
 
 fn found(pay: Paycheck, promise: Promise, promised: Cents) -> Bonus {
@@ -205,4 +205,89 @@ test "a deduction that's counted toward several limits multiplies a cent of a bo
   // With no taxes and no limits, the excess would be 0.
   bonus = found(pay, :take_home, 630_50)
   expect (bonus.amount, bonus.excess) == (1_000_50, 3)
+}
+
+fn found_round(pay: Paycheck, promise: Promise, promised: Cents, step: Step) -> Bonus {
+  find_round_bonus(pay, promise, promised, step) else panic("a round bonus keeps this promise")
+}
+
+fn taxed_a_fifth(regular: Cents = 1_000_00, deductions: [Deduction] = []) -> Paycheck {
+  limited(regular, [], deductions)
+}
+
+test "a round bonus is rounded up to a whole number of steps" {
+  (step, amount, excess) = each((1, 416_25, 0), (1_00, 417_00, 60), (50_00, 450_00, 27_00))
+  bonus = found_round(taxed_a_fifth(), :more_after_tax, 333_00, step)
+  expect (bonus.amount, bonus.excess) == (amount, excess)
+}
+
+test "a round bonus comes with its own statement" {
+  statement = found_round(taxed_a_fifth(), :more_after_tax, 333_00, 50_00).statement
+  expect (statement.total_tax, statement.take_home) == (290_00, 1_160_00)
+}
+
+test "a bonus that's round already stays as it is" {
+  bonus = found_round(taxed_a_fifth(), :more_after_tax, 400_00, 50_00)
+  expect (bonus.amount, bonus.excess) == (500_00, 0)
+}
+
+test "a bonus of 0 isn't rounded up" {
+  bonus = found_round(taxed_a_fifth(), :take_home, 700_00, each(50_00, max_cents))
+  expect (bonus.amount, bonus.excess) == (0, 100_00)
+}
+
+test "a bonus that's on the paycheck already isn't rounded" {
+  bonus = found_round(Paycheck { ..taxed_a_fifth(), bonus: 30_30 }, :more_after_tax, 333_00, 50_00)
+  expect (bonus.amount, bonus.excess) == (450_00, 27_00)
+  expect (bonus.statement.gross, bonus.statement.take_home) == (1_480_30, 1_184_24)
+}
+
+test "a pre-tax plan takes its share of a round bonus" {
+  plan = Deduction { amount: :of_gross(50_000), before_taxes: [0] }
+  bonus = found_round(taxed_a_fifth(deductions: [plan]), :take_home, 1_000_00, 25_00)
+  expect (bonus.amount, bonus.excess) == (325_00, 7_00)
+  expect (withheld(bonus.statement.deductions), bonus.statement.total_tax) == ([66_25], 251_75)
+}
+
+test "a debt takes its share of a round bonus" {
+  owed = Deduction { amount: :fixed(0), arrears: 5_000_00, paycheck_cap: :of_disposable(250_000) }
+  bonus = found_round(taxed_a_fifth(1_500_00, [owed]), :take_home, 1_000_00, 100_00)
+  expect (bonus.amount, bonus.excess, bonus.statement.total_tax) == (200_00, 20_00, 340_00)
+  expect withheld(bonus.statement.deductions) == [340_00]
+  expect shortfalls(bonus.statement.deductions) == [4_660_00]
+}
+
+test "a round bonus can take the gross pay to the largest amount, but not over it" {
+  pay = taxed_a_fifth(max_cents - 30_00)
+  bonus = found_round(pay, :more_after_tax, 8_00, 30_00)
+  expect (bonus.amount, bonus.excess) == (30_00, 16_00)
+  expect find_round_bonus(pay, :more_after_tax, 8_00, each(30_01, 50_00, max_cents)) is none
+  expect found_round(taxed_a_fifth(0), each(Promise.all), 1, max_cents).amount == max_cents
+}
+
+test "there's no round bonus where there's no bonus" {
+  expect find_round_bonus(taxed_a_fifth(), each(Promise.all), max_cents, each(1, 50_00)) is none
+}
+
+test "a round bonus takes another step where the taxes' rounding would break the promise" {
+  taxes = [flat_tax(220_000), flat_tax(62_000), flat_tax(14_500)]
+  pay = Paycheck { regular: 1_035_44, periods_per_year: 26, taxes }
+  (promise, promised) = each((Promise.take_home, 1_083_00), (Promise.more_after_tax, 354_57))
+  expect found(pay, promise, promised).amount == 503_99
+  expect calculate(with_bonus(pay, 504_00)).take_home == 1_082_99
+
+  bonus = found_round(pay, promise, promised, 1_00)
+  expect (bonus.amount, bonus.excess) == (505_00, 69)
+}
+
+test "a round bonus goes past the dip at a floor only if it would land there" {
+  (step, amount, excess) = each((50_00, 150_00, 0), (20_00, 360_00, 0), (100_00, 400_00, 20_00))
+  bonus = found_round(near_a_floor(), :take_home, 380_00, step)
+  expect (bonus.amount, bonus.excess) == (amount, excess)
+}
+
+test "there's no round bonus if only sums between two steps keep the promise" {
+  // $980,000 is too little, and $1,050,000 is past the peak.
+  expect found(saving_nearly_all(), :take_home, 9_900_00).amount < 1_000_000_00
+  expect find_round_bonus(saving_nearly_all(), :take_home, 9_900_00, 70_000_00) is none
 }

@@ -3,7 +3,7 @@
 // A panic would stop the caller's payroll run, so every index and sum has to be proved.
 must only panic explicitly
 
-import ./bonus { Bonus, Promise, with_bonus }
+import ./bonus { Bonus, Promise, Step, with_bonus }
 import ./limit
 import ./money { Cents, max_cents }
 import ./paycheck { CompletePaycheck, Statement }
@@ -113,4 +113,16 @@ export fn find_bonus(pay: CompletePaycheck, promise: Promise, promised: Cents) -
   }
 
   answer
+}
+
+// Finds a bonus as `find_bonus` does, and rounds it up to a whole number of steps. More pay can
+// leave less, so if that would break the promise, this looks for a larger round bonus that keeps
+// it. Returns none if either search finds nothing, or if the gross pay would be over `max_cents`.
+export fn find_round_bonus(
+  pay: CompletePaycheck,
+  promise: Promise,
+  promised: Cents,
+  step: Step,
+) -> Bonus? {
+  bonus.find_round(pay, promise, promised, step)
 }
