@@ -291,3 +291,11 @@ test "there's no round bonus if only sums between two steps keep the promise" {
   expect found(saving_nearly_all(), :take_home, 9_900_00).amount < 1_000_000_00
   expect find_round_bonus(saving_nearly_all(), :take_home, 9_900_00, 70_000_00) is none
 }
+
+test "the search for a round bonus ends, though a cent over each step would keep the promise" {
+  // These take all of a round sum, but each one's part of a cent rounds to 0.
+  taxes = [flat_tax(300_000), flat_tax(300_000), flat_tax(400_000)]
+  pay = Paycheck { periods_per_year: 26, taxes }
+  expect found(pay, :take_home, 1).amount == 1
+  expect find_round_bonus(pay, :take_home, 1, 10) is none
+}

@@ -5,7 +5,7 @@ import ./bonus { Promise, with_bonus }
 import ./deduction { Amount, Deduction }
 import ./limit { Limit }
 import ./money { Cents, Rate }
-import ./netpay { calculate, find_bonus }
+import ./netpay { calculate, find_bonus, find_round_bonus }
 import ./paycheck { Paycheck, Protection }
 import ./samples { flat_tax, withheld }
 import ./tax { Base, Bracket, Method, Tax }
@@ -483,6 +483,41 @@ test "with limits, no smaller bonus beats either promise by more than rounding" 
       promised = max(deliveries[rng.below(deliveries.size)] - rounding(pay), 0)
       bonus = find_bonus(pay, promise, promised) else panic("one of those bonuses would do")
       expect deliveries.first_items(bonus.amount).all(left => left < promised + rounding(pay))
+    }
+  }
+}
+
+// Tries each round sum in turn from the found bonus on, given what each amount delivers.
+fn try_round_sums(pay: Paycheck, promise: Promise, promised: Cents, step: Int, deliveries: [Int]) {
+  answer = find_round_bonus(pay, promise, promised, step)
+  unrounded = find_bonus(pay, promise, promised)
+  if step == 1 or unrounded is none { expect answer == unrounded }
+  least = unrounded?.amount else return
+  sums = List.filled_by(deliveries.size, n => Int(n)).filter(n => n >= least and n % step == 0)
+  first = sums.first_where(amount => deliveries[amount] >= promised) else return
+
+  bonus = answer else panic("one of those round sums would do")
+  expect (bonus.amount, bonus.excess) == (first, deliveries[first] - promised)
+  expect bonus.statement == calculate(with_bonus(pay, first))
+}
+
+test "a round bonus is the first round sum from the found bonus on that keeps the promise" (
+  seed: u32,
+) {
+  var rng = random.new(seed)
+  pay = if rng.below(2) == 0 {
+    random_paycheck(edit rng, 400)
+  } else {
+    random_limited(edit rng, 400)
+  }
+
+  for promise in Promise.all {
+    deliveries = List.filled_by(400, amount => plain_delivery(pay, promise, amount))
+    for step in [1, 2, 3, 5, 1 + rng.below(100)] {
+      // If rounding some bonus up would leave less, this promises what that bonus leaves.
+      amounts = List.filled_by(300, _ => rng.below(300))
+      aim = amounts.first_where(n => deliveries[n.round_up(step)] < deliveries[n]) else amounts[0]
+      try_round_sums(pay, promise, max(deliveries[aim], 0), step, deliveries)
     }
   }
 }
