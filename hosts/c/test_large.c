@@ -68,6 +68,14 @@ static void check_bonus(const netpay_Paycheck *pay, int64_t promised) {
   netpay_drop_Bonus(&found.value);
 }
 
+static void check_round_bonus(const netpay_Paycheck *pay, int64_t promised, int64_t step) {
+  netpay_BonusOrNone found = netpay_find_round_bonus(pay, netpay_Promise_take_home, promised, step);
+  assert(found.is_some && found.value.amount % step == 0);
+  assert(found.value.excess >= 0 && found.value.excess < step);
+  assert(found.value.statement.take_home == promised + found.value.excess);
+  netpay_drop_Bonus(&found.value);
+}
+
 static void report(const char *what) {
   static clock_t last;
   printf("%s: %.2f s\n", what, (double)(clock() - last) / CLOCKS_PER_SEC);
@@ -94,6 +102,9 @@ int main(void) {
   pay = paycheck_of(TAXES, BRACKETS, 100, netpay_max_cents / 4);
   check_bonus(&pay, 43501);
   report("A bonus that has to clear 100 huge deductions to leave one more cent");
+
+  check_round_bonus(&pay, 43501, 5000);
+  report("The same in steps of 50.00");
 
   pay = paycheck_of(5, 7, 8, 100000);
   add_limits(&pay, 2);

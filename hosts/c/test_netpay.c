@@ -48,13 +48,13 @@ static void test_bonus(void) {
 // Words that are in just one rule's refusal. The generated header refuses an unknown case itself,
 // and doesn't say which field has it.
 typedef enum {
-  CENTS, RATE, PERIODS, SIZE, GROSS, BRACKETS, BEFORE_TAXES, UNKNOWN_CASE, UNKNOWN_LIMIT, COUNTED_LATE
+  CENTS, RATE, PERIODS, SIZE, GROSS, BRACKETS, BEFORE_TAXES, UNKNOWN_CASE, UNKNOWN_LIMIT, COUNTED_LATE, STEP
 } Rule;
 static const char *const rule_words[] = {
   [CENTS] = "valid Cents",       [RATE] = "valid Rate",       [PERIODS] = "valid Periods",
   [SIZE] = "valid Size",         [GROSS] = "regular + bonus", [BRACKETS] = "brackets",
   [BEFORE_TAXES] = "before_taxes", [UNKNOWN_CASE] = "at the boundary",
-  [UNKNOWN_LIMIT] = "limits.size", [COUNTED_LATE] = "counted_come_first",
+  [UNKNOWN_LIMIT] = "limits.size", [COUNTED_LATE] = "counted_come_first", [STEP] = "valid Step",
 };
 
 // Whether a call was refused in words that name this rule, and no other.
@@ -70,7 +70,8 @@ static bool is_refused(netpay_Paycheck pay, Rule rule) {
   netpay_Statement statement;
   netpay_BonusOrNone found;
   return broke(netpay_try_calculate(NULL, &pay, &statement), rule)
-    && broke(netpay_try_find_bonus(NULL, &pay, netpay_Promise_take_home, 1, &found), rule);
+    && broke(netpay_try_find_bonus(NULL, &pay, netpay_Promise_take_home, 1, &found), rule)
+    && broke(netpay_try_find_round_bonus(NULL, &pay, netpay_Promise_take_home, 1, 100, &found), rule);
 }
 
 static bool is_tax_refused(netpay_Tax tax, Rule rule) {
@@ -117,6 +118,7 @@ static void test_numbers_out_of_range(void) {
     EXPECT(is_limit_refused((netpay_Limit){.annual_cap = {.is_some = true, .value = bad}}, CENTS));
     EXPECT(is_limit_refused((netpay_Limit){.withheld_to_date = bad}, CENTS));
     EXPECT(broke(netpay_try_find_bonus(NULL, &sample, netpay_Promise_take_home, bad, &found), CENTS));
+    EXPECT(broke(netpay_try_find_round_bonus(NULL, &sample, netpay_Promise_take_home, bad, 100, &found), CENTS));
   }
 
   int64_t rates[] = {-1, netpay_whole_rate + 1};
@@ -202,6 +204,34 @@ static void test_unknown_cases(void) {
 
   netpay_BonusOrNone found;
   EXPECT(broke(netpay_try_find_bonus(NULL, &sample, netpay_Promise_take_home + 1, 1, &found), UNKNOWN_CASE));
+  EXPECT(broke(netpay_try_find_round_bonus(NULL, &sample, netpay_Promise_take_home + 1, 1, 100, &found), UNKNOWN_CASE));
+}
+
+// Promises 333.00 more after tax, on 1,000.00 that's taxed at 20%.
+static netpay_TryStatus try_step(netpay_Heap *heap, int64_t step, netpay_BonusOrNone *found) {
+  netpay_Paycheck pay = {.regular = 100000, .periods_per_year = 26, .taxes = LIST(flat_tax)};
+  return netpay_try_find_round_bonus(heap, &pay, netpay_Promise_more_after_tax, 33300, step, found);
+}
+
+static void check_round_bonus(netpay_Heap *heap) {
+  netpay_BonusOrNone found;
+  EXPECT(try_step(heap, 5000, &found) == netpay_RETURNED);
+  EXPECT(found.is_some && found.value.amount == 45000 && found.value.excess == 2700);
+  EXPECT(found.value.statement.taxes.data[0].withheld == 29000 && found.value.statement.take_home == 116000);
+  EXPECT(netpay_try_drop_Bonus(heap, &found.value) == netpay_RETURNED);
+
+  EXPECT(try_step(heap, netpay_max_cents, &found) == netpay_RETURNED && !found.is_some);
+}
+
+static void test_steps_out_of_range(void) {
+  netpay_BonusOrNone found;
+  int64_t steps[] = {0, -1, netpay_max_cents + 1, INT64_MIN, INT64_MAX};
+  for (size_t i = 0; i < COUNT(steps); i++) {
+    EXPECT(broke(try_step(NULL, steps[i], &found), STEP));
+
+    // It's refused even where no bonus is needed.
+    EXPECT(broke(netpay_try_find_round_bonus(NULL, &sample, netpay_Promise_take_home, 0, steps[i], &found), STEP));
+  }
 }
 
 // Too little for two equal deductions, one of them pre-tax, so that a call takes its longest path.
@@ -235,6 +265,7 @@ static void test_nothing_leaks(void) {
   }
   for (int i = 0; i < 20000; i++) check_short_paycheck(&heap);
   for (int i = 0; i < 20000; i++) check_limits(&heap);
+  for (int i = 0; i < 20000; i++) check_round_bonus(&heap);
   netpay_free_heap(&heap);
 }
 
@@ -243,6 +274,7 @@ static void *calculate_often(void *unused) {
   for (int i = 0; i < 1000; i++) {
     check_short_paycheck(NULL);
     check_limits(NULL);
+    check_round_bonus(NULL);
     test_fields_that_disagree();  // Each thread is told about its own refusals.
   }
   return unused;
@@ -261,6 +293,7 @@ int main(void) {
   test_fields_that_disagree();
   test_limits_that_disagree();
   test_unknown_cases();
+  test_steps_out_of_range();
   test_taxes();  // A refusal doesn't affect the next call.
   test_nothing_leaks();
   test_threads_share_tables();
