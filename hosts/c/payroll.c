@@ -1,4 +1,4 @@
-// A small payroll: one employee's full paycheck, a short one, the one that catches up, and a bonus.
+// A small payroll: one employee's full paycheck, a short one, the one that catches up, and two bonuses.
 // The tables are only examples. This program keeps the records, and the library does the sums.
 #include <inttypes.h>
 #include <stdio.h>
@@ -129,18 +129,32 @@ static void pay(const char *title, int64_t regular) {
   netpay_drop_Statement(&statement);
 }
 
+static void pay_found(const char *title, netpay_BonusOrNone *found) {
+  if (!found->is_some) give_up("no bonus leaves that much");
+
+  print_statement(title, &found->value.statement);
+  print_row("The bonus was", found->value.amount, 0);
+  if (found->value.excess > 0) print_row("Past the promise", found->value.excess, 0);
+  record(&found->value.statement);
+  netpay_drop_Bonus(&found->value);
+}
+
 static void pay_with_bonus(const char *title, int64_t regular, int64_t promised) {
   netpay_Paycheck paycheck = paycheck_of(regular);
   netpay_BonusOrNone found;
   if (netpay_try_find_bonus(NULL, &paycheck, netpay_Promise_more_after_tax, promised, &found) != netpay_RETURNED) {
     give_up(netpay_stopped());
   }
-  if (!found.is_some) give_up("no bonus leaves that much");
+  pay_found(title, &found);
+}
 
-  print_statement(title, &found.value.statement);
-  print_row("The bonus was", found.value.amount, 0);
-  record(&found.value.statement);
-  netpay_drop_Bonus(&found.value);
+static void pay_with_round_bonus(const char *title, int64_t regular, int64_t promised, int64_t step) {
+  netpay_Paycheck paycheck = paycheck_of(regular);
+  netpay_BonusOrNone found;
+  netpay_TryStatus status =
+    netpay_try_find_round_bonus(NULL, &paycheck, netpay_Promise_more_after_tax, promised, step, &found);
+  if (status != netpay_RETURNED) give_up(netpay_stopped());
+  pay_found(title, &found);
 }
 
 int main(void) {
@@ -148,4 +162,5 @@ int main(void) {
   pay("A short one", DOLLARS(900));
   pay("Catching up, and reaching the retirement cap", DOLLARS(2400));
   pay_with_bonus("With a bonus that leaves 1000.00 after tax", DOLLARS(2400), DOLLARS(1000));
+  pay_with_round_bonus("The same promise, in steps of 50.00", DOLLARS(2400), DOLLARS(1000), DOLLARS(50));
 }

@@ -39,3 +39,15 @@ With a bonus that leaves 1000.00 after tax
   Creditor           466.70   4091.17 carried forward
   Take-home pay     2150.11
   The bonus was     1392.76
+The same promise, in steps of 50.00
+  Gross pay         3800.00
+  Income tax         193.69
+  Tax on bonuses     308.00
+  Social security    226.30
+  Child support      300.00
+  Health plan        120.00
+  Dental plan         30.00
+  Creditor           468.00   3623.17 carried forward
+  Take-home pay     2154.01
+  The bonus was     1400.00
+  Past the promise     5.20
