@@ -73,20 +73,77 @@ pub fn find(pay: Paycheck, promise: Promise, promised: Cents) -> Bonus? {
 }
 
 pub fn find_round(pay: Paycheck, promise: Promise, promised: Cents, step: Step) -> Bonus? {
-  unrounded = try find(pay, promise, promised)
-  rounded = unrounded.amount.round_up(step)
-  most = max_cents - pay.gross()
-  if rounded > most { return none }
+  claim never panics
+  claim if result is some(found) {
+    found.amount % step == 0
+      and pay.gross() + found.amount <= max_cents
+      and found.statement == with_bonus(pay, found.amount).settle()
+      and rules.delivered(promise, pay.settle(), found.statement) == promised + found.excess
+  }
 
-  // More pay can leave less, so keeping the promise may take further steps. It seldom takes any.
+  claim match find(pay, promise, promised) {
+    some(least) => rules.is_rounded_up(pay, promise, promised, step, least.amount, result)
+    none => result is none
+  }
+
+  unrounded = try find(pay, promise, promised)
   target = promise.target(pay, promised)
-  further = try search.close_gap((most - rounded) / step, steps => {
-    gap(pay, promise, target, rounded + steps * step).ceil_div(step)
+  amount = try at_round_sum(pay, promise, target, unrounded.amount, step)
+  statement = with_bonus(pay, amount).settle()
+  prove every n in 0..=max_cents - pay.gross() {
+    rules.falls_short(pay, promise, promised, n) == (gap(pay, promise, target, n) > 0)
+  }
+
+  Bonus { amount, excess: promise.measure(statement) - target, statement }
+}
+
+// Looks for a whole number of steps, from `least` on, that meets the target.
+fn at_round_sum(pay: Paycheck, promise: Promise, target: Size, least: Cents, step: Step) -> Cents? {
+  spec rounded = least.ceil_div(step) * step
+  spec most = max_cents - pay.gross()
+  claim never panics
+  claim if rounded <= most and gap(pay, promise, target, rounded) <= 0 { result == rounded }
+  claim if result is none {
+    rounded > most or gap(pay, promise, target, most - most % step) > 0
+  }
+
+  claim if result is some(found) {
+    rounded <= found <= most and found % step == 0 and gap(pay, promise, target, found) <= 0
+  }
+
+  claim if result is some(found) and found > rounded {
+    found >= step and gap(pay, promise, target, found - step) > 0
+  }
+
+  first = least.ceil_div(step) * step
+  room = max_cents - pay.gross() - first
+  if room < 0 { return none }
+  if gap(pay, promise, target, first) <= 0 { return first }
+
+  // More pay has left less. There may be too many larger sums to try each in turn.
+  most_steps = room / step
+  prove first + most_steps * step == most - most % step
+  further = try search.close_gap(most_steps, steps => {
+    prove steps <= most_steps
+    gap_in_steps(pay, promise, target, first + steps * step, step)
   })
 
-  amount = rounded + further * step
-  statement = with_bonus(pay, amount).settle()
-  Bonus { amount, excess: promise.measure(statement) - target, statement }
+  prove if further > 0 { first <= first + (further - 1) * step <= most }
+  prove if further > 0 {
+    gap_in_steps(pay, promise, target, first + (further - 1) * step, step) > 0
+  }
+
+  prove first + (further - 1) * step == first + further * step - step
+  first + further * step
+}
+
+// Returns how many steps it takes to cover the gap at this bonus.
+fn gap_in_steps(pay: Paycheck, promise: Promise, target: Size, amount: Cents, step: Step) -> Int {
+  require pay.gross() + amount <= max_cents
+  claim never panics
+  claim (result > 0) == (gap(pay, promise, target, amount) > 0)
+
+  gap(pay, promise, target, amount).ceil_div(step)
 }
 
 // Looks for a bonus below `end` that meets the target on the way up to a peak in pay.

@@ -10,6 +10,34 @@ pub spec fn delivered(promise: Promise, before: Statement, after: Statement) -> 
   }
 }
 
+// Whether an answer is `least` rounded up to whole steps, or none if that's too large. Only if that
+// sum breaks the promise may it be anything else. It's then a larger one, with a step less breaking
+// the promise too, or it's none, and so does the largest round bonus.
+pub spec fn is_rounded_up(
+  pay: Paycheck,
+  promise: Promise,
+  promised: Cents,
+  step: Step,
+  least: Cents,
+  answer: Bonus?,
+) -> Bool {
+  rounded = least.ceil_div(step) * step
+  most = max_cents - pay.regular - pay.bonus
+  if rounded > most { return answer is none }
+  if not falls_short(pay, promise, promised, rounded) {
+    return answer is some(found) and found.amount == rounded
+  }
+
+  larger = answer else return falls_short(pay, promise, promised, most - most % step)
+  larger.amount > rounded and falls_short(pay, promise, promised, larger.amount - step)
+}
+
+// Whether this bonus could be paid, but wouldn't keep a promise.
+pub spec fn falls_short(pay: Paycheck, promise: Promise, promised: Cents, bonus: Int) -> Bool {
+  0 <= bonus <= max_cents - pay.regular - pay.bonus
+    and delivered(promise, pay.settle(), with_bonus(pay, bonus).settle()) < promised
+}
+
 // Whether this bonus keeps a promise, and so does each larger one up to `reach`.
 pub spec fn stays_kept(pay: Paycheck, promise: Promise, promised: Cents, bonus: Cents) -> Bool {
   opaque

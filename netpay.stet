@@ -124,5 +124,23 @@ export fn find_round_bonus(
   promised: Cents,
   step: Step,
 ) -> Bonus? {
+  claim never panics
+  claim terminates
+
+  // It's a whole number of steps, and keeps the promise on the statement that `calculate` gives.
+  claim if result is some(found) {
+    found.amount % step == 0
+      and pay.gross() + found.amount <= max_cents
+      and found.statement == calculate(with_bonus(pay, found.amount))
+      and rules.delivered(promise, calculate(pay), found.statement) == promised + found.excess
+  }
+
+  spec unrounded = find_bonus(pay, promise, promised)
+  claim if step == 1 { result == unrounded }
+  claim if unrounded is none { result is none }
+  claim if unrounded is some(least) {
+    rules.is_rounded_up(pay, promise, promised, step, least.amount, result)
+  }
+
   bonus.find_round(pay, promise, promised, step)
 }

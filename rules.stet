@@ -2,7 +2,7 @@
 
 part bonus_rules, limit_rules, proofs/wages, proofs/raises, proofs/limiting
 
-import ./bonus { Promise, with_bonus }
+import ./bonus { Bonus, Promise, Step, with_bonus }
 import ./deduction { Amount, Deduction }
 import ./limit { Cuts, Limit }
 import ./money { Cents, max_cents, whole_rate }
