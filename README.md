@@ -2,8 +2,8 @@
 Gross to net pay, as a library for a payroll program in C. You pass in earnings, year-to-date
 totals, your own tax tables, deductions and any limits that they share. `netpay_calculate` returns
 each amount withheld, each shortfall to carry forward, and the take-home pay. `netpay_find_bonus`
-works backward from a promised sum. The library remembers nothing between calls, so threads can share
-one set of tables.
+works backward from a promised sum, and `netpay_find_round_bonus` does so in round sums. The library
+remembers nothing between calls, so threads can share one set of tables.
 
 ## Try it
 Save this as example.c. Money is in cents, and rates are in millionths, so 6.2% is 62000.
@@ -41,7 +41,7 @@ cc -iquote out example.c out/netpay_rt.c out/netpay_try.c out/libnetpay.a -pthre
 out/example
 ```
 [hosts/c/payroll.c](hosts/c/payroll.c) is a fuller caller, which builds the same way. It keeps records
-over four paychecks with support and a creditor, and finds a bonus.
+over five paychecks with support and a creditor, and finds a bonus and a round bonus.
 [This is what it prints](hosts/c/payroll.expected).
 out/netpay.h describes every field.
 
@@ -55,6 +55,7 @@ tax, deduction or limit broke it.
 | A gross pay over `netpay_max_cents` | `regular + bonus` |
 | A rate outside 0 to 100% | `valid Rate` |
 | Periods outside 1 to 366 | `valid Periods` |
+| A round bonus's step outside 1 to `netpay_max_cents` | `valid Step` |
 | Brackets out of order | `brackets` |
 | A `before_taxes` position that has no tax | `before_taxes`, or `valid Size` if it's negative |
 | A `held_by` or `counted_toward` position that has no limit | `limits.size`, or `valid Size` if it's negative |
@@ -101,9 +102,26 @@ whole paycheck takes home that sum, after deductions too.
 a pre-tax deduction lowers taxes whose rates add up to near 100% or more, it can be any amount.
 Limits can raise it too, as [Rounding with limits](#rounding-with-limits) says.
 
+## Round bonuses
+`netpay_find_round_bonus` also takes a step in cents. It finds the same bonus, and rounds it up to a
+whole number of steps, so 416.25 becomes 450.00 here:
+```c
+netpay_BonusOrNone found;
+netpay_TryStatus status =
+  netpay_try_find_round_bonus(NULL, &pay, netpay_Promise_more_after_tax, 33300, 5000, &found);
+```
+A bonus of 0 stays 0, and one that's already on the paycheck is left alone. The `statement` and the
+`excess` are the round bonus's, and `netpay_drop_Bonus` frees it. There's no answer if
+`netpay_find_bonus` has none, or if the gross pay would be over `netpay_max_cents`.
+
+**Where rounding up would break the promise, you get a larger round bonus,** or no answer if the
+search finds none. More pay can leave less. Several taxes can round up at the same cent, which may cost
+another step. Take-home pay can also dip, as at a floor, and the bonus is then one past the dip. That
+can be far larger, though its `excess` is small. NOTES.md has an example of each.
+
 ## What's proved
 For every valid paycheck, with limits or without (rules.stet and limit_rules.stet have the exact words):
-- Both calls finish, and never panic. They can still run out of memory.
+- All three calls finish, and never panic. They can still run out of memory.
 - Take-home pay plus everything withheld is the gross pay, and no amount is negative.
 - No deduction passes its annual cap or its paycheck cap, or cuts into protected pay.
 - No deduction is taken until every tax is paid, and no lower priority until the higher ones have all
@@ -139,6 +157,15 @@ For a bonus (netpay.stet and bonus_rules.stet):
   bonus then beats the promise by a cent for each tax and deduction, one is found that's no larger.
   It has to do that without the tax that pre-tax deductions save, or what limits hold back.
 
+For a round bonus (in the same files):
+- One that's found is a whole number of steps. Its statement is the one that `netpay_calculate` gives
+  for it, and goes past the promise by exactly `excess`, which is never negative.
+- A step of one cent gives just what `netpay_find_bonus` does.
+- It's that call's bonus rounded up, whenever that sum fits in the gross pay and keeps the promise.
+  There's none if that call has none, or if the sum doesn't fit.
+- If the sum would break the promise, a bonus that's found is larger, and a step less would fall
+  short. None is then returned only if the largest round bonus would fall short.
+
 ## Rounding with limits
 A limit passes a cent from one deduction to another. A deduction that's counted toward several limits
 takes that cent from each, and a chain of such deductions can double it at every link.
@@ -173,6 +200,9 @@ model.tests compares random paychecks with a plain payroll, and with trying ever
 - With limits, that a bonus before a dip in take-home pay, as at a floor, is found if it beats the
   promise by more than rounding. That's tried on up to three limits and six deductions. One that only
   just keeps the promise is nearly always found too.
+- Where rounding a bonus up would break the promise, that the next round sum to keep it is found.
+  That's tried up to 200 steps away. **This can fail** if the sums after that one fall short again,
+  chiefly when it's over 256 steps away. A larger round bonus is then returned, or none.
 - The C side: refused input, memory, threads and size.
   An ordinary paycheck takes about 2 µs, and one with 100,000 deductions about a second.
   If the top rates and shares add up to over 100%, finding a bonus takes longer with each bracket
@@ -186,7 +216,7 @@ The input is checked against the table of bad input above. Nothing can check tha
 and size are true, or that the totals and arrears are the ones from the last paycheck.
 
 ## Files
-netpay.stet has the two exports, and paycheck.stet and bonus.stet do their work. They use tax.stet,
+netpay.stet has the three exports, and paycheck.stet and bonus.stet do their work. They use tax.stet,
 deduction.stet, limit.stet, priority.stet, search.stet and money.stet. proofs/ has the lemmas.
 test/hosts.sh builds the library and runs the programs in hosts/c. NOTES.md has the open questions and
 the finer rules.
