@@ -133,7 +133,6 @@ fn at_round_sum(pay: Paycheck, promise: Promise, target: Size, least: Cents, ste
     gap_in_steps(pay, promise, target, first + (further - 1) * step, step) > 0
   }
 
-  prove first + (further - 1) * step == first + further * step - step
   first + further * step
 }
 

@@ -67,9 +67,6 @@ fn group(limits: [Limit], deductions: [Deduction]) -> List<Group> {
     }
 
     for k, at in deduction.counted_toward {
-      invariant groups.size == limits.size
-      invariant every other, each in groups { has_held(each, deductions[..i + 1], other) }
-
       // The same goes here.
       invariant every each in groups {
         each.held.size <= i + 1
@@ -153,8 +150,6 @@ fn share_annual_rooms(
 
     spec earlier = amounts
     share_room(limit.annual_room(), deductions, groups[at].held, edit amounts)
-    prove rules.demands_at(held_by(deductions, at), deductions, earlier)
-      == rules.demands_at(held_by(deductions, at), deductions, before)
     prove every done in 0..at {
       amounts_at(held_by(deductions, done), earlier)
         == amounts_at(held_by(deductions, done), amounts)
@@ -188,7 +183,6 @@ fn share_paycheck_rooms(
   order = in_priority_order(groups)
   var due = copy before
   for k, at in order {
-    invariant lowers_only_held(limits, deductions, before, due)
     invariant every later in k..order.size {
       every i in held_by(deductions, order[later]) { due[i] == before[i] }
     }
@@ -216,8 +210,6 @@ fn share_paycheck_rooms(
       amounts_at(counted_toward(deductions, at), due).sum(),
     )
     share_room(room, deductions, groups[at].held, edit due)
-    prove rules.demands_at(held_by(deductions, at), deductions, earlier)
-      == rules.demands_at(held_by(deductions, at), deductions, before)
     prove every done in 0..k {
       amounts_at(held_by(deductions, order[done]), earlier)
         == amounts_at(held_by(deductions, order[done]), due)
@@ -281,15 +273,7 @@ fn share_room(room: Cents?, deductions: [Deduction], held: [Size], edit amounts:
     held.map(i => Demand { priority: deductions[i].priority, owed: amounts[i], due: amounts[i] })
   lines = share_out(available, demands)
   prove demands == rules.demands_at(held, deductions, amounts)
-  for k, i in held {
-    invariant amounts.size == deductions.size
-    invariant every j in 0..k { amounts[held[j]] == lines[j].withheld }
-    invariant every other, amount in amounts {
-      amount <= (old amounts)[other] and (held.has(other) or amount == (old amounts)[other])
-    }
-
-    amounts[i] = lines[k].withheld
-  }
+  for k, i in held { amounts[i] = lines[k].withheld }
 
   prove amounts_at(held, amounts) == lines.map(line => Int(line.withheld))
 }
@@ -308,8 +292,6 @@ pub fn stretches(
   cuts = cut(limits, deductions, gross, disposable)
   var counts = limits.map(limit => Size(if limit.is_at_cap(gross, disposable) { 1 } else { 0 }))
   for i, deduction in deductions {
-    invariant counts.size == limits.size + 4 * i
-
     counts.push(priority.stretch(deduction.asked(gross, disposable), cuts.own_annual[i]))
     counts.push(priority.stretch(cuts.own_annual[i], cuts.shared_annual[i]))
     counts.push(priority.stretch(cuts.shared_annual[i], cuts.own_paycheck[i]))
@@ -332,7 +314,6 @@ pub fn totals(limits: [Limit], deductions: [Deduction], lines: [Line]) -> List<C
 
   var sums = List<Cents>.filled(limits.size, 0)
   for i, deduction in deductions {
-    invariant sums.size == limits.size
     invariant every sum in sums { sum <= lines[..i].sum(line => line.withheld) }
     invariant every at, sum in sums {
       sum == rules.withheld_at(held_by(deductions[..i], at), lines)

@@ -42,6 +42,7 @@ proof fn counted_are_final(
   claim amounts_at(counted_toward(deductions, at), before)
     == amounts_at(counted_toward(deductions, at), after)
 
+  // The counted ones come before all that this limit holds, so no later limit holds them.
   prove every i in counted_toward(deductions, at) {
     deductions[i].priority < first_priority(deductions, at)
   }

@@ -37,7 +37,6 @@ proof fn right_cuts_keep_a_limit(pay: Paycheck, statement: Statement, cuts: Cuts
   room = paycheck_room_on(pay, statement, at)
   lines_follow_cuts(held, statement.deductions, cuts)
   lines_follow_cuts(counted_toward(pay.deductions, at), statement.deductions, cuts)
-  prove is_room_shared(room, pay.deductions, held, cuts.own_paycheck, cuts.due)
   a_room_is_filled_or_cuts_nothing(
     annual_room(limit),
     pay.deductions,
@@ -46,10 +45,6 @@ proof fn right_cuts_keep_a_limit(pay: Paycheck, statement: Statement, cuts: Cuts
     cuts.shared_annual,
   )
   a_room_is_filled_or_cuts_nothing(room, pay.deductions, held, cuts.own_paycheck, cuts.due)
-  prove if limit.paycheck_cap is some(cap) {
-    worth(cap, statement.gross, statement.disposable)
-      <= worth(cap, statement.gross, after_tax(statement))
-  }
 }
 
 proof fn lines_follow_cuts(positions: [Int], lines: [Line], cuts: Cuts) {
@@ -82,9 +77,6 @@ proof fn a_room_is_filled_or_cuts_nothing(
   claim room == amounts_at(held, after).sum() or every i in held { after[i] == before[i] }
 
   a_cut_lowers_the_total(deductions, held, before, after)
-  prove amounts_at(held, after).sum()
-      == demands_at(held, deductions, before).sum(demand => demand.due)
-    or room == amounts_at(held, after).sum()
 }
 
 proof fn a_cut_lowers_the_total(

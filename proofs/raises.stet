@@ -56,6 +56,8 @@ proof fn a_larger_bonus_leaves_as_much(
   before = less.regular + less.bonus - tax_due(less)
   after_taxes = whole_rate - less.taxes.sum(tax => rate_on_bonus(tax))
   taxes_follow_top_rates(less, more, less.taxes.size)
+
+  // Only rounding can lower the disposable pay, by a cent for each tax.
   prove statement.disposable >= before - less.taxes.size
 
   if promise is :take_home and before > 0 {

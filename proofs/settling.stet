@@ -17,6 +17,7 @@ proof fn a_cent_more_raises_tax_little(pay: Paycheck, disposable: Cents) {
       <= 1
   }
 
+  // With no limits, a cent of disposable pay moves each deduction's due by at most a cent.
   prove priority.are_a_cent_apart(pay.demands(disposable), pay.demands(disposable + 1))
   priority.a_cent_more_loses_little(
     pay.available(disposable),
