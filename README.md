@@ -63,8 +63,10 @@ tax, deduction or limit broke it.
 | An unknown `kind`, `method`, `base` or promise | Only `at the boundary`, whichever it was |
 
 Leave your lists' `capacity` 0, and free each result with `netpay_drop_Statement` or
-`netpay_drop_Bonus`. If you pass a heap in place of the `NULL`, **a refusal frees every earlier result
-from that heap,** and the heap can't be used again.
+`netpay_drop_BonusOrNone`. **Check a bonus's `is_some` before you use its `value`.** If it's false,
+there's no answer, and `value` holds leftovers that mustn't be read or passed to `netpay_drop_Bonus`.
+If you pass a heap in place of the `NULL`, **a refusal frees every earlier result from that heap,** and
+the heap can't be used again.
 
 ## How a paycheck is worked out
 1. Taxes are taken first, on the wages that are left after the pre-tax deductions really withheld.
@@ -100,7 +102,9 @@ tax by the promised sum, though deductions may then take any or all of that. Wit
 whole paycheck takes home that sum, after deductions too.
 **Look at `excess` before you pay.** Unless no bonus was needed, it's usually 0 or a few cents. But if
 a pre-tax deduction lowers taxes whose rates add up to near 100% or more, it can be any amount.
-Limits can raise it too, as [Rounding with limits](#rounding-with-limits) says.
+So it can at ordinary rates, if several limits hold pre-tax deductions. A cent more of pay can then
+also lower the take-home pay sharply (REVIEWS.md has an example). Other limits can add to the rounding,
+as [Rounding with limits](#rounding-with-limits) says.
 
 ## Round bonuses
 `netpay_find_round_bonus` also takes a step in cents. It finds the same bonus, and rounds it up to a
@@ -111,7 +115,7 @@ netpay_TryStatus status =
   netpay_try_find_round_bonus(NULL, &pay, netpay_Promise_more_after_tax, 33300, 5000, &found);
 ```
 A bonus of 0 stays 0, and one that's already on the paycheck is left alone. The `statement` and the
-`excess` are the round bonus's, and `netpay_drop_Bonus` frees it. There's no answer if
+`excess` are the round bonus's, and `netpay_drop_BonusOrNone` frees it. There's no answer if
 `netpay_find_bonus` has none, or if the gross pay would be over `netpay_max_cents`.
 
 **Where rounding up would break the promise, you get a larger round bonus,** or no answer if the
@@ -128,21 +132,21 @@ For every valid paycheck, with limits or without (rules.stet and limit_rules.ste
   that they're due. Equal priorities get the same fraction of that, each to within a cent.
 - The arrears and the new charge are withheld or carried forward, to the cent, except that a new
   charge is dropped where it would pass an annual cap, the deduction's own or its limit's.
-- What each deduction is owed and due comes from the four cuts, in order. Held deductions share a room
-  by priority, and equal priorities in proportion, each to within a cent.
+- Caps and limits cut each deduction in the order given above. The deductions that a limit holds share
+  its room by priority, and equal priorities in proportion, each to within a cent.
 - A limit's total is what its held deductions withheld, and is within its annual room and its paycheck
   room. If they take anything, then they and the counted ones together keep to its paycheck cap, and
   leave its floor out of the pay after tax.
 - A limit drops a charge only if what its deductions are owed fills its annual room. Short of that, it
   lowers what they're due only if that fills its paycheck room, at the statement's disposable pay.
-- Each tax is what its table says for its wages. A tax on all pay has its wages lowered by exactly
-  what was withheld before it, and one on regular or bonus pay by exactly that pay's part, as
-  NOTES.md divides it. If the same deductions come before a tax on regular pay and one on bonus pay,
-  the two are lowered by just what those withheld, so no cent is sheltered twice or missed.
-- What's due only goes unpaid when the statement's disposable pay, less the protected pay, is used up.
-- That figure is never over the pay after tax, and equals it if no deduction is pre-tax. Otherwise
-  it's only lower if the taxes wouldn't leave a cent more. If no limit holds a deduction, it's then
-  lower by at most 3 cents times the number of taxes times the number of deductions.
+- Each tax is owed its arrears and what its table says for its wages. It only goes unpaid when taxes
+  have taken the whole gross pay.
+- A pre-tax deduction lowers the wages of the taxes that it names by exactly what it withheld. That's
+  divided between regular and bonus pay as NOTES.md says, with no cent counted twice or missed.
+- A deduction only gets less than it's due when the disposable pay, less the protected pay, is used up.
+- The disposable pay is never over the pay after tax, and equals it if no deduction is pre-tax.
+  Otherwise it's only lower if the taxes wouldn't leave a cent more. If no limit holds a deduction,
+  it's then lower by at most 3 cents times the number of taxes times the number of deductions.
 - The tax is never higher, nor the disposable pay lower, than if no deduction were pre-tax.
 
 For a bonus (netpay.stet and bonus_rules.stet):
@@ -151,11 +155,11 @@ For a bonus (netpay.stet and bonus_rules.stet):
 - If no deduction is pre-tax, a `more_after_tax` bonus is exact. If none is held by a limit either, a
   `take_home` bonus that isn't 0 is over by at most a cent times the number of taxes times the number
   of deductions.
-- If a bonus keeps the promise, and so does each one for some way above it, then one is found that's
-  no larger. That way is a quarter of the bonus, or the gross pay plus the promise if that's more.
-- Say that the tables' top rates and the deductions' shares can't take over 100% of a bonus. If a
-  bonus then beats the promise by a cent for each tax and deduction, one is found that's no larger.
-  It has to do that without the tax that pre-tax deductions save, or what limits hold back.
+- The search never goes past the start of a long run of bonuses that all keep the promise. A run is
+  long if it spans both a quarter of its first bonus, and the gross pay plus the promised sum.
+- Nor does it go past a bonus that would beat the promise by a cent for each tax and deduction, even
+  with no limits and nothing pre-tax. That's proved only where the tables' top rates and the
+  deductions' shares can't take over 100% of a bonus.
 
 For a round bonus (in the same files):
 - One that's found is a whole number of steps. Its statement is the one that `netpay_calculate` gives
@@ -165,6 +169,10 @@ For a round bonus (in the same files):
   There's none if that call has none, or if the sum doesn't fit.
 - If the sum would break the promise, a bonus that's found is larger, and a step less would fall
   short. None is then returned only if the largest round bonus would fall short.
+
+**It isn't proved that a bonus is the smallest, or that no answer means that no bonus would work,**
+since more pay can leave less. Nor is it proved that pre-tax deductions save all the tax that they
+could. [What's only tested](#whats-only-tested) says where each of these can fail.
 
 ## Rounding with limits
 A limit passes a cent from one deduction to another. A deduction that's counted toward several limits
@@ -188,12 +196,14 @@ model.tests compares random paychecks with a plain payroll, and with trying ever
   pay. **The second can fail,** if those deductions shrink again at higher pay. A lower figure that
   fits is then taken, with more tax. Take pay of 10,000.00 taxed at 40%, and five limits with a floor
   of 4,000.00 and a cap of 3,500.00. Each holds a pre-tax debt, and 35% of disposable pay is counted
-  toward all five. The debts get nothing at 6,000.00, which fits, though a higher figure fits too.
+  toward all five. The debts get nothing and the tax is 4,000.00, though a tax of 2,352.94 fits too.
 - With pre-tax deductions, that a bonus is within rounding of the smallest when their tax saving is
   counted, and that its excess is only rounding. That's tried on up to four taxes of under 20% each,
   and the excess only without limits.
 - That the bonus is the very smallest, which is tested with taxes alone and no arrears. With
-  deductions or tax arrears, rounding sometimes lets a slightly smaller one work too.
+  deductions or tax arrears, rounding sometimes lets a smaller one work too. It's usually close by.
+  But where take-home pay stays level, as at the protected pay, a promise of a cent or two more can
+  be kept by a far smaller bonus than the one that's found, or when none is found.
 - Where rates add up to over 100%, so that pay peaks and then falls, that a bonus near a peak is
   found if it beats the promise by more than rounding. **This can fail** if a pre-tax deduction
   lowers taxes whose own rates add up to near 100% or more. A larger bonus is then returned, or none.
