@@ -45,3 +45,43 @@ README.md or NOTES.md names each of these gaps. Here is what they can cost, wors
    and 435.00 protected. A pre-tax 80.00, 20% of disposable pay and a debt of 2,000.00 have one priority.
    A promise to take home 435.01 gives 3,309.70, though 12.51 keeps it, by a stray cent of rounding.
    README.md said that such a bonus is only "slightly smaller", which this review corrects.
+
+## 2027-01-07, a second look at the same code (f3778c0)
+**Two bugs were found, a crash and a slow search.** Neither gives a wrong amount. The last review's five
+gaps are still for the owner to decide.
+
+### Bugs
+1. **Freeing a result as README.md says aborts the caller, if the result came from a heap.**
+   - Input: README.md's example, with `netpay_Heap heap = {0};` and `&heap` in place of the `NULL`.
+   - Right: it prints its line and exits with 0. README.md offers a heap, and says to "free each result
+     with `netpay_drop_Statement` or `netpay_drop_BonusOrNone`", with no exception.
+   - Seen: it aborts in `netpay_drop_Statement`, with `free(): invalid pointer`. So does
+     `netpay_drop_BonusOrNone`, on a round bonus from a heap. `netpay_try_drop_Statement(&heap, …)` and
+     `netpay_try_drop_BonusOrNone(&heap, …)` work, but neither README.md nor netpay.h names them.
+2. **With a long tax table and a pre-tax deduction that's cut short, one bonus takes minutes.**
+   - Input: weekly pay of 1,000.00, and a promise to take home 5,000.00. An `annualized` tax is a table
+     of 1,000 rows, in which each 10.00 of weekly wages adds 2.00 of tax. That is, for each n from 1 to
+     1,000, it has a bracket of 100% over n × 520.00, and one of 0% over n × 520.00 + 104.00. A second
+     tax is a `cumulative` 7.65%. A plan takes 50% of gross pay before the first tax, and is held by a
+     limit with an annual cap of 23,000.00. Half of the disposable pay is protected.
+   - Right: an answer in seconds. The same call takes 1 s if the plan isn't pre-tax. README.md gives
+     "about 0.2 s for 300 brackets, and minutes for 20,000", and this table has 2,000.
+   - Seen: `netpay_find_bonus` took 175 s to give 11,437.45, and 76 s without the limit. It took 65 s
+     with 500 rows, and 3.5 s with 150. Tables of ordinary length aren't affected.
+
+### What was tried
+All of it called the released C library, mostly with tables like those of the US.
+- 100,000 promises made from a known bonus, of up to 10 million or at a peak, less 15 cents to 1.00.
+  With up to four limits, the bonus that was found was never larger than the known one.
+- 80,000 more, with shares that tie with their limit's cap, or with a band that's taxed at 100%. One was
+  missed, giving 414.73 where 212.58 would do. That's the gap that README.md names, for a pre-tax
+  deduction that lowers taxes of over 100%.
+- Two years of paychecks for 89,000 employees, with short weeks, and with totals and shortfalls passed
+  back. No cap was passed, no arrears were lost, and each cumulative tax added up over the year.
+- 24,000 changes that shouldn't matter: an empty tax or limit, a deduction at its cap, a levy that's
+  paid already, huge priority numbers, reversed limits, and rubbish in a `value` whose `is_some` is false.
+  No amount withheld changed, and no bonus moved by over 26 cents.
+- 1.7 million paychecks with at most one limit, and with rates that reach 140%, each at up to 300 higher
+  figures for the disposable pay. None of those fitted with over 10 cents to spare.
+- 8,000 calls whose heap ran out of memory. Each said so, and none leaked.
+- 15,000 round bonuses with up to 16 deductions, some doubled or taking all of the pay. The slowest took 1.5 s.
