@@ -4,17 +4,30 @@ set -e
 
 stet build --lib c netpay.stet -o dist/c
 
+# Builds dist/NAME from some C files.
 compile() {
-  cc -O2 -Wall -Wextra -Werror -iquote dist/c "hosts/c/$1.c" \
-    dist/c/netpay_rt.c dist/c/netpay_try.c dist/c/libnetpay.a -pthread -o "dist/$1"
+  name=$1
+  shift
+  cc -O2 -Wall -Wextra -Werror -iquote dist/c "$@" \
+    dist/c/netpay_rt.c dist/c/netpay_try.c dist/c/libnetpay.a -pthread -o "dist/$name"
 }
 
-compile test_netpay
+# README.md's example, as it's written and with a heap in place of each NULL.
+awk '/^```$/ && inside { exit } inside { print } /^```c$/ { inside = 1 }' README.md > dist/example.c
+sed -e 's/(NULL, /(\&heap, /' -e 's/^int main(void) {$/& netpay_Heap heap = {0};/' \
+  dist/example.c > dist/heap_example.c
+for example in example heap_example; do
+  compile $example dist/$example.c
+  dist/$example > dist/example.txt
+  echo "take home 50000, carry forward 10000" | diff - dist/example.txt
+done
+
+compile test_netpay hosts/c/test_netpay.c
 dist/test_netpay
 
-compile payroll
+compile payroll hosts/c/payroll.c
 dist/payroll > dist/payroll.txt
 diff hosts/c/payroll.expected dist/payroll.txt
 
-compile test_large
+compile test_large hosts/c/test_large.c
 dist/test_large
