@@ -32,7 +32,7 @@ int main(void) {
   // Prints "take home 50000, carry forward 10000".
   printf("take home %lld, carry forward %lld\n", (long long)statement.take_home,
          (long long)statement.deductions.data[0].shortfall);
-  netpay_drop_Statement(&statement);
+  netpay_try_drop_Statement(NULL, &statement);
 }
 ```
 ```sh
@@ -62,11 +62,29 @@ tax, deduction or limit broke it.
 | A counted deduction that doesn't come before all that its limit holds | `counted_come_first` |
 | An unknown `kind`, `method`, `base` or promise | Only `at the boundary`, whichever it was |
 
-Leave your lists' `capacity` 0, and free each result with `netpay_drop_Statement` or
-`netpay_drop_BonusOrNone`. **Check a bonus's `is_some` before you use its `value`.** If it's false,
-there's no answer, and `value` holds leftovers that mustn't be read or passed to `netpay_drop_Bonus`.
-If you pass a heap in place of the `NULL`, **a refusal frees every earlier result from that heap,** and
-the heap can't be used again.
+Leave your lists' `capacity` 0. **Check a bonus's `is_some` before you use its `value`.** If it's false,
+there's no answer, and `value` holds leftovers that mustn't be read or freed.
+
+## Freeing results
+A call's first argument is `NULL`, or a heap that starts as `netpay_Heap heap = {0};` and is passed as
+`&heap`. Don't copy or move a heap once it's been used, and give each thread its own.
+**Free each result once, and pass the same heap that made it, or `NULL` if there was none.**
+
+| Result | With no heap | With a heap |
+|-|-|-|
+| A statement | `netpay_try_drop_Statement(NULL, &statement)` | `netpay_try_drop_Statement(&heap, &statement)` |
+| A bonus or a round bonus, with an answer or without | `netpay_try_drop_BonusOrNone(NULL, &found)` | `netpay_try_drop_BonusOrNone(&heap, &found)` |
+
+A bonus's `statement` is freed with it. The header's `netpay_drop_` forms take no heap, and crash on a
+result that came from one.
+
+- **A refused call has no result,** so there's nothing to free. With no heap, earlier results are still good.
+- **A refusal frees every earlier result from its heap,** so don't read or free those. So does running
+  out of memory. Later calls with that heap give `netpay_HEAP_LOST`.
+- **When you've finished with a heap, or after a refusal, call `netpay_free_heap(&heap)`.** That frees any
+  results that are left in it, so don't read or free those either. To use it again, then set
+  `heap = (netpay_Heap){0};`.
+- With no heap, a call that runs out of memory leaks what it held. Use a heap if you'd carry on after that.
 
 ## How a paycheck is worked out
 1. Taxes are taken first, on the wages that are left after the pre-tax deductions really withheld.
@@ -115,7 +133,7 @@ netpay_TryStatus status =
   netpay_try_find_round_bonus(NULL, &pay, netpay_Promise_more_after_tax, 33300, 5000, &found);
 ```
 A bonus of 0 stays 0, and one that's already on the paycheck is left alone. The `statement` and the
-`excess` are the round bonus's, and `netpay_drop_BonusOrNone` frees it. There's no answer if
+`excess` are the round bonus's, and it's [freed](#freeing-results) as any bonus is. There's no answer if
 `netpay_find_bonus` has none, or if the gross pay would be over `netpay_max_cents`.
 
 **Where rounding up would break the promise, you get a larger round bonus,** or no answer if the
@@ -213,7 +231,7 @@ model.tests compares random paychecks with a plain payroll, and with trying ever
 - Where rounding a bonus up would break the promise, that the next round sum to keep it is found.
   That's tried up to 200 steps away. **This can fail** if the sums after that one fall short again,
   chiefly when it's over 256 steps away. A larger round bonus is then returned, or none.
-- The C side: refused input, memory, threads and size.
+- The C side: refused input, freeing results and heaps as described above, threads and size.
   An ordinary paycheck takes about 2 µs, and one with 100,000 deductions about a second.
   If the top rates and shares add up to over 100%, finding a bonus takes longer with each bracket
   that it crosses: about 0.2 s for 300 brackets, and minutes for 20,000.
@@ -228,5 +246,5 @@ and size are true, or that the totals and arrears are the ones from the last pay
 ## Files
 netpay.stet has the three exports, and paycheck.stet and bonus.stet do their work. They use tax.stet,
 deduction.stet, limit.stet, priority.stet, search.stet and money.stet. proofs/ has the lemmas.
-test/hosts.sh builds the library and runs the programs in hosts/c. NOTES.md has the open questions and
+test/hosts.sh builds the library, and runs the example above and the programs in hosts/c. NOTES.md has
 the finer rules.

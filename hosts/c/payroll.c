@@ -126,7 +126,7 @@ static void pay(const char *title, int64_t regular) {
 
   print_statement(title, &statement);
   record(&statement);
-  netpay_drop_Statement(&statement);
+  netpay_try_drop_Statement(NULL, &statement);
 }
 
 static void pay_found(const char *title, netpay_BonusOrNone *found) {
@@ -136,7 +136,7 @@ static void pay_found(const char *title, netpay_BonusOrNone *found) {
   print_row("The bonus was", found->value.amount, 0);
   if (found->value.excess > 0) print_row("Past the promise", found->value.excess, 0);
   record(&found->value.statement);
-  netpay_drop_Bonus(&found->value);
+  netpay_try_drop_BonusOrNone(NULL, found);
 }
 
 static void pay_with_bonus(const char *title, int64_t regular, int64_t promised) {

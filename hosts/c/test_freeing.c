@@ -1,6 +1,8 @@
-// Takes the names of the freeing functions that README.md and the sample payroll give. Each has to be
-// safe on every result of its type, with a heap and without. count_blocks.c finds any leak.
+// Follows README.md's instructions for freeing results and heaps. count_blocks.c finds any leak.
+// The arguments are the freeing functions that README.md and the sample payroll name. Each has to be
+// safe on every result of its type, with a heap and without.
 #include <assert.h>
+#include <pthread.h>
 #include <stdio.h>
 #include <string.h>
 #include "netpay.h"
@@ -51,6 +53,66 @@ static void test_freeing_by(const char *name, netpay_Heap *heap) {
   assert(!heap || heap->size == 0);
 }
 
+static void refuse(netpay_Heap *heap) {
+  netpay_Paycheck pay = paycheck_of(100000);
+  netpay_BonusOrNone found;
+  assert(netpay_try_find_round_bonus(heap, &pay, netpay_Promise_take_home, 1, 0, &found) == netpay_PANICKED);
+}
+
+static void test_refusal_with_no_heap(void) {
+  netpay_Statement earlier = statement_from(NULL);
+  refuse(NULL);
+  assert(earlier.taxes.data[0].withheld == 20000);
+  assert(netpay_try_drop_Statement(NULL, &earlier) == netpay_RETURNED);
+}
+
+// Leaves one of each result in a heap.
+static void fill(netpay_Heap *heap) {
+  netpay_BonusOrNone found[BONUSES];
+  bonuses_from(heap, found);
+  statement_from(heap);
+  assert(heap->size > 0);
+}
+
+static void start_again(netpay_Heap *heap) {
+  netpay_free_heap(heap);
+  *heap = (netpay_Heap){0};
+}
+
+static void *test_ending_a_heap(void *unused) {
+  netpay_Paycheck pay = paycheck_of(100000);
+  netpay_Statement statement;
+  netpay_Heap heap = {0};
+  start_again(&heap);  // It has never been used.
+
+  fill(&heap);
+  start_again(&heap);
+
+  fill(&heap);
+  refuse(&heap);
+  assert(heap.size == 0 && netpay_try_calculate(&heap, &pay, &statement) == netpay_HEAP_LOST);
+  start_again(&heap);
+
+  fill(&heap);
+  heap.limit = heap.size;
+  netpay_TryStatus status;
+  do status = netpay_try_calculate(&heap, &pay, &statement);
+  while (status == netpay_RETURNED);
+  assert(status == netpay_OUT_OF_MEMORY);
+  assert(heap.size == 0 && netpay_try_calculate(&heap, &pay, &statement) == netpay_HEAP_LOST);
+  start_again(&heap);
+
+  fill(&heap);
+  netpay_free_heap(&heap);
+  return unused;
+}
+
+static void test_a_heap_for_each_thread(void) {
+  pthread_t threads[4];
+  for (size_t i = 0; i < 4; i++) assert(pthread_create(&threads[i], NULL, test_ending_a_heap, NULL) == 0);
+  for (size_t i = 0; i < 4; i++) assert(pthread_join(threads[i], NULL) == 0);
+}
+
 int main(int count, char **names) {
   netpay_Heap heap = {0};
   for (int i = 1; i < count; i++) {
@@ -58,4 +120,8 @@ int main(int count, char **names) {
     test_freeing_by(names[i], &heap);
   }
   netpay_free_heap(&heap);
+
+  test_refusal_with_no_heap();
+  test_ending_a_heap(NULL);
+  test_a_heap_for_each_thread();
 }
