@@ -2,7 +2,7 @@ import ./deduction { Deduction }
 import ./limit { Limit }
 import ./netpay { calculate, find_bonus, find_round_bonus }
 import ./paycheck { Protection }
-import ./samples { counted, creditors, debt, fixed, flat_tax, limited, shortfalls, withheld }
+import ./samples { counted, creditors, debt, fixed, flat_tax, held, limited, shortfalls, withheld }
 import ./tax { Bracket, Tax }
 
 fn found(pay: Paycheck, promise: Promise, promised: Cents) -> Bonus {
@@ -280,9 +280,52 @@ test "a round bonus takes another step where the taxes' rounding would break the
   expect (bonus.amount, bonus.excess) == (505_00, 69)
 }
 
+test "it does so even where that's a whole step for one cent" {
+  taxes = [flat_tax(220_000), flat_tax(62_000), flat_tax(14_500)]
+  pay = Paycheck { regular: 1_170_57, periods_per_year: 26, taxes }
+  expect found(pay, :take_home, 1_527_00).amount == 999_99
+  expect calculate(with_bonus(pay, 1_000_00)).take_home == 1_526_99
+
+  bonus = found_round(pay, :take_home, 1_527_00, 1_000_00)
+  expect (bonus.amount, bonus.excess) == (2_000_00, 703_49)
+}
+
 test "a round bonus goes past the dip at a floor only if it would land there" {
   (step, amount, excess) = each((50_00, 150_00, 0), (20_00, 360_00, 0), (100_00, 400_00, 20_00))
   bonus = found_round(near_a_floor(), :take_home, 380_00, step)
+  expect (bonus.amount, bonus.excess) == (amount, excess)
+}
+
+// Take-home pay peaks at each floor, as a debt begins to take all that's over it.
+fn with_two_floors(lower: Cents, upper: Cents) -> Paycheck {
+  owed = Deduction { ..fixed(1, 0), arrears: 50_000_00 }
+  limited(
+    2_000_00,
+    [Limit { ..creditors, floor: lower }, Limit { ..creditors, floor: upper }],
+    [Deduction { amount: :of_gross(10_000) }, held(owed, 0), held(owed, 1)],
+  )
+}
+
+test "a round bonus that misses one peak stops at the next, however many steps away that is" {
+  pay = with_two_floors(1_885_00, 2_530_00)
+  expect found(pay, :take_home, 1_861_44).amount == 356_25
+
+  bonus = found_round(pay, :take_home, 1_861_44, each(50, 1_00))
+  expect (bonus.amount, bonus.excess, bonus.statement.total_tax) == (1_155_00, 1, 631_00)
+  expect withheld(bonus.statement.deductions) == [31_55, 631_00, 0]
+}
+
+test "it goes past both peaks if no step lands on either" {
+  bonus = found_round(with_two_floors(1_885_00, 2_530_00), :take_home, 1_861_44, 50_00)
+  expect (bonus.amount, bonus.excess) == (2_800_00, 10_56)
+}
+
+test "it stops at the second peak with other floors too" {
+  pay = with_two_floors(2_085_00, 2_820_00)
+  expect found(pay, :take_home, 2_058_94).amount == 606_25
+
+  (step, amount, excess) = each((50, 1_490_00, 16), (1_00, 1_490_00, 16), (50_00, 1_500_00, 6_06))
+  bonus = found_round(pay, :take_home, 2_058_94, step)
   expect (bonus.amount, bonus.excess) == (amount, excess)
 }
 
