@@ -8,6 +8,7 @@ import ./money { Cents, Rate }
 import ./netpay { calculate, find_bonus, find_round_bonus }
 import ./paycheck { Paycheck, Protection }
 import ./samples { flat_tax, withheld }
+import ./search { bisect }
 import ./tax { Base, Bracket, Method, Tax }
 
 const million = 1_000_000
@@ -519,6 +520,55 @@ test "a round bonus is the first round sum from the found bonus on that keeps th
       aim = amounts.first_where(n => deliveries[n.round_up(step)] < deliveries[n]) else amounts[0]
       try_round_sums(pay, promise, max(deliveries[aim], 0), step, deliveries)
     }
+  }
+}
+
+// Makes the take-home pay fall for a while past this bonus, by a floor or by a band of high taxes.
+fn add_peak(edit rng: random.Rng, edit pay: Paycheck, amount: Cents, by_floor: Bool) {
+  statement = calculate(with_bonus(pay, amount))
+  width = 1 + rng.below([10_00, 1_000_00, 100_000_00][rng.below(3)])
+  if by_floor {
+    pay.deductions.push(Deduction { amount: :fixed(0), arrears: width, held_by: pay.limits.size })
+    pay.limits.push(Limit { floor: statement.disposable })
+  } else {
+    band = Bracket { over: statement.gross, rate: 500_000 + rng.below(100_000) }
+    tax = Tax {
+      method: :cumulative,
+      brackets: [band, Bracket { over: band.over + width, rate: 0 }],
+    }
+
+    pay.taxes += [tax, tax]
+  }
+}
+
+test "a round bonus that misses one peak isn't paid past a later one, whatever the step" (
+  seed: u32,
+) {
+  var rng = random.new(seed), tried = 0
+  while tried < 5 {
+    by_floor = rng.below(2) == 0
+    promise = if by_floor { Promise.take_home } else { Promise.all[rng.below(2)] }
+    step = 2 + rng.below([10, 1_00, 100_00][rng.below(3)])
+    var pay = random_paycheck(edit rng, 400_000)
+    pay.deductions.push(Deduction { amount: :of_gross(1 + rng.below(50_000)) })
+
+    // The promise is what the first peak leaves.
+    tip = rng.below(1_000_00)
+    add_peak(edit rng, edit pay, tip, by_floor)
+    promised = max(plain_delivery(pay, promise, tip), 0)
+    ample = promised + rounding(pay) + 2 + rng.below([10, 10_00][rng.below(2)])
+
+    // The second is at a round sum that beats it by more than rounding, but not by much.
+    low = tip / step + 1
+    known = step * bisect(low, low + 1_000_000_00 / step, steps => {
+      plain_delivery(pay, promise, steps * step) >= ample
+    })
+
+    add_peak(edit rng, edit pay, known, by_floor)
+    least = find_bonus(pay, promise, promised)?.amount else continue
+    if least > known or plain_delivery(pay, promise, known) < promised + rounding(pay) { continue }
+    expect find_round_bonus(pay, promise, promised, step) is some(bonus) and bonus.amount <= known
+    if plain_delivery(pay, promise, least.round_up(step)) < promised { tried += 1 }
   }
 }
 
