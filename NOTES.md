@@ -1,15 +1,12 @@
 # Notes
 
 ## Open questions
-- **What should a round bonus be where rounding up would break the promise?** More pay can leave
-  less, so there the ticket's amount clashes with rule 7. The rule is kept: the search goes on to a
-  larger round bonus that keeps the promise, and there's no answer if it finds none. Giving no answer
-  at once would keep the rule too, but would turn away ordinary paychecks like the first of these.
-  - Pay is 1,035.44, with taxes of 22%, 6.2% and 1.45%. A bonus of 503.99 takes home 1,083.00, but
-    504.00 takes home less, as the taxes round up. A step of 1.00 gives 505.00.
-  - Pay is 400.00, with a tax of 20%, a plan that takes 10%, and a debt that's limited to 25% and a
-    floor of 435.00. A bonus of 142.86 takes home 380.00, but 200.00 takes home 375.00, and 300.00
-    takes home 365.00. A step of 100.00 gives 400.00.
+- **May an unrounded bonus change, to close one more gap?** Under a limit, if a bonus raises a pre-tax
+  deduction that takes some wages down through more than 16 brackets, the search stops following that
+  table. Where the take-home pay peaks at those brackets, it can then return too large a bonus, or none
+  (`down_a_long_table` in model.tests has such paychecks). Unrounded bonuses were to stay as they are,
+  so only the search for a round sum follows the whole table. To mend it, remove the `step == 1` line
+  from `at_peak` in bonus.stet.
 
 ## Rules that must always hold
 1. My take-home pay plus everything withheld is my gross pay, to the cent, and none of it is negative.
@@ -24,6 +21,9 @@
 10. A round bonus is always a whole number of steps.
 11. Its statement is just the one that I get by calculating the paycheck with that bonus added.
 12. A step of 0.01 gives the same answer as finding a bonus does.
+13. A round bonus never passes over a smaller round sum, at or above the unrounded bonus, that beats the
+    promise by more than rounding. The only exceptions are those that README.md gives for an unrounded one.
+14. Freeing a result as README.md says never crashes my program or leaks, with a heap or without.
 
 ## Other rules
 - A tax, and a share of gross pay, are rounded to the nearest cent, and half a cent goes up. A share
@@ -77,6 +77,13 @@
 ### Round bonuses
 - A round bonus is the found bonus, rounded up to a whole number of steps, wherever that keeps the
   promise. One that's round already stays as it is, and so does 0.
+- Where that would break the promise, it's the next round sum that keeps it, however many steps away
+  that is, and even if a whole step is paid for one cent.
+  - Pay is 1,170.57, with taxes of 22%, 6.2% and 1.45%. A bonus of 999.99 takes home 1,527.00, but
+    1,000.00 takes home a cent less, as the taxes round up. A step of 1,000.00 gives 2,000.00.
+  - Pay is 400.00, with a tax of 20%, a plan that takes 10%, and a debt that's limited to 25% and a
+    floor of 435.00. A bonus of 142.86 takes home 380.00, but 200.00 takes home 375.00, and 300.00
+    takes home 365.00. A step of 100.00 gives 400.00.
 - Only the amount to add is rounded, and not a bonus that's already on the paycheck.
 - There's no answer where no bonus is found, or where the round one would take the gross pay over the
   largest amount.

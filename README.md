@@ -136,10 +136,11 @@ A bonus of 0 stays 0, and one that's already on the paycheck is left alone. The 
 `excess` are the round bonus's, and it's [freed](#freeing-results) as any bonus is. There's no answer if
 `netpay_find_bonus` has none, or if the gross pay would be over `netpay_max_cents`.
 
-**Where rounding up would break the promise, you get a larger round bonus,** or no answer if the
-search finds none. More pay can leave less. Several taxes can round up at the same cent, which may cost
-another step. Take-home pay can also dip, as at a floor, and the bonus is then one past the dip. That
-can be far larger, though its `excess` is small. NOTES.md has an example of each.
+**Where rounding up would break the promise, you get the next round sum that keeps it,** however many
+steps away that is, or no answer if the search finds none. More pay can leave less. Several taxes can
+round up at the same cent, which may cost another step. Take-home pay can also dip, as at a floor, and
+the bonus is then one past the dip. That can be far larger, though its `excess` is small. NOTES.md has
+an example of each, and [What's only tested](#whats-only-tested) says when the search can miss a sum.
 
 ## What's proved
 For every valid paycheck, with limits or without (rules.stet and limit_rules.stet have the exact words):
@@ -227,10 +228,13 @@ model.tests compares random paychecks with a plain payroll, and with trying ever
   lowers taxes whose own rates add up to near 100% or more. A larger bonus is then returned, or none.
 - With limits, that a bonus before a dip in take-home pay, as at a floor, is found if it beats the
   promise by more than rounding. That's tried on up to three limits and six deductions. One that only
-  just keeps the promise is nearly always found too.
+  just keeps the promise is nearly always found too. **This can fail** for an unrounded bonus, if it
+  raises a pre-tax deduction that takes some wages down through more than 16 brackets (NOTES.md).
 - Where rounding a bonus up would break the promise, that the next round sum to keep it is found.
-  That's tried up to 200 steps away. **This can fail** if the sums after that one fall short again,
-  chiefly when it's over 256 steps away. A larger round bonus is then returned, or none.
+  That's compared with trying each sum up to 200 steps away. At any distance, it's tested that none is
+  passed over that beats the promise by more than rounding, at peaks made by floors, by high taxes and
+  by long tables. As with an unrounded bonus, one that only keeps it by rounding can be missed, and so
+  can one where a pre-tax deduction lowers taxes of near 100% or more.
 - The C side: refused input, freeing results and heaps as described above, threads and size.
   An ordinary paycheck takes about 2 µs, and one with 100,000 deductions about a second.
   If the top rates and shares add up to over 100%, finding a bonus takes longer with each bracket
@@ -247,4 +251,4 @@ and size are true, or that the totals and arrears are the ones from the last pay
 netpay.stet has the three exports, and paycheck.stet and bonus.stet do their work. They use tax.stet,
 deduction.stet, limit.stet, priority.stet, search.stet and money.stet. proofs/ has the lemmas.
 test/hosts.sh builds the library, and runs the example above and the programs in hosts/c. NOTES.md has
-the finer rules.
+the open questions and the finer rules.

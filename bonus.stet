@@ -67,7 +67,7 @@ pub fn find(pay: Paycheck, promise: Promise, promised: Cents) -> Bonus? {
     prove not search.passes_over(answer, modest, rules.reach(pay, promised, modest))
   }
 
-  amount = try (at_peak(pay, promise, target, answer else most) else answer)
+  amount = try (at_peak(pay, promise, target, 0, 1, answer else most) else answer)
   statement = with_bonus(pay, amount).settle()
   Bonus { amount, excess: promise.measure(statement) - target, statement }
 }
@@ -123,15 +123,14 @@ fn at_round_sum(pay: Paycheck, promise: Promise, target: Size, least: Cents, ste
   // More pay has left less. There may be too many larger sums to try each in turn.
   most_steps = room / step
   prove first + most_steps * step == most - most % step
-  further = try search.close_gap(most_steps, steps => {
+  answer = search.close_gap(most_steps, steps => {
     prove steps <= most_steps
     gap_in_steps(pay, promise, target, first + steps * step, step)
   })
 
+  further = try (at_peak(pay, promise, target, first, step, answer else most_steps) else answer)
   prove if further > 0 { first <= first + (further - 1) * step <= most }
-  prove if further > 0 {
-    gap_in_steps(pay, promise, target, first + (further - 1) * step, step) > 0
-  }
+  prove if further > 0 { gap(pay, promise, target, first + (further - 1) * step) > 0 }
 
   first + further * step
 }
@@ -145,38 +144,55 @@ fn gap_in_steps(pay: Paycheck, promise: Promise, target: Size, amount: Cents, st
   gap(pay, promise, target, amount).ceil_div(step)
 }
 
-// Looks for a bonus below `end` that meets the target on the way up to a peak in pay.
-fn at_peak(pay: Paycheck, promise: Promise, target: Size, end: Cents) -> Cents? {
-  require pay.gross() + end <= max_cents
+// Looks among the bonuses that are fewer than `end` steps past `first`, for one that meets the
+// target on the way up to a peak in pay. Returns how many steps past `first` it is.
+fn at_peak(
+  pay: Paycheck,
+  promise: Promise,
+  target: Size,
+  first: Cents,
+  step: Step,
+  end: Cents,
+) -> Cents? {
+  require pay.gross() + first + end * step <= max_cents
   claim if result is some(found) {
     found < end
-      and gap(pay, promise, target, found) <= 0
-      and (found == 0 or gap(pay, promise, target, found - 1) > 0)
+      and gap(pay, promise, target, first + found * step) <= 0
+      and (found == 0 or gap(pay, promise, target, first + (found - 1) * step) > 0)
   }
+
+  var found: Cents? = none
 
   // A limit can make pay peak whatever the rates are, as it does where pay passes a floor.
   if limits_matter(pay, promise) {
-    return search.close_on_stretch(
+    found = search.close_on_stretch(
       end,
-      guess => stretches(with_bonus(pay, guess)),
-      guess => gap(pay, promise, target, guess),
+      steps => stretches(with_bonus(pay, first + steps * step)),
+      steps => gap(pay, promise, target, first + steps * step),
+      is_coarse: step > 1,
     )
-  }
 
-  if not pay.can_peak() { return none }
+    // That loses track of wages that fall through many brackets, so a round bonus goes on to try
+    // those. An unrounded one is meant to stay as it is (NOTES.md).
+    if step == 1 { return found }
+  } else if not pay.can_peak() {
+    return none
+  }
 
   // Pay can peak where a tax changes its rate.
   found = search.close_at_bend(
-    end,
-    guess => pay.tax_stretches(with_bonus(pay, guess).settle().taxable_wages),
-    guess => gap(pay, promise, target, guess),
-  )
+    found else end,
+    steps => pay.tax_stretches(with_bonus(pay, first + steps * step).settle().taxable_wages),
+    steps => gap(pay, promise, target, first + steps * step),
+    is_coarse: step > 1,
+  ) else found
 
   // It can also peak where a pre-tax deduction moves on from regular pay to the bonus.
   search.close_at_bend(
     found else end,
-    guess => taken_from_bonus(pay, with_bonus(pay, guess).settle().deductions),
-    guess => gap(pay, promise, target, guess),
+    steps => taken_from_bonus(pay, with_bonus(pay, first + steps * step).settle().deductions),
+    steps => gap(pay, promise, target, first + steps * step),
+    is_coarse: step > 1,
   ) else found
 }
 

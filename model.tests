@@ -572,6 +572,49 @@ test "a round bonus that misses one peak isn't paid past a later one, whatever t
   }
 }
 
+// A bonus goes partly to a pre-tax plan, which takes the regular wages down through a long table.
+// The take-home pay rises on each row of 40%, and falls on each of 0%.
+fn down_a_long_table(edit rng: random.Rng) -> Paycheck {
+  var brackets = List<Bracket>(), over = 0
+  for row in 0..150 {
+    brackets.push(Bracket { over, rate: if row % 2 == 0 { 400_000 } else { 0 } })
+    over += 10_00 + rng.below(if row % 2 == 0 { 80_00 } else { 50_00 })
+  }
+
+  Paycheck {
+    regular: 11_000_00,
+    periods_per_year: 1,
+    taxes: [
+      Tax { base: :regular_pay, method: :cumulative, brackets },
+      flat_tax(400_000, :bonus_pay),
+    ],
+    deductions: [
+      Deduction { amount: :of_disposable(500_000), before_taxes: [0], held_by: 0 },
+      Deduction { amount: :of_gross(340_000) },
+    ],
+    limits: [Limit {}],
+  }
+}
+
+test "nor is it where a bonus takes the wages down through many brackets" {
+  var rng = random.new(each(0..60))
+  pay = down_a_long_table(edit rng)
+  step = 20_00
+  deliveries = List.filled_by(1_000, steps => plain_delivery(pay, :take_home, steps * step))
+
+  // This promises what each early peak leaves, if it's between two round sums.
+  for at in 0..300 {
+    if deliveries[..at + 2].any(left => left > deliveries[at]) { continue }
+    around = List.filled_by(40, dollars => max(at * step + (dollars - 20) * 1_00, 0))
+    promised = around.map(amount => plain_delivery(pay, :take_home, amount)).max() else 0
+    least = find_bonus(pay, :take_home, promised)?.amount else continue
+    first = min(least.ceil_div(step), deliveries.size)
+    further = deliveries[first..].find_where(left => left >= promised + rounding(pay)) else continue
+    expect find_round_bonus(pay, :take_home, promised, step) is some(bonus)
+      and bonus.amount <= (first + further) * step
+  }
+}
+
 test "nothing falls short if the paycheck would cover it all when worked straight through" (
   seed: u32,
 ) {

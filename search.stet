@@ -109,10 +109,14 @@ pub fn close_gap(
 // Looks below `end` for a range where the gap closes too briefly for `close_gap` to land in it, and
 // returns where that begins. A gap that closes and opens again has to bend in between, so this
 // tries the bends. They're wherever one of the counts that `stretches` returns goes up or down.
+//
+// With `is_coarse`, each number is a step of several cents. A bend then falls between two numbers
+// whose gaps may be far apart, so both are tried.
 pub fn close_at_bend(
   end: Cents,
   stretches: pure fn(Cents) -> List<Size>,
   gap: pure fn(Cents) -> Int,
+  is_coarse: Bool = false,
 ) -> Cents? {
   claim if result is some(found) {
     found < end and gap(found) <= 0 and (found == 0 or gap(found - 1) > 0)
@@ -126,20 +130,21 @@ pub fn close_at_bend(
 
     high = min(2 * low + 1, end)
     at_high = stretches(high)
-    var closed = high
+    var closed = end
     for i, last in at_high {
-      invariant low <= closed <= high and (closed == high or gap(closed) <= 0)
+      invariant low <= closed <= end and (closed == end or gap(closed) <= 0)
 
       first = at_low[i]
       for count in min(first, last)..max(first, last) {
-        invariant low <= closed <= high and (closed == high or gap(closed) <= 0)
+        invariant low <= closed <= end and (closed == end or gap(closed) <= 0)
 
         bend = bisect(low, high, n => (stretches(n)[i] > count) == (last > count)) - 1
         if bend < closed and gap(bend) <= 0 { closed = bend }
+        if is_coarse and bend + 1 < closed and gap(bend + 1) <= 0 { closed = bend + 1 }
       }
     }
 
-    if closed < high { return walk_back(-1, closed, gap) }
+    if closed < end { return walk_back(-1, closed, gap) }
     (low, at_low) = (high, at_high)
   }
 
@@ -159,6 +164,7 @@ pub fn close_on_stretch(
   end: Cents,
   stretches: pure fn(Cents) -> List<Size>,
   gap: pure fn(Cents) -> Int,
+  is_coarse: Bool = false,
 ) -> Cents? {
   claim if result is some(found) {
     found < end and gap(found) <= 0 and (found == 0 or gap(found - 1) > 0)
@@ -171,6 +177,7 @@ pub fn close_on_stretch(
     decreases end - low
 
     bend = bisect(low, end, n => has_moved(at_low, stretches(n), falls))
+    if is_coarse and gap(bend - 1) <= 0 { return walk_back(-1, bend - 1, gap) }
     if (closed_between(low, bend, gap) else closed_near(bend, end, gap)) is some(closed) {
       return walk_back(-1, closed, gap)
     }

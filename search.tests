@@ -93,3 +93,22 @@ test "counts that change at every cent don't hide a bend, or hold up the search"
 
   expect found == bend
 }
+
+test "among coarse steps, a gap that's closed only just before or just after a bend is found" {
+  closed = each(500, 501)
+  stretch = close_on_stretch(
+    1_000,
+    n => [passed(n, [500])],
+    n => if n == closed { 0 } else { 1_000 },
+    is_coarse: true,
+  )
+
+  bend = close_at_bend(
+    1_000,
+    n => [passed(n, [500])],
+    n => if n == closed { 0 } else { 1_000 },
+    is_coarse: true,
+  )
+
+  expect stretch == closed and bend == closed
+}
