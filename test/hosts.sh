@@ -34,3 +34,6 @@ diff hosts/c/payroll.expected dist/payroll.txt
 
 compile test_large hosts/c/test_large.c
 dist/test_large
+
+compile test_long_tables hosts/c/test_long_tables.c
+dist/test_long_tables
