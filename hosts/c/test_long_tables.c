@@ -1,6 +1,7 @@
 // Finds bonuses with long tax tables and pre-tax deductions, and prints their times.
 #include <assert.h>
 #include <stdio.h>
+#include <stdlib.h>
 #include <sys/time.h>
 #include <time.h>
 #include "netpay.h"
@@ -53,7 +54,70 @@ static void test_bonus(const char *what, size_t rows, bool has_limit, int64_t am
   netpay_drop_BonusOrNone(&found);
 }
 
+static netpay_Amount random_amount(void) {
+  switch (rand() % 3) {
+    case 0: return (netpay_Amount){.kind = netpay_Amount_fixed, .fixed = rand() % 500000};
+    case 1: return (netpay_Amount){.kind = netpay_Amount_of_gross, .of_gross = rand() % 400000};
+    default: return (netpay_Amount){.kind = netpay_Amount_of_disposable, .of_disposable = rand() % 400000};
+  }
+}
+
+// Puts the plan before one tax or both, among other deductions that share its money or its limit.
+static netpay_Paycheck random_paycheck(void) {
+  netpay_Paycheck pay = paycheck_of(ROWS, true);
+  pay.regular = 500000 + rand() % 1000000;
+  pay.protection.of_disposable = rand() % 600000;
+  pay.deductions.size = 1 + rand() % 4;
+  pay.limits.size = 2;
+  limits[1] = (netpay_Limit){.paycheck_cap = {true, random_amount()}, .floor = {true, rand() % 500000}};
+  deductions[0].before_taxes.size = 1 + rand() % 2;
+  deductions[0].held_by.value = rand() % 2;
+  for (size_t i = 1; i < pay.deductions.size; i++) {
+    netpay_Deduction *other = &deductions[i];
+    *other = (netpay_Deduction){.priority = rand() % 3, .amount = random_amount()};
+    other->before_taxes = (netpay_IntList){.data = positions, .size = rand() % 3};
+    if (other->priority == 0) other->counted_toward = (netpay_IntList){.data = positions, .size = rand() % 3};
+    else other->held_by = (netpay_IntOrNone){rand() % 2, 1};
+  }
+  return pay;
+}
+
+static double seconds(void) {
+  struct timespec now;
+  clock_gettime(CLOCK_MONOTONIC, &now);
+  return now.tv_sec + now.tv_nsec / 1e9;
+}
+
+// The best of many tries, so that a busy machine doesn't matter.
+static double time_to_calculate(const netpay_Paycheck *pay) {
+  double best = 0;
+  for (int i = 0; i < 30; i++) {
+    double start = seconds();
+    netpay_Statement statement = netpay_calculate(pay);
+    double time = seconds() - start;
+    if (i == 0 || time < best) best = time;
+    netpay_drop_Statement(&statement);
+  }
+  return best;
+}
+
+// A search for a bonus works out some dozens of paychecks for each bracket that it crosses. So what a
+// paycheck costs mustn't also grow with the brackets that its pre-tax deductions cross.
+static void test_pre_tax_costs_little_more(void) {
+  double worst = 0;
+  for (int i = 0; i < 200; i++) {
+    netpay_Paycheck pay = random_paycheck();
+    double with = time_to_calculate(&pay);
+    for (size_t k = 0; k < pay.deductions.size; k++) deductions[k].before_taxes.size = 0;
+    double ratio = with / time_to_calculate(&pay);
+    if (ratio > worst) worst = ratio;
+  }
+  fprintf(stderr, "Pre-tax deductions make a paycheck with 2,000 brackets up to %.0f times as slow\n", worst);
+  assert(worst < 50);
+}
+
 int main(void) {
+  test_pre_tax_costs_little_more();
   test_bonus("A bonus with 2,000 brackets and a pre-tax plan under a limit", ROWS, true, 1143745);
   test_bonus("The same with no limit", ROWS, false, 1143745);
   test_bonus("The same with the limit and 1,000 brackets", ROWS / 2, true, 1091120);
