@@ -235,13 +235,27 @@ model.tests compares random paychecks with a plain payroll, and with trying ever
   passed over that beats the promise by more than rounding, at peaks made by floors, by high taxes and
   by long tables. As with an unrounded bonus, one that only keeps it by rounding can be missed, and so
   can one where a pre-tax deduction lowers taxes of near 100% or more.
+- That the search for the least tax only skips figures that can't fit. It skips by a lower bound on the
+  taxes, which is compared with the real ones on random paychecks.
 - The C side: refused input, freeing results and heaps as described above, threads and size.
-  An ordinary paycheck takes about 2 µs, and one with 100,000 deductions about a second.
-  If the top rates and shares add up to over 100%, finding a bonus takes longer with each bracket
-  that it crosses: about 0.2 s for 300 brackets, and minutes for 20,000.
-  Two limits make a paycheck about four times as slow, and 100,000 limits take about a second. With
-  limits, finding a bonus takes longer with each floor, cap and bracket that it crosses: about 10 ms
-  for 8 deductions under 2 limits, and 7 s for 100 under 50, half of them pre-tax.
+
+## How long it takes
+An ordinary paycheck takes about 3 µs, and one with 100,000 deductions about a second. Two limits make
+a paycheck about five times as slow, and 100,000 limits take about a second.
+
+With limits, finding a bonus takes longer with each floor, cap and bracket that it crosses: about 10 ms
+for 8 deductions under 2 limits, and 7 s for 100 under 50, half of them pre-tax. So it does with each
+bracket if the top rates and shares add up to over 100%:
+
+| Brackets | Nothing pre-tax | With a pre-tax plan that's cut short |
+|-|-|-|
+| 300 | 0.02 s | 0.1 s |
+| 2,000 | 1 s | 2 s |
+| 20,000 | 1 minute | 4 minutes |
+
+A debt under a second limit makes that about three times as slow, as does a promise that can't be kept.
+Rows of 100% are fine among lower ones. But if a pre-tax deduction lowers taxes that average near 100%
+over much of a long table, a bonus can take 20 s with 300 brackets, and minutes with 2,000.
 
 ## What's checked on every call
 The input is checked against the table of bad input above. Nothing can check that a list's pointer

@@ -155,6 +155,7 @@ fn at_peak(
   end: Cents,
 ) -> Cents? {
   require pay.gross() + first + end * step <= max_cents
+  claim never panics
   claim if result is some(found) {
     found < end
       and gap(pay, promise, target, first + found * step) <= 0

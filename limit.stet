@@ -4,7 +4,7 @@ part proofs/cutting
 
 import ./deduction { Amount, Deduction }
 import ./money { Cents, max_cents }
-import ./priority { Demand, Line, share_out }
+import ./priority { Bounds, Demand, Line, share_between, share_out }
 import ./rules { amounts_at, counted_toward, held_by, is_room_shared, lowers_only_held }
 
 // A limit on what several deductions take between them. A part that's left out limits nothing.
@@ -276,6 +276,55 @@ fn share_room(room: Cents?, deductions: [Deduction], held: [Size], edit amounts:
   for k, i in held { amounts[i] = lines[k].withheld }
 
   prove amounts_at(held, amounts) == lines.map(line => Int(line.withheld))
+}
+
+// Returns bounds on what `cut` leaves due, at any disposable pay from `low` to `high`.
+pub fn due_between(
+  limits: [Limit],
+  deductions: [Deduction],
+  gross: Cents,
+  low: Cents,
+  high: Cents,
+) -> List<Bounds> {
+  claim never panics
+  claim result.size == deductions.size
+
+  groups = group(limits, deductions)
+  var due = deductions.map(deduction => Bounds {
+    priority: deduction.priority,
+    least: deduction.within_annual_cap(gross, low),
+    most: deduction.within_annual_cap(gross, high),
+  })
+
+  for at, limit in limits {
+    room = limit.annual_room() else continue
+    share_room_between(room, room, groups[at].held, edit due)
+  }
+
+  for i, deduction in deductions {
+    due[i].least = deduction.within_paycheck_cap(due[i].least, gross, low)
+    due[i].most = deduction.within_paycheck_cap(due[i].most, gross, high)
+  }
+
+  for at in in_priority_order(groups) {
+    counted = groups[at].counted.map(i => due[i])
+    least = limits[at].paycheck_room(gross, low, counted.sum(each => i128(each.most))) else continue
+    most =
+      limits[at].paycheck_room(gross, high, counted.sum(each => i128(each.least))) else continue
+    share_room_between(least, most, groups[at].held, edit due)
+  }
+
+  due
+}
+
+// As `share_room`, for bounds on the amounts, and a room of from `least` to `most`.
+fn share_room_between(least: Cents, most: Cents, held: [Size], edit amounts: List<Bounds>) {
+  proved require every i in held { i < amounts.size }
+  claim never panics
+  claim amounts.size == (old amounts).size
+
+  shares = share_between(least, most, held.map(i => amounts[i]))
+  for k, i in held { amounts[i] = shares[k] }
 }
 
 // What's due follows the pay at one rate until a cut starts or stops, or takes everything, or a cap

@@ -85,7 +85,7 @@ fn random_amount(edit rng: random.Rng, scale: Int) -> Amount {
 }
 
 // A random paycheck with up to three limits, which hold most of its deductions.
-fn random_limited(edit rng: random.Rng, scale: Int, top_rate: Rate = 200_000) -> Paycheck {
+pub fn random_limited(edit rng: random.Rng, scale: Int, top_rate: Rate = 200_000) -> Paycheck {
   var pay = random_paycheck(edit rng, scale, top_rate)
   pay.deductions.push(random_deduction(edit rng, scale, pay.taxes.size))
   for _ in 0..=rng.below(3) {

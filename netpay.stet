@@ -116,7 +116,7 @@ export fn find_bonus(pay: CompletePaycheck, promise: Promise, promised: Cents) -
 }
 
 // Finds a bonus as `find_bonus` does, and rounds it up to a whole number of steps. More pay can
-// leave less, so if that would break the promise, this looks for a larger round bonus that keeps
+// leave less, so if that would break the promise, this looks for the next round bonus that keeps
 // it. Returns none if either search finds nothing, or if the gross pay would be over `max_cents`.
 export fn find_round_bonus(
   pay: CompletePaycheck,

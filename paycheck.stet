@@ -5,7 +5,7 @@ part proofs/settling
 import ./deduction { Deduction }
 import ./limit { Limit }
 import ./money { Cents, Rate, max_cents, share_of, whole_rate }
-import ./priority { Demand, Line, share_out }
+import ./priority { Bounds, Demand, Line, share_between, share_out }
 import ./rules { earnings_for, has_no_pre_tax, is_right_wages, sheltered, tax_due, tax_due_after }
 import ./search
 import ./tax { Base, Periods, Tax }
@@ -147,11 +147,42 @@ fn Paycheck.set_aside_below(self, enough: Cents) -> Cents? {
 
   if @deductions.all(deduction => deduction.before_taxes.is_empty()) { return none }
   if max(@highest_tax_on(:regular_pay), @highest_tax_on(:bonus_pay)) <= whole_rate { return none }
+
+  // A long table has far too many bends to try them all for each paycheck.
+  from = search.open_until(enough, (low, high) => @least_taxes_with(low, high))
   search.close_at_bend(
     enough,
     guess => @tax_stretches(@taxable_wages(@withhold_deductions(@gross() - guess))),
     guess => @taxes_with(guess) - guess,
+    from: from,
   )
+}
+
+// Returns a sum that `taxes_with` never comes to less than, if from `low` to `high` is set aside.
+fn Paycheck.least_taxes_with(self, low: Cents, high: Cents) -> Cents {
+  require low <= high <= @gross()
+  claim never panics
+
+  (least, most) = (@gross() - high, @gross() - low)
+  due = limit.due_between(@limits, @deductions, @gross(), least, most)
+  @least_taxes_after(share_between(@available(least), @available(most), due))
+}
+
+// Returns the least that the taxes come to, if each deduction withholds an amount within its
+// bounds.
+fn Paycheck.least_taxes_after(self, withheld: [Bounds]) -> Cents {
+  require withheld.size == @deductions.size
+  claim never panics
+
+  // That's where each takes its most. They may then come to more than the gross pay, and each cent
+  // over it can lower a tax's wages by a cent.
+  lines = share_out(@gross(), withheld.map(each => Demand.of(each.priority, each.most)))
+  over = Cents(min(lines.sum(line => i128(line.shortfall)), max_cents))
+
+  // With `map`, the prover couldn't tell that this returns, which the bonus's claims need.
+  var wages = @taxable_wages(lines)
+  for edit each in wages { each = max(each - over, 0) }
+  total(@withhold_taxes(wages))
 }
 
 // Returns the top rates of the taxes on one kind of pay, added up.

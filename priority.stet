@@ -141,6 +141,31 @@ pub fn share_out(available: Cents, demands: [Demand]) -> List<Line> {
   lines
 }
 
+// A demand whose amount is only known to be from `least` to `most`.
+pub data Bounds { priority: Priority, least: Size, most: Size }
+
+// Returns bounds on what `share_out` pays each demand, if from `least` to `most` is available.
+pub fn share_between(least: Cents, most: Cents, demands: [Bounds]) -> List<Bounds> {
+  claim never panics
+  claim result.size == demands.size
+
+  worst = share_out(least, demands.map(due => Demand.of(due.priority, due.most)))
+  best = share_out(most, demands.map(due => Demand.of(due.priority, due.least)))
+  List<Bounds>.filled_by(demands.size, i => {
+    // Each cent more that a demand is due gets it at most a cent more, and so may rounding.
+    due = demands[i]
+    slack = max(due.most - due.least, 0) + 1
+    Bounds {
+      priority: due.priority,
+      least: max(worst[i].withheld - slack, 0),
+      most: min(best[i].withheld + slack, min(due.most, most)),
+    }
+  })
+}
+
+// Returns a demand whose whole amount is due.
+pub fn Demand.of(priority: Priority, owed: Size) -> Demand { Demand { priority, owed, due: owed } }
+
 // Numbers how a demand fared: it got all that it wanted, a part, or nothing.
 pub fn stretch(wanted: Size, got: Size) -> Size {
   if got == wanted { 0 } else if got > 0 { 1 } else { 2 }

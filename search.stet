@@ -106,26 +106,57 @@ pub fn close_gap(
   walk_back(too_low, guess, gap)
 }
 
+// Returns a number up to `end`, below which some function is always more than its argument. `least`
+// has to return no more than that function does anywhere from its first argument to its second.
+// Such a bound is tighter over a narrow range, so this widens and narrows the range as it goes.
+pub fn open_until(end: Cents, least: pure fn(Cents, Cents) -> Cents) -> Cents {
+  claim result <= end
+
+  var low = 0, width: Int = end
+  for _ in 0..careful_steps {
+    invariant 0 <= low <= end and 0 <= width <= 4 * end
+
+    if low == end or width == 0 { break }
+    high = min(low + width, end)
+    next = least(low, high - 1).clamp(low, high)
+    (low, width) = (next, if next > low { 4 * (next - low) } else { (high - low) / 4 })
+  }
+
+  low
+}
+
 // Looks below `end` for a range where the gap closes too briefly for `close_gap` to land in it, and
 // returns where that begins. A gap that closes and opens again has to bend in between, so this
 // tries the bends. They're wherever one of the counts that `stretches` returns goes up or down.
 //
 // With `is_coarse`, each number is a step of several cents. A bend then falls between two numbers
-// whose gaps may be far apart, so both are tried.
+// whose gaps may be far apart, so both are tried. If the gap is known to be open below some number,
+// pass that as `from`, which saves time and doesn't change the answer.
 pub fn close_at_bend(
   end: Cents,
   stretches: pure fn(Cents) -> List<Size>,
   gap: pure fn(Cents) -> Int,
   is_coarse: Bool = false,
+  from: Cents = 0,
 ) -> Cents? {
   claim if result is some(found) {
     found < end and gap(found) <= 0 and (found == 0 or gap(found - 1) > 0)
   }
 
+  if from >= end { return none }
+
   // A count can change and then change back, so it isn't enough to compare 0 with `end`.
-  var low = 0, at_low = stretches(0)
+  var low = 0
+  while 2 * low + 1 < from {
+    invariant 0 <= low <= from
+    decreases from - low
+
+    low = 2 * low + 1
+  }
+
+  var at_low = stretches(low)
   while low < end {
-    invariant 0 <= low <= end
+    invariant 0 <= low <= end and at_low.size == stretches(0).size
     decreases end - low
 
     high = min(2 * low + 1, end)
@@ -134,11 +165,14 @@ pub fn close_at_bend(
     for i, last in at_high {
       invariant low <= closed <= end and (closed == end or gap(closed) <= 0)
 
+      // These bends come in order, from the last one back.
       first = at_low[i]
-      for count in min(first, last)..max(first, last) {
+      for back in 0..(last - first).abs() {
         invariant low <= closed <= end and (closed == end or gap(closed) <= 0)
 
+        count = if last > first { last - 1 - back } else { last + back }
         bend = bisect(low, high, n => (stretches(n)[i] > count) == (last > count)) - 1
+        if bend + 1 < from { break }
         if bend < closed and gap(bend) <= 0 { closed = bend }
         if is_coarse and bend + 1 < closed and gap(bend + 1) <= 0 { closed = bend + 1 }
       }

@@ -1,3 +1,5 @@
+import random
+
 test "a gap that wobbles is closed at its first answer" {
   gaps = [5, 4, 3, 2, 3, 2, 1, 0, 1, 1, 0, -1, 0, -1, -2, -3, -4, -5, -6, -7, -8]
   expect close_gap(20, n => gaps[n]) == 7
@@ -111,4 +113,30 @@ test "among coarse steps, a gap that's closed only just before or just after a b
   )
 
   expect stretch == closed and bend == closed
+}
+
+test "a bound shows how far a gap stays open, though it's loose over a wide range" {
+  // The function is 1,000,000 everywhere.
+  looseness = each(0, 1, 5)
+  expect open_until(5_000_000, (low, high) => max(1_000_000 - looseness * (high - low), 0))
+    == 1_000_000
+}
+
+test "it stops at a short range where the gap closes, or at the end" (at: u32) {
+  notch = Int(at)
+  expect open_until(1 << 40, (low, high) => if low <= notch <= high { notch } else { 1 << 40 })
+    == notch
+  expect open_until(notch, (_, _) => 1 << 40) == notch
+}
+
+test "skipping where the gap is open changes nothing, however the counts jump about" (seed: u32) {
+  var rng = random.new(seed)
+  for _ in 0..50 {
+    counts = List<List<Size>>.filled_by(101, _ => [rng.below(10), rng.below(10)])
+    from = rng.below(101)
+    gaps = List.filled_by(101, n => if n < from { 1 } else { rng.below(4) })
+    is_coarse = rng.below(2) == 0
+    expect close_at_bend(100, n => counts[n], n => gaps[n], is_coarse, from)
+      == close_at_bend(100, n => counts[n], n => gaps[n], is_coarse)
+  }
 }
