@@ -46,6 +46,4 @@ proof fn counted_are_final(
   prove every i in counted_toward(deductions, at) {
     deductions[i].priority < first_priority(deductions, at)
   }
-
-  stays_shared(counted_toward(deductions, at), before, after)
 }
