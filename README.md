@@ -240,7 +240,7 @@ model.tests compares random paychecks with a plain payroll, and with trying ever
 - The C side: refused input, freeing results and heaps as described above, threads and size.
 
 ## How long it takes
-An ordinary paycheck takes about 3 µs, and one with 100,000 deductions about a second. Two limits make
+An ordinary paycheck takes 2 or 3 µs, and one with 100,000 deductions about a second. Two limits make
 a paycheck about five times as slow, and 100,000 limits take about a second.
 
 With limits, finding a bonus takes longer with each floor, cap and bracket that it crosses: about 10 ms
