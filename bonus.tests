@@ -342,3 +342,58 @@ test "the search for a round bonus ends, though a cent over each step would keep
   expect found(pay, :take_home, 1).amount == 1
   expect find_round_bonus(pay, :take_home, 1, 10) is none
 }
+
+// As a bonus grows, the plan takes the regular wages down through the table. The take-home pay
+// rises on each row of 40%, and falls on each of 0%.
+fn with_a_long_table(limit: Limit?, first_row: Int = 0) -> Paycheck {
+  var brackets = List<Bracket>()
+  for n in first_row..100 {
+    brackets.push(Bracket { over: n * 100_00, rate: 400_000 })
+    brackets.push(Bracket { over: n * 100_00 + 60_00, rate: 0 })
+  }
+
+  plan = Deduction { amount: :of_disposable(500_000), before_taxes: [0] }
+  Paycheck {
+    regular: 10_000_00,
+    periods_per_year: 26,
+    taxes: [
+      Tax { base: :regular_pay, method: :cumulative, brackets },
+      flat_tax(400_000, :bonus_pay),
+    ],
+    deductions: [
+      if limit is none { plan } else { held(plan, 0) },
+      Deduction { amount: :of_gross(340_000) },
+    ],
+    limits: if limit is some(only) { [only] } else { [] },
+  }
+}
+
+const never_reached = Limit { annual_cap: 23_000_00 }
+
+test "a limit that holds nothing back doesn't raise a bonus, though the table is long" {
+  bonus = found(with_a_long_table(each(never_reached, Limit {}, none)), :take_home, 925_00)
+  expect (bonus.amount, bonus.excess) == (7_571_13, 0)
+  expect withheld(bonus.statement.taxes) == [744_33, 3_028_45]
+  expect withheld(bonus.statement.deductions) == [6_899_17, 5_974_18]
+}
+
+test "a dollar more is found at a later peak in that table" {
+  pay = with_a_long_table(never_reached)
+  expect calculate(with_bonus(pay, 8_746_51)).take_home == 926_14
+
+  bonus = found(pay, :take_home, 926_00)
+  expect 8_742_51 <= bonus.amount <= 8_742_76 and bonus.excess == 0
+}
+
+test "a round bonus follows from that one" {
+  (step, amount, excess) = each((1_00, 8_743_00, 1), (50_00, 8_750_00, 0))
+  bonus = found_round(with_a_long_table(never_reached), :take_home, 926_00, step)
+  expect (bonus.amount, bonus.excess) == (amount, excess)
+}
+
+test "the first bonus is found with a shorter table too" {
+  bonus = found(with_a_long_table(never_reached, first_row: 20), :take_home, 1_199_00)
+  expect (bonus.amount, bonus.excess) == (9_113_98, 0)
+  expect withheld(bonus.statement.taxes) == [72_90, 3_645_59]
+  expect withheld(bonus.statement.deductions) == [7_697_74, 6_498_75]
+}
