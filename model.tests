@@ -615,6 +615,95 @@ test "nor is it where a bonus takes the wages down through many brackets" {
   }
 }
 
+// Promises what the last few peaks to set a record take home, less rounding. Neither a bonus nor a
+// round one may then be larger than that peak's. Returns how many peaks it tried.
+fn try_record_peaks(pay: Paycheck, spacing: Cents) -> Size {
+  left = List.filled_by(1_000, i => plain_delivery(pay, :take_home, i * spacing))
+  var records = List<Int>(), best = 0
+  for i in 0..left.size - 1 {
+    if left[i] > max(best, left[i + 1]) { records.push(i) }
+    best = max(best, left[i])
+  }
+
+  tried = records.last_items(4)
+  for i in tried {
+    promised = max(left[i] - rounding(pay), 0)
+    expect find_bonus(pay, :take_home, promised) is some(bonus) and bonus.amount <= i * spacing
+    expect find_round_bonus(pay, :take_home, promised, spacing) is some(round)
+      and round.amount <= i * spacing
+  }
+
+  tried.size
+}
+
+test "no peak is passed over, however many brackets the wages fall through" {
+  var rng = random.new(each(0..30)), pay = down_a_long_table(edit rng)
+  pay.limits[0] = match rng.below(4) {
+    0 => Limit {}
+    1 => Limit { annual_cap: Cents(9_000_00 + rng.below(5_000_00)) }
+    2 => Limit { paycheck_cap: :of_disposable(495_000 + rng.below(10_000)) }
+    else => Limit { floor: Cents(rng.below(7_000_00)) }
+  }
+
+  expect try_record_peaks(pay, 10_00) > 0
+}
+
+// Past some bonus, a band of high tax shrinks the plan, so the wages come back up through the
+// table.
+fn down_and_back_up(edit rng: random.Rng) -> Paycheck {
+  var pay = down_a_long_table(edit rng)
+  band = Bracket { over: 5_500_00 + rng.below(4_000_00), rate: 800_000 + rng.below(200_000) }
+  brackets = [band, Bracket { over: band.over + 1_000_00 + rng.below(4_000_00), rate: 0 }]
+  pay.taxes.push(Tax { base: :bonus_pay, method: :cumulative, brackets })
+  pay
+}
+
+test "nor is one where the wages fall and then rise again" {
+  var rng = random.new(each(0..30))
+  expect try_record_peaks(down_and_back_up(edit rng), 10_00) > 0
+}
+
+// The wages only rise, but each bracket takes the disposable pay back across the line where a
+// counted share of gross pay fills the limits. The take-home pay peaks there, between two brackets.
+fn to_and_fro_across_a_cap(edit rng: random.Rng) -> Paycheck {
+  width = 100_00 + rng.below(20_00)
+  rate = 400_000 + rng.below(400_000)
+  brackets = List.filled_by(100, row => Bracket { over: row * width, rate: rate * ((row + 1) % 2) })
+
+  // The tax on regular pay is a little under the table's average, which puts the pay near that
+  // line.
+  head_start = width * rate / million * (1 + rng.below(8)) / 20
+  after_tax = million - rate / 2
+  cap = 600_000 + rng.below(100_000)
+  share = cap * after_tax / million
+  debt = Deduction { priority: 1, amount: :fixed(10_000_00) }
+  var pay = Paycheck {
+    regular: 10_000_00,
+    periods_per_year: 1,
+    taxes: [
+      Tax { base: :bonus_pay, method: :cumulative, brackets },
+      flat_tax(rate / 2 - head_start, :regular_pay),
+    ],
+    deductions: [
+      Deduction { amount: :of_gross(share), counted_toward: [0, 1] },
+      Deduction { ..debt, held_by: 0 },
+      Deduction { ..debt, held_by: 1 },
+      Deduction { priority: 2, amount: :of_gross(after_tax - share - 300 - rng.below(700)) },
+    ],
+    limits: List.filled(2, Limit { paycheck_cap: :of_disposable(cap) }),
+  }
+
+  // Protected pay hides all but the tips of the peaks.
+  early = List.filled_by(100, i => plain_delivery(pay, :take_home, i * 10_00))
+  pay.protection.minimum = early.max() else 0
+  pay
+}
+
+test "nor is one where rising wages make a limit bite and let go at each bracket" {
+  var rng = random.new(each(0..12))
+  expect try_record_peaks(to_and_fro_across_a_cap(edit rng), 10_00) > 0
+}
+
 test "nothing falls short if the paycheck would cover it all when worked straight through" (
   seed: u32,
 ) {
