@@ -1,12 +1,7 @@
 # Notes
 
 ## Open questions
-- **May an unrounded bonus change, to close one more gap?** Under a limit, if a bonus raises a pre-tax
-  deduction that takes some wages down through more than 16 brackets, the search stops following that
-  table. Where the take-home pay peaks at those brackets, it can then return too large a bonus, or none
-  (`down_a_long_table` in model.tests has such paychecks). Unrounded bonuses were to stay as they are,
-  so only the search for a round sum follows the whole table. To mend it, remove the `step == 1` line
-  from `at_peak` in bonus.stet.
+None.
 
 ## Rules that must always hold
 1. My take-home pay plus everything withheld is my gross pay, to the cent, and none of it is negative.
@@ -24,6 +19,8 @@
 13. A round bonus never passes over a smaller round sum, at or above the unrounded bonus, that beats the
     promise by more than rounding. The only exceptions are those that README.md gives for an unrounded one.
 14. Freeing a result as README.md says never crashes my program or leaks, with a heap or without.
+15. With limits or without, a bonus never passes over a smaller one that beats the promise by more than
+    rounding, however many brackets the wages rise or fall through. The only exceptions are README.md's.
 
 ## Other rules
 - A tax, and a share of gross pay, are rounded to the nearest cent, and half a cent goes up. A share

@@ -228,8 +228,9 @@ model.tests compares random paychecks with a plain payroll, and with trying ever
   lowers taxes whose own rates add up to near 100% or more. A larger bonus is then returned, or none.
 - With limits, that a bonus before a dip in take-home pay, as at a floor, is found if it beats the
   promise by more than rounding. That's tried on up to three limits and six deductions. One that only
-  just keeps the promise is nearly always found too. **This can fail** for an unrounded bonus, if it
-  raises a pre-tax deduction that takes some wages down through more than 16 brackets (NOTES.md).
+  just keeps the promise is nearly always found too.
+- That a long table hides no such bonus. That's tried on up to 200 brackets, with wages that rise, that
+  fall as a pre-tax deduction grows, and that fall and come back.
 - Where rounding a bonus up would break the promise, that the next round sum to keep it is found.
   That's compared with trying each sum up to 200 steps away. At any distance, it's tested that none is
   passed over that beats the promise by more than rounding, at peaks made by floors, by high taxes and

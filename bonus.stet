@@ -162,31 +162,26 @@ fn at_peak(
       and (found == 0 or gap(pay, promise, target, first + (found - 1) * step) > 0)
   }
 
-  var found: Cents? = none
-
   // A limit can make pay peak whatever the rates are, as it does where pay passes a floor.
   if limits_matter(pay, promise) {
-    found = search.close_on_stretch(
+    return search.close_on_stretch(
       end,
       steps => stretches(with_bonus(pay, first + steps * step)),
       steps => gap(pay, promise, target, first + steps * step),
       is_coarse: step > 1,
+      tables: pay.taxes.size,
     )
-
-    // That loses track of wages that fall through many brackets, so a round bonus goes on to try
-    // those. An unrounded one is meant to stay as it is (NOTES.md).
-    if step == 1 { return found }
-  } else if not pay.can_peak() {
-    return none
   }
+
+  if not pay.can_peak() { return none }
 
   // Pay can peak where a tax changes its rate.
   found = search.close_at_bend(
-    found else end,
+    end,
     steps => pay.tax_stretches(with_bonus(pay, first + steps * step).settle().taxable_wages),
     steps => gap(pay, promise, target, first + steps * step),
     is_coarse: step > 1,
-  ) else found
+  )
 
   // It can also peak where a pre-tax deduction moves on from regular pay to the bonus.
   search.close_at_bend(
@@ -205,7 +200,7 @@ fn limits_matter(pay: Paycheck, promise: Promise) -> Bool {
 }
 
 // Returns numbers that change wherever a tax, a cut, protected pay or a lack of money changes how
-// the next cent of a bonus is divided.
+// the next cent of a bonus is divided. The taxes' come first.
 fn stretches(pay: Paycheck) -> List<Size> {
   claim never panics
   claim result.size == 2 * pay.taxes.size + 6 * pay.deductions.size + pay.limits.size + 1

@@ -96,6 +96,46 @@ test "counts that change at every cent don't hide a bend, or hold up the search"
   expect found == bend
 }
 
+// A gap that's level, but for a notch.
+fn notched(n: Int, notch: Int) -> Int { min((n - notch).abs() - 5, 100) }
+
+test "a notch is found at any row of a table, on the way down it or back up" {
+  notch = each(1..200) * 1_000
+  found = close_on_stretch(
+    1_000_000,
+    n => [min((n / 1_000 - 100).abs(), 100), passed(n, [100_000])],
+    n => notched(n, notch),
+    tables: 1,
+  )
+
+  expect found == notch - 5
+}
+
+test "so is one where a count turns back at every row" {
+  notch = each(0..100) * 1_000 + 300
+  found = close_on_stretch(
+    1_000_000,
+    n => [n / 1_000, (n + 700) / 1_000 % 2],
+    n => notched(n, notch),
+    tables: 1,
+  )
+
+  expect found == notch - 5
+}
+
+test "a long wobble at one row doesn't hide the later rows, or hold up the search" {
+  start = 900_000_000_000
+  notch = start + each(2, 3, 50) * 1_000
+  found = close_on_stretch(
+    start + 100_000,
+    n => [if n < start { n % 3 % 2 } else { (n - start) / 1_000 }, n / 2 % 2],
+    n => notched(n, notch),
+    tables: 1,
+  )
+
+  expect found == notch - 5
+}
+
 test "among coarse steps, a gap that's closed only just before or just after a bend is found" {
   closed = each(500, 501)
   stretch = close_on_stretch(
