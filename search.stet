@@ -317,8 +317,7 @@ fn closed_between(low: Cents, high: Cents, gap: pure fn(Cents) -> Int) -> Cents?
   require low < high
   claim if result is some(closed) { closed < high and gap(closed) <= 0 }
 
-  middle = (low + high) / 2
-  if gap(middle) <= 0 { middle } else { closed_in_dip(low - 1, middle, high, gap) }
+  closed_in_dip(low - 1, (low + high) / 2, high, gap)
 }
 
 // Returns the first number that's near a bend, and below `end`, that leaves no gap.
@@ -364,13 +363,14 @@ fn walk_back(too_low: Int, closed: Cents, gap: pure fn(Cents) -> Int) -> Cents {
   bisect(too_low, closed - 1, n => gap(n) <= 0)
 }
 
-// Follows the gap downhill from `middle`, and returns another number between `low` and `high` that
+// Follows the gap downhill from `middle`, and returns a number between `low` and `high` that
 // leaves none, if it meets one.
 fn closed_in_dip(low: Int, middle: Cents, high: Cents, gap: pure fn(Cents) -> Int) -> Cents? {
   require -1 <= low < middle < high
   claim if result is some(closed) { low < closed < high and gap(closed) <= 0 }
 
   var below = low, best = middle, above = high, least = gap(middle)
+  if least <= 0 { return middle }
   while above - below > 2 {
     invariant low <= below < best < above <= high
     decreases above - below
