@@ -31,12 +31,12 @@ static netpay_Paycheck paycheck_of(size_t rows, bool has_limit) {
                            .limits = {.data = limits, .size = has_limit}};
 }
 
-// Promises to take home 5,000.00. A signal ends the test if that takes 10 s of the processor's time.
-static netpay_BonusOrNone find_in_time(const char *what, const netpay_Paycheck *pay) {
+// Promises to take home a sum. A signal ends the test if that takes 10 s of the processor's time.
+static netpay_BonusOrNone find_in_time(const char *what, const netpay_Paycheck *pay, int64_t promised) {
   fprintf(stderr, "%s: ", what);
   clock_t start = clock();
   setitimer(ITIMER_VIRTUAL, &(struct itimerval){.it_value = {.tv_sec = 10}}, NULL);
-  netpay_BonusOrNone found = netpay_find_bonus(pay, netpay_Promise_take_home, 500000);
+  netpay_BonusOrNone found = netpay_find_bonus(pay, netpay_Promise_take_home, promised);
   setitimer(ITIMER_VIRTUAL, &(struct itimerval){0}, NULL);
   fprintf(stderr, "%.2f s\n", (double)(clock() - start) / CLOCKS_PER_SEC);
   return found;
@@ -44,7 +44,7 @@ static netpay_BonusOrNone find_in_time(const char *what, const netpay_Paycheck *
 
 static void test_bonus(const char *what, size_t rows, bool has_limit, int64_t amount) {
   netpay_Paycheck pay = paycheck_of(rows, has_limit);
-  netpay_BonusOrNone found = find_in_time(what, &pay);
+  netpay_BonusOrNone found = find_in_time(what, &pay, 500000);
   assert(found.is_some && found.value.amount == amount && found.value.excess == 0);
   if (rows == ROWS) {
     const netpay_Statement *statement = &found.value.statement;
@@ -52,6 +52,37 @@ static void test_bonus(const char *what, size_t rows, bool has_limit, int64_t am
     assert(statement->deductions.data[0].withheld == 499999);
   }
   netpay_drop_BonusOrNone(&found);
+}
+
+// A plan takes half of the disposable pay, and so takes the regular wages down through the table.
+static void test_falling_wages(void) {
+  netpay_Paycheck pay = paycheck_of(ROWS, true);
+  for (size_t n = 0; n < ROWS; n++) {
+    brackets[2 * n] = (netpay_Bracket){.over = n * 10000, .rate = 400000};
+    brackets[2 * n + 1] = (netpay_Bracket){.over = n * 10000 + 6000, .rate = 0};
+  }
+  netpay_Bracket on_bonus = {.over = 0, .rate = 400000};
+  taxes[0].base = netpay_Base_regular_pay;
+  taxes[0].method = netpay_Method_cumulative;
+  taxes[1].base = netpay_Base_bonus_pay;
+  taxes[1].brackets.data = &on_bonus;
+  deductions[0].amount = (netpay_Amount){.kind = netpay_Amount_of_disposable, .of_disposable = 500000};
+  deductions[1] = (netpay_Deduction){.amount = {.kind = netpay_Amount_of_gross, .of_gross = 340000}};
+  limits[0] = (netpay_Limit){0};
+  pay.deductions.size = 2;
+  pay.protection.of_disposable = 0;
+  pay.regular = ROWS * 10000;
+
+  netpay_BonusOrNone found = find_in_time("A bonus whose wages fall through most of 2,000 brackets", &pay, 930000);
+  assert(found.is_some && found.value.excess == 0);
+
+  // A limit with no parts may only change it by rounding.
+  deductions[0].held_by.is_some = false;
+  netpay_BonusOrNone unlimited = find_in_time("The same with no limit", &pay, 930000);
+  assert(unlimited.is_some && llabs(found.value.amount - unlimited.value.amount) < 100);
+  assert(found.value.statement.taxable_wages.data[0] < pay.regular / 4);
+  netpay_drop_BonusOrNone(&found);
+  netpay_drop_BonusOrNone(&unlimited);
 }
 
 static netpay_Amount random_amount(void) {
@@ -121,4 +152,5 @@ int main(void) {
   test_bonus("A bonus with 2,000 brackets and a pre-tax plan under a limit", ROWS, true, 1143745);
   test_bonus("The same with no limit", ROWS, false, 1143745);
   test_bonus("The same with the limit and 1,000 brackets", ROWS / 2, true, 1091120);
+  test_falling_wages();
 }
