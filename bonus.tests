@@ -397,3 +397,13 @@ test "the first bonus is found with a shorter table too" {
   expect withheld(bonus.statement.taxes) == [72_90, 3_645_59]
   expect withheld(bonus.statement.deductions) == [7_697_74, 6_498_75]
 }
+
+test "a peak is found in brackets that the wages come back through, with a limit or without" {
+  // Past $8,800, a bonus shrinks the plan. That's after the peak at $8,746.51.
+  band = [Bracket { over: 8_800_00, rate: 1_000_000 }, Bracket { over: 11_000_00, rate: 0 }]
+  var pay = with_a_long_table(each(never_reached, none))
+  pay.taxes.push(Tax { base: :bonus_pay, method: :cumulative, brackets: band })
+
+  expect 8_742_51 <= found(pay, :take_home, 926_00).amount <= 8_742_76
+  expect found_round(pay, :take_home, 926_00, 1_00).amount == 8_743_00
+}
