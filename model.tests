@@ -663,6 +663,22 @@ test "nor is one where the wages fall and then rise again" {
   expect try_record_peaks(down_and_back_up(edit rng), 10_00) > 0
 }
 
+test "nor is it with no limit, whether it's the tax or a lack of money that shrinks the plan" {
+  var rng = random.new(each(0..30)), pay = down_and_back_up(edit rng)
+  pay.limits.clear()
+  pay.deductions[0].held_by = none
+  if each(false, true) {
+    // The band now leaves a little of each dollar, but less than the savings take ahead of the
+    // plan.
+    pay.taxes[2].brackets[0].rate = 400_000 + rng.below(150_000)
+    pay.deductions[0].priority = 1
+    at_band = plain_delivery(pay, :take_home, pay.taxes[2].brackets[0].over)
+    pay.protection.minimum = at_band - 10_00 - rng.below(50_00)
+  }
+
+  expect try_record_peaks(pay, 10_00) > 0
+}
+
 // The wages only rise, but each bracket takes the disposable pay back across the line where a
 // counted share of gross pay fills the limits. The take-home pay peaks there, between two brackets.
 fn to_and_fro_across_a_cap(edit rng: random.Rng) -> Paycheck {
