@@ -1,7 +1,13 @@
 # Notes
 
 ## Open questions
-None.
+- **May a bonus with no limits change, where it broke rule 15?** The ticket asks for that rule, and also
+  for every bonus with no limits to stay as it is. They clash where a bonus takes the regular wages down
+  through a table and back up, as it first grows a pre-tax deduction and then shrinks it. The rule is
+  kept, so just those bonuses are smaller, or are found where there was none. Add a tax of 100% on bonus
+  pay from 8,800.00 to 11,000.00 to `with_a_long_table` in bonus.tests, with no limit. A promise to take
+  home 926.00 had no answer, though 8,746.51 takes home 926.14. To have the old answers back, return
+  what `at_tax_bend` finds from `at_peak` in bonus.stet.
 
 ## Rules that must always hold
 1. My take-home pay plus everything withheld is my gross pay, to the cent, and none of it is negative.
@@ -45,6 +51,9 @@ None.
   Where several figures fit, the one with the least tax is taken. Under several limits it may be
   missed, so long as README.md says so.
 - If the take-home pay stays level at the promise, the bonus is the one that first reaches it.
+- With no limits, a bonus in brackets that the wages leave and come back to is only looked for if it
+  beats the promise by a cent for each tax and deduction. It isn't looked for if a deduction lowers
+  taxes whose top rates add up to 95% or more.
 - A bonus that can't meet a promise exactly goes over it, and `excess` says by how much.
 - "After tax" counts tax arrears that the bonus would pay off, so the bonus covers those too. It also
   counts tax that's saved on regular pay, when the bonus pays off a pre-tax deduction.

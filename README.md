@@ -229,8 +229,8 @@ model.tests compares random paychecks with a plain payroll, and with trying ever
 - With limits, that a bonus before a dip in take-home pay, as at a floor, is found if it beats the
   promise by more than rounding. That's tried on up to three limits and six deductions. One that only
   just keeps the promise is nearly always found too.
-- That a long table hides no such bonus. That's tried on up to 200 brackets, with wages that rise, that
-  fall as a pre-tax deduction grows, and that fall and come back.
+- That a long table hides no such bonus, with limits or without. That's tried on up to 200 brackets,
+  with wages that rise, that fall as a pre-tax deduction grows, and that fall and come back.
 - Where rounding a bonus up would break the promise, that the next round sum to keep it is found.
   That's compared with trying each sum up to 200 steps away. At any distance, it's tested that none is
   passed over that beats the promise by more than rounding, at peaks made by floors, by high taxes and
@@ -255,6 +255,7 @@ bracket if the top rates and shares add up to over 100%:
 | 20,000 | 1 minute | 4 minutes |
 
 A debt under a second limit makes that about three times as slow, as does a promise that can't be kept.
+Brackets that the wages fall through cost about as much as those that they rise through.
 Rows of 100% are fine among lower ones. But if a pre-tax deduction lowers taxes that average near 100%
 over much of a long table, a bonus can take 20 s with 300 brackets, and minutes with 2,000.
 

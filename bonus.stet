@@ -164,16 +164,65 @@ fn at_peak(
 
   // A limit can make pay peak whatever the rates are, as it does where pay passes a floor.
   if limits_matter(pay, promise) {
-    return search.close_on_stretch(
-      end,
-      steps => stretches(with_bonus(pay, first + steps * step)),
-      steps => gap(pay, promise, target, first + steps * step),
-      is_coarse: step > 1,
-      tables: pay.taxes.size,
-    )
+    return on_any_stretch(pay, promise, target, first, step, end, 0)
   }
 
   if not pay.can_peak() { return none }
+
+  found = at_tax_bend(pay, promise, target, first, step, end)
+  if not pay.can_turn_wages() or pay.saves_nearly_all() { return found }
+
+  // That misses any bracket that the wages leave and come back to. Its answer stands unless a bonus
+  // there beats the promise by more than rounding (NOTES.md).
+  rounding = pay.taxes.size + pay.deductions.size
+  ample =
+    on_any_stretch(pay, promise, target, first, step, found else end, rounding) else return found
+  search.walk_back(-1, ample, steps => gap(pay, promise, target, first + steps * step))
+}
+
+// As `at_peak`, for a bonus that beats the target by `margin`. This tries every kind of bend.
+fn on_any_stretch(
+  pay: Paycheck,
+  promise: Promise,
+  target: Size,
+  first: Cents,
+  step: Step,
+  end: Cents,
+  margin: Int,
+) -> Cents? {
+  require pay.gross() + first + end * step <= max_cents and 0 <= margin <= 1 << 57
+  claim never panics
+  claim if result is some(found) {
+    found < end
+      and gap(pay, promise, target, first + found * step) + margin <= 0
+      and (found == 0 or gap(pay, promise, target, first + (found - 1) * step) + margin > 0)
+  }
+
+  search.close_on_stretch(
+    end,
+    steps => stretches(with_bonus(pay, first + steps * step)),
+    steps => gap(pay, promise, target, first + steps * step) + margin,
+    is_coarse: step > 1,
+    tables: pay.taxes.size,
+  )
+}
+
+// As `at_peak`, but this only tries where the tax on the next cent changes, which is quicker.
+fn at_tax_bend(
+  pay: Paycheck,
+  promise: Promise,
+  target: Size,
+  first: Cents,
+  step: Step,
+  end: Cents,
+) -> Cents? {
+  require pay.gross() + first + end * step <= max_cents
+  claim never panics
+  claim if result is some(found) {
+    found < end
+      and gap(pay, promise, target, first + found * step) <= 0
+      and (found == 0 or gap(pay, promise, target, first + (found - 1) * step) > 0)
+  }
 
   // Pay can peak where a tax changes its rate.
   found = search.close_at_bend(

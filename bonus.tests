@@ -407,3 +407,14 @@ test "a peak is found in brackets that the wages come back through, with a limit
   expect 8_742_51 <= found(pay, :take_home, 926_00).amount <= 8_742_76
   expect found_round(pay, :take_home, 926_00, 1_00).amount == 8_743_00
 }
+
+test "only a paycheck whose plan can shrink is searched for wages that come back" {
+  var pay = with_a_long_table(none)
+  expect not pay.can_turn_wages()
+
+  // A bonus leaves 60% after tax, so this takes more than all of it, unless it gives way.
+  pay.deductions[1].amount = :of_gross(600_001)
+  expect pay.can_turn_wages()
+  pay.deductions[1].priority = 1
+  expect not pay.can_turn_wages()
+}

@@ -42,16 +42,18 @@ pub fn Amount.cents(self, gross: Cents, disposable: Cents) -> Cents {
   }
 }
 
-fn Amount.rate(self) -> Rate {
-  match self {
-    :fixed(_) => 0
-    :of_gross(rate) | :of_disposable(rate) => rate
-  }
+// Returns the most that this can ask of each further cent of pay.
+pub fn Deduction.highest_rate(self) -> Rate { max(@rate_of_gross(), @rate_of_disposable()) }
+
+// Returns the larger share of gross pay that the amount or the paycheck cap is.
+pub fn Deduction.rate_of_gross(self) -> Rate {
+  cap = if @paycheck_cap is some(:of_gross(rate)) { rate } else { 0 }
+  if @amount is :of_gross(rate) { max(rate, cap) } else { cap }
 }
 
-// Returns the most that this can ask of each further cent of pay.
-pub fn Deduction.highest_rate(self) -> Rate {
-  max(@amount.rate(), @paycheck_cap.map(cap => cap.rate()) else 0)
+pub fn Deduction.rate_of_disposable(self) -> Rate {
+  cap = if @paycheck_cap is some(:of_disposable(rate)) { rate } else { 0 }
+  if @amount is :of_disposable(rate) { max(rate, cap) } else { cap }
 }
 
 // Returns what this asks of a paycheck, unless a limit holds it back.

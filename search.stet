@@ -353,7 +353,7 @@ fn first_near(closed: Cents, gap: pure fn(Cents) -> Int) -> Cents {
 }
 
 // Returns a number above `too_low` and up to `closed` at which the gap closes.
-fn walk_back(too_low: Int, closed: Cents, gap: pure fn(Cents) -> Int) -> Cents {
+pub fn walk_back(too_low: Int, closed: Cents, gap: pure fn(Cents) -> Int) -> Cents {
   require -1 <= too_low < closed
   claim too_low < result <= closed
   claim result == closed or gap(result) <= 0
