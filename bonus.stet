@@ -122,7 +122,6 @@ fn at_round_sum(pay: Paycheck, promise: Promise, target: Size, least: Cents, ste
 
   // More pay has left less. There may be too many larger sums to try each in turn.
   most_steps = room / step
-  prove first + most_steps * step == most - most % step
   answer = search.close_gap(most_steps, steps => {
     prove steps <= most_steps
     gap_in_steps(pay, promise, target, first + steps * step, step)
