@@ -139,8 +139,8 @@ A bonus of 0 stays 0, and one that's already on the paycheck is left alone. The 
 **Where rounding up would break the promise, you get the next round sum that keeps it,** however many
 steps away that is, or no answer if the search finds none. More pay can leave less. Several taxes can
 round up at the same cent, which may cost another step. Take-home pay can also dip, as at a floor, and
-the bonus is then one past the dip. That can be far larger, though its `excess` is small. NOTES.md has
-an example of each, and [What's only tested](#whats-only-tested) says when the search can miss a sum.
+the bonus is then one past the dip. That can be far larger, though its `excess` is small.
+[What's only tested](#whats-only-tested) says when the search can miss a sum.
 
 ## What's proved
 For every valid paycheck, with limits or without (rules.stet and limit_rules.stet have the exact words):
@@ -267,4 +267,4 @@ and size are true, or that the totals and arrears are the ones from the last pay
 netpay.stet has the three exports, and paycheck.stet and bonus.stet do their work. They use tax.stet,
 deduction.stet, limit.stet, priority.stet, search.stet and money.stet. proofs/ has the lemmas.
 test/hosts.sh builds the library, and runs the example above and the programs in hosts/c. NOTES.md has
-the open questions and the finer rules.
+the finer rules.
