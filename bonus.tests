@@ -2,7 +2,10 @@ import ./deduction { Deduction }
 import ./limit { Limit }
 import ./netpay { calculate, find_bonus, find_round_bonus }
 import ./paycheck { Protection }
-import ./samples { counted, creditors, debt, fixed, flat_tax, held, limited, shortfalls, withheld }
+import ./samples {
+  counted, creditors, debt, fixed, flat_tax, held, limited, shortfalls, with_three_pre_tax_debts,
+  withheld,
+}
 import ./tax { Bracket, Tax }
 
 fn found(pay: Paycheck, promise: Promise, promised: Cents) -> Bonus {
@@ -49,6 +52,17 @@ test "every promise is met to the cent by the smallest bonus, though several tax
     expect bonus.excess == 0
     expect bonus.amount == take_homes.find_where(take_home => take_home >= promised)
   }
+}
+
+test "a bonus after tax covers the tax arrears too" {
+  taxes = [Tax { ..flat_tax(200_000), arrears: 300_00 }]
+  pay = Paycheck { regular: 100_00, periods_per_year: 26, taxes }
+  before = calculate(pay).taxes
+  expect (withheld(before), shortfalls(before)) == ([100_00], [220_00])
+
+  bonus = found(pay, :more_after_tax, 400_00)
+  expect (bonus.amount, bonus.excess) == (775_00, 0)
+  expect (withheld(bonus.statement.taxes), shortfalls(bonus.statement.taxes)) == ([475_00], [0])
 }
 
 test "a promise that's kept already needs no bonus" {
@@ -207,6 +221,11 @@ test "a deduction that's counted toward several limits multiplies a cent of a bo
   expect (bonus.amount, bonus.excess) == (1_000_50, 3)
 }
 
+test "a bonus that lets several limits pay their pre-tax debts has a large excess" {
+  bonus = found(with_three_pre_tax_debts(1_000_00), :more_after_tax, 60_00)
+  expect (bonus.amount, bonus.excess) == (11_11, 206_66)
+}
+
 fn found_round(pay: Paycheck, promise: Promise, promised: Cents, step: Step) -> Bonus {
   find_round_bonus(pay, promise, promised, step) else panic("a round bonus keeps this promise")
 }
@@ -255,6 +274,20 @@ test "a debt takes its share of a round bonus" {
   expect (bonus.amount, bonus.excess, bonus.statement.total_tax) == (200_00, 20_00, 340_00)
   expect withheld(bonus.statement.deductions) == [340_00]
   expect shortfalls(bonus.statement.deductions) == [4_660_00]
+}
+
+test "a round bonus can fill an annual cap that two plans share" {
+  plans = [
+    Deduction { amount: :of_gross(100_000), before_taxes: [0], held_by: 0 },
+    Deduction { amount: :of_gross(50_000), held_by: 0 },
+  ]
+
+  pay = limited(1_000_00, [Limit { annual_cap: 23_000_00, withheld_to_date: 22_800_00 }], plans)
+  bonus = found_round(pay, :take_home, 1_000_00, 100_00)
+  expect (bonus.amount, bonus.excess, bonus.statement.total_tax) == (500_00, 26_67, 273_33)
+  expect withheld(bonus.statement.deductions) == [133_33, 66_67]
+  expect shortfalls(bonus.statement.deductions) == [0, 0]
+  expect bonus.statement.limit_totals == [200_00]
 }
 
 test "a round bonus can take the gross pay to the largest amount, but not over it" {
@@ -398,14 +431,26 @@ test "the first bonus is found with a shorter table too" {
   expect withheld(bonus.statement.deductions) == [7_697_74, 6_498_75]
 }
 
-test "a peak is found in brackets that the wages come back through, with a limit or without" {
-  // Past $8,800, a bonus shrinks the plan. That's after the peak at $8,746.51.
+// Past $8,800, a bonus shrinks the plan, so the wages come back up through the table. That's after
+// the peak at $8,746.51.
+fn with_wages_that_come_back(limit: Limit?) -> Paycheck {
   band = [Bracket { over: 8_800_00, rate: 1_000_000 }, Bracket { over: 11_000_00, rate: 0 }]
-  var pay = with_a_long_table(each(never_reached, none))
+  var pay = with_a_long_table(limit)
   pay.taxes.push(Tax { base: :bonus_pay, method: :cumulative, brackets: band })
+  pay
+}
 
+test "a peak is found in brackets that the wages come back through, with a limit or without" {
+  pay = with_wages_that_come_back(each(never_reached, none))
   expect 8_742_51 <= found(pay, :take_home, 926_00).amount <= 8_742_76
   expect found_round(pay, :take_home, 926_00, 1_00).amount == 8_743_00
+}
+
+test "a coarse step lands on a peak in brackets that the wages come back through, with no limit" {
+  bonus = found_round(with_wages_that_come_back(none), :take_home, 926_00, 50_00)
+  expect (bonus.amount, bonus.excess) == (8_750_00, 0)
+  expect withheld(bonus.statement.taxes) == [648_00, 3_500_00, 0]
+  expect withheld(bonus.statement.deductions) == [7_301_00, 6_375_00]
 }
 
 test "only a paycheck whose plan can shrink is searched for wages that come back" {

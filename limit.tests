@@ -2,7 +2,10 @@ import random
 import ./model { random_limited }
 import ./netpay { calculate }
 import ./paycheck { CompletePaycheck, Paycheck, Protection }
-import ./samples { counted, creditors, debt, fixed, half, held, limited, shortfalls, withheld }
+import ./samples {
+  counted, creditors, debt, fixed, half, held, limited, shortfalls, with_three_pre_tax_debts,
+  withheld,
+}
 
 fn dues(lines: [Line]) -> List<Int> { lines.map(line => Int(line.due)) }
 
@@ -175,6 +178,14 @@ test "a chain of limits can multiply a cent, and set the disposable pay well und
   // Without limits, these could differ by at most 3 cents for each of the 20 deductions.
   statement = calculate(limited(8_851_00, limits, deductions))
   expect (statement.disposable, statement.gross - statement.total_tax) == (7_100_00, 7_100_80)
+}
+
+test "where several limits hold pre-tax debts, a cent more of pay can take home far less" {
+  (regular, tax, each_debt, take_home) =
+    each((1_011_10, 404_44, 0, 606_66), (1_011_11, 144_45, 216_66, 216_68))
+  statement = calculate(with_three_pre_tax_debts(regular))
+  expect (statement.total_tax, statement.take_home) == (tax, take_home)
+  expect withheld(statement.deductions) == [each_debt, each_debt, each_debt]
 }
 
 fn is_accepted(deductions: [Deduction]) -> Bool {

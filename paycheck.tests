@@ -90,6 +90,12 @@ test "with no pay, everything is carried forward" {
   expect statement.take_home == 0
 }
 
+test "a shortfall can outgrow the largest amount" {
+  deductions = [Deduction { ..fixed(1, 100_00), arrears: max_cents }]
+  statement = calculate(Paycheck { periods_per_year: 26, deductions })
+  expect shortfalls(statement.deductions) == [max_cents + 100_00]
+}
+
 fn pre_tax(deduction: Deduction, before_taxes: [Size] = [0]) -> Deduction {
   Deduction { ..deduction, before_taxes }
 }

@@ -32,6 +32,18 @@ pub fn limited(regular: Cents, limits: [Limit], deductions: [Deduction]) -> Payc
   Paycheck { regular, periods_per_year: 26, taxes: [flat_tax(200_000)], deductions, limits }
 }
 
+// A paycheck with a tax of 40%, and a pre-tax debt under each of three limits. Once the debts save
+// enough tax to lift the disposable pay over the floors, they can all be paid at once.
+pub fn with_three_pre_tax_debts(regular: Cents) -> Paycheck {
+  Paycheck {
+    regular,
+    periods_per_year: 26,
+    taxes: [flat_tax(400_000)],
+    deductions: List.filled_by(3, at => Deduction { ..debt(at), before_taxes: [0] }),
+    limits: List.filled(3, Limit { ..creditors, floor: 650_00 }),
+  }
+}
+
 pub fn withheld(lines: [Line]) -> List<Int> { lines.map(line => Int(line.withheld)) }
 
 pub fn shortfalls(lines: [Line]) -> List<Int> { lines.map(line => Int(line.shortfall)) }

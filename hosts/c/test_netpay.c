@@ -135,6 +135,17 @@ static void test_numbers_out_of_range(void) {
   EXPECT(is_refused((netpay_Paycheck){.regular = 100, .periods_per_year = 367}, PERIODS));
 }
 
+static void test_shortfall_too_large_to_pass_back(void) {
+  netpay_Deduction debt[] = {{.amount = {.kind = netpay_Amount_fixed, .fixed = 10000}, .arrears = netpay_max_cents}};
+  netpay_Paycheck pay = {.periods_per_year = 26, .deductions = LIST(debt)};
+  netpay_Statement statement = netpay_calculate(&pay);
+  debt[0].arrears = statement.deductions.data[0].shortfall;
+  netpay_drop_Statement(&statement);
+
+  EXPECT(debt[0].arrears == netpay_max_cents + 10000);
+  EXPECT(is_refused(pay, CENTS));
+}
+
 static void test_fields_that_disagree(void) {
   EXPECT(is_refused((netpay_Paycheck){.regular = 1, .bonus = netpay_max_cents, .periods_per_year = 1}, GROSS));
 
@@ -290,6 +301,7 @@ int main(void) {
   test_taxes();
   test_bonus();
   test_numbers_out_of_range();
+  test_shortfall_too_large_to_pass_back();
   test_fields_that_disagree();
   test_limits_that_disagree();
   test_unknown_cases();
