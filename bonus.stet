@@ -2,12 +2,11 @@
 
 part proofs/finding
 
-import ./limit
 import ./money { Cents, max_cents }
 import ./paycheck { Paycheck, Statement }
-import ./priority { Line }
 import ./rules
 import ./search
+import ./stretch
 
 // What a promised sum is compared with.
 pub type Promise =
@@ -199,7 +198,7 @@ fn on_any_stretch(
 
   search.close_on_stretch(
     end,
-    steps => stretches(with_bonus(pay, first + steps * step)),
+    steps => stretch.of_paycheck(with_bonus(pay, first + steps * step)),
     steps => gap(pay, promise, target, first + steps * step) + margin,
     is_coarse: step > 1,
     tables: pay.taxes.size,
@@ -226,7 +225,7 @@ fn at_tax_bend(
   // Pay can peak where a tax changes its rate.
   found = search.close_at_bend(
     end,
-    steps => pay.tax_stretches(with_bonus(pay, first + steps * step).settle().taxable_wages),
+    steps => stretch.of_tables(pay, with_bonus(pay, first + steps * step).settle().taxable_wages),
     steps => gap(pay, promise, target, first + steps * step),
     is_coarse: step > 1,
   )
@@ -234,7 +233,7 @@ fn at_tax_bend(
   // It can also peak where a pre-tax deduction moves on from regular pay to the bonus.
   search.close_at_bend(
     found else end,
-    steps => taken_from_bonus(pay, with_bonus(pay, first + steps * step).settle().deductions),
+    steps => stretch.of_bonus_parts(pay, with_bonus(pay, first + steps * step).settle().deductions),
     steps => gap(pay, promise, target, first + steps * step),
     is_coarse: step > 1,
   ) else found
@@ -245,30 +244,6 @@ fn limits_matter(pay: Paycheck, promise: Promise) -> Bool {
   has_pre_tax = pay.deductions.any(deduction => not deduction.before_taxes.is_empty())
   pay.deductions.any(deduction => deduction.held_by is not none)
     and (promise is :take_home or has_pre_tax)
-}
-
-// Returns numbers that change wherever a tax, a cut, protected pay or a lack of money changes how
-// the next cent of a bonus is divided. The taxes' come first.
-fn stretches(pay: Paycheck) -> List<Size> {
-  claim never panics
-  claim result.size == 2 * pay.taxes.size + 6 * pay.deductions.size + pay.limits.size + 1
-
-  statement = pay.settle()
-  lines = statement.taxes + statement.deductions
-  pay.tax_stretches(statement.taxable_wages)
-    + taken_from_bonus(pay, statement.deductions)
-    + limit.stretches(pay.limits, pay.deductions, statement.gross, statement.disposable)
-    + [min(statement.protected_pay - pay.protection.minimum, 1)]
-    + lines.map(line => priority.stretch(line.due, line.withheld))
-}
-
-// Returns 1 for each deduction that counts partly against the bonus, and 0 for the others.
-fn taken_from_bonus(pay: Paycheck, lines: [Line]) -> List<Size> {
-  require lines.size == pay.deductions.size
-
-  List<Size>.filled_by(pay.deductions.size, i => {
-    min(lines[i].withheld - pay.deductions[i].regular_part(lines[i].withheld, pay.regular), 1)
-  })
 }
 
 // Returns how far the paycheck falls short of the target with this bonus.

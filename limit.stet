@@ -39,6 +39,11 @@ fn Limit.allowance(self, gross: Cents, disposable: Cents) -> Cents? {
   min(cap else over_floor, over_floor)
 }
 
+// Whether it's the paycheck cap that sets a limit's room, and not the floor.
+pub fn Limit.is_at_cap(self, gross: Cents, disposable: Cents) -> Bool {
+  @paycheck_cap is some(cap) and @allowance(gross, disposable) == cap.cents(gross, disposable)
+}
+
 // The deductions that name one limit, as positions in the paycheck's `deductions`.
 data Group {
   held: List<Size> = [],
@@ -325,33 +330,6 @@ fn share_room_between(least: Cents, most: Cents, held: [Size], edit amounts: Lis
 
   shares = share_between(least, most, held.map(i => amounts[i]))
   for k, i in held { amounts[i] = shares[k] }
-}
-
-// What's due follows the pay at one rate until a cut starts or stops, or takes everything, or a cap
-// takes over from a floor. This returns numbers that change at each of those places.
-pub fn stretches(
-  limits: [Limit],
-  deductions: [Deduction],
-  gross: Cents,
-  disposable: Cents,
-) -> List<Size> {
-  claim never panics
-  claim result.size == limits.size + 4 * deductions.size
-
-  cuts = cut(limits, deductions, gross, disposable)
-  var counts = limits.map(limit => Size(if limit.is_at_cap(gross, disposable) { 1 } else { 0 }))
-  for i, deduction in deductions {
-    counts.push(priority.stretch(deduction.asked(gross, disposable), cuts.own_annual[i]))
-    counts.push(priority.stretch(cuts.own_annual[i], cuts.shared_annual[i]))
-    counts.push(priority.stretch(cuts.shared_annual[i], cuts.own_paycheck[i]))
-    counts.push(priority.stretch(cuts.own_paycheck[i], cuts.due[i]))
-  }
-
-  counts
-}
-
-fn Limit.is_at_cap(self, gross: Cents, disposable: Cents) -> Bool {
-  @paycheck_cap is some(cap) and @allowance(gross, disposable) == cap.cents(gross, disposable)
 }
 
 // Returns, for each limit, what the deductions that it holds withheld.

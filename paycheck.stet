@@ -8,6 +8,7 @@ import ./money { Cents, Rate, max_cents, share_of, whole_rate }
 import ./priority { Bounds, Demand, Line, share_between, share_out }
 import ./rules { earnings_for, has_no_pre_tax, is_right_wages, sheltered, tax_due, tax_due_after }
 import ./search
+import ./stretch
 import ./tax { Base, Periods, Tax }
 
 // The pay that deductions have to leave, which is the larger of these two. It doesn't limit taxes.
@@ -159,14 +160,6 @@ pub fn Paycheck.saves_nearly_all(self) -> Bool {
   })
 }
 
-// Returns the stretch of its table that each tax is on.
-pub fn Paycheck.tax_stretches(self, wages: [Cents]) -> List<Size> {
-  require wages.size == @taxes.size
-  claim result.size == @taxes.size
-
-  List<Size>.filled_by(@taxes.size, at => @taxes[at].stretch(wages[at], @periods_per_year))
-}
-
 // Deductions depend on the pay after tax, and taxes depend on the pre-tax deductions. So this looks
 // for the least to set aside for taxes that covers them once the deductions have had the rest.
 fn Paycheck.set_aside(self) -> Cents {
@@ -199,7 +192,7 @@ fn Paycheck.set_aside_below(self, enough: Cents) -> Cents? {
   from = search.open_until(enough, (low, high) => @least_taxes_with(low, high))
   search.close_at_bend(
     enough,
-    guess => @tax_stretches(@taxable_wages(@withhold_deductions(@gross() - guess))),
+    guess => stretch.of_tables(self, @taxable_wages(@withhold_deductions(@gross() - guess))),
     guess => @taxes_with(guess) - guess,
     from: from,
   )

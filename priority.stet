@@ -166,11 +166,6 @@ pub fn share_between(least: Cents, most: Cents, demands: [Bounds]) -> List<Bound
 // Returns a demand whose whole amount is due.
 pub fn Demand.of(priority: Priority, owed: Size) -> Demand { Demand { priority, owed, due: owed } }
 
-// Numbers how a demand fared: it got all that it wanted, a part, or nothing.
-pub fn stretch(wanted: Size, got: Size) -> Size {
-  if got == wanted { 0 } else if got > 0 { 1 } else { 2 }
-}
-
 // Returns all that's due at this priority and the higher ones.
 fn due_through(demands: [Demand], priority: Int) -> i128 {
   demands.sum(demand => i128(if demand.priority <= priority { demand.due } else { 0 }))

@@ -50,17 +50,6 @@ pub fn Tax.charge(self, wages: Cents, periods: Periods) -> Cents {
   }
 }
 
-// A tax follows its wages at one rate until they cross a bracket or run out. This numbers those
-// stretches in order, and returns the one that these wages are on.
-pub fn Tax.stretch(self, wages: Cents, periods: Periods) -> Size {
-  yearly = match @method {
-    :annualized => wages * periods
-    :cumulative => @wages_to_date + wages
-  }
-
-  @brackets.count(bracket => yearly > bracket.over) + min(wages, 1)
-}
-
 pub fn Tax.highest_rate(self) -> Rate { @brackets.max_by(bracket => bracket.rate)?.rate else 0 }
 
 // Returns the tax on a year's wages, in millionths of a cent.
