@@ -274,8 +274,7 @@ fn share_room(room: Cents?, deductions: [Deduction], held: [Size], edit amounts:
   claim is_room_shared(room, deductions, held, old amounts, amounts)
 
   available = room else return
-  demands =
-    held.map(i => Demand { priority: deductions[i].priority, owed: amounts[i], due: amounts[i] })
+  demands = held.map(i => Demand.of(deductions[i].priority, amounts[i]))
   lines = share_out(available, demands)
   prove demands == rules.demands_at(held, deductions, amounts)
   for k, i in held { amounts[i] = lines[k].withheld }

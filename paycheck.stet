@@ -347,7 +347,7 @@ fn Paycheck.withhold_taxes(self, wages: [Cents]) -> List<Line> {
 
   demands = List.filled_by(@taxes.size, i => {
     owed = @taxes[i].arrears + @taxes[i].charge(wages[i], @periods_per_year)
-    Demand { priority: @taxes[i].priority, owed, due: owed }
+    Demand.of(@taxes[i].priority, owed)
   })
 
   share_out(@gross(), demands)

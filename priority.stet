@@ -12,6 +12,9 @@ pub type Priority = u32
 // What one tax or deduction asks of a paycheck.
 pub data Demand { priority: Priority, owed: Size, due: Size } where due <= owed
 
+// Returns a demand whose whole amount is due.
+pub fn Demand.of(priority: Priority, owed: Size) -> Demand { Demand { priority, owed, due: owed } }
+
 // What became of one tax or deduction. The amounts are in cents.
 pub data Line {
   priority: Priority,
@@ -162,9 +165,6 @@ pub fn share_between(least: Cents, most: Cents, demands: [Bounds]) -> List<Bound
     }
   })
 }
-
-// Returns a demand whose whole amount is due.
-pub fn Demand.of(priority: Priority, owed: Size) -> Demand { Demand { priority, owed, due: owed } }
 
 // Returns all that's due at this priority and the higher ones.
 fn due_through(demands: [Demand], priority: Int) -> i128 {

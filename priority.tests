@@ -2,8 +2,7 @@ import random
 
 // Each demand is a priority and an amount.
 fn paid(available: Cents, demands: [(Priority, Size)]) -> List<Int> {
-  lines =
-    share_out(available, demands.map(((priority, due)) => Demand { priority, owed: due, due }))
+  lines = share_out(available, demands.map(((priority, due)) => Demand.of(priority, due)))
   lines.map(line => Int(line.withheld))
 }
 
