@@ -4,7 +4,7 @@ part proofs/cutting
 
 import ./deduction { Amount, Deduction }
 import ./money { Cents, max_cents }
-import ./priority { Bounds, Demand, Line, share_between, share_out }
+import ./priority { Demand, Line, share_out }
 import ./rules { amounts_at, counted_toward, held_by, is_room_shared, lowers_only_held }
 
 // A limit on what several deductions take between them. A part that's left out limits nothing.
@@ -20,11 +20,11 @@ pub data Limit {
 }
 
 // Returns the most that a limit's deductions may still take this year, if it limits that.
-fn Limit.annual_room(self) -> Cents? { @annual_cap.map(cap => max(cap - @withheld_to_date, 0)) }
+pub fn Limit.annual_room(self) -> Cents? { @annual_cap.map(cap => max(cap - @withheld_to_date, 0)) }
 
 // Returns the most that they may be due from this paycheck, if it limits that, given what its
 // counted deductions are due.
-fn Limit.paycheck_room(self, gross: Cents, disposable: Cents, counted: i128) -> Cents? {
+pub fn Limit.paycheck_room(self, gross: Cents, disposable: Cents, counted: i128) -> Cents? {
   require counted >= 0
 
   allowance = try @allowance(gross, disposable)
@@ -45,7 +45,7 @@ pub fn Limit.is_at_cap(self, gross: Cents, disposable: Cents) -> Bool {
 }
 
 // The deductions that name one limit, as positions in the paycheck's `deductions`.
-data Group {
+pub data Group {
   held: List<Size> = [],
   counted: List<Size> = [],
   // The smallest priority number that it holds. If it holds nothing, this is past them all.
@@ -53,7 +53,7 @@ data Group {
 }
 
 // Returns each limit's group. The exports refuse a position that has no limit.
-fn group(limits: [Limit], deductions: [Deduction]) -> List<Group> {
+pub fn group(limits: [Limit], deductions: [Deduction]) -> List<Group> {
   claim never panics
   claim result.size == limits.size
   claim every at, each in result { is_group(each, deductions, at) }
@@ -241,7 +241,7 @@ fn share_paycheck_rooms(
 }
 
 // Returns the limits' positions, by the smallest priority number that each holds.
-fn in_priority_order(groups: [Group]) -> List<Size> {
+pub fn in_priority_order(groups: [Group]) -> List<Size> {
   claim never panics
   claim result.size == groups.size and every at in result { at < groups.size }
   claim every at in 0..groups.size { result.has(at) }
@@ -280,55 +280,6 @@ fn share_room(room: Cents?, deductions: [Deduction], held: [Size], edit amounts:
   for k, i in held { amounts[i] = lines[k].withheld }
 
   prove amounts_at(held, amounts) == lines.map(line => Int(line.withheld))
-}
-
-// Returns bounds on what `cut` leaves due, at any disposable pay from `low` to `high`.
-pub fn due_between(
-  limits: [Limit],
-  deductions: [Deduction],
-  gross: Cents,
-  low: Cents,
-  high: Cents,
-) -> List<Bounds> {
-  claim never panics
-  claim result.size == deductions.size
-
-  groups = group(limits, deductions)
-  var due = deductions.map(deduction => Bounds {
-    priority: deduction.priority,
-    least: deduction.within_annual_cap(gross, low),
-    most: deduction.within_annual_cap(gross, high),
-  })
-
-  for at, limit in limits {
-    room = limit.annual_room() else continue
-    share_room_between(room, room, groups[at].held, edit due)
-  }
-
-  for i, deduction in deductions {
-    due[i].least = deduction.within_paycheck_cap(due[i].least, gross, low)
-    due[i].most = deduction.within_paycheck_cap(due[i].most, gross, high)
-  }
-
-  for at in in_priority_order(groups) {
-    counted = groups[at].counted.map(i => due[i])
-    least = limits[at].paycheck_room(gross, low, counted.sum(each => i128(each.most))) else continue
-    most =
-      limits[at].paycheck_room(gross, high, counted.sum(each => i128(each.least))) else continue
-    share_room_between(least, most, groups[at].held, edit due)
-  }
-
-  due
-}
-
-// As `share_room`, for bounds on the amounts, and a room of from `least` to `most`.
-fn share_room_between(least: Cents, most: Cents, held: [Size], edit amounts: List<Bounds>) {
-  proved require every i in held { i < amounts.size }
-  claim never panics
-  claim amounts.size == (old amounts).size
-
-  shares = share_between(least, most, held.map(i => amounts[i]))
-  for k, i in held { amounts[i] = shares[k] }
 }
 
 // Returns, for each limit, what the deductions that it holds withheld.

@@ -1,5 +1,3 @@
-import random
-import ./model { random_limited }
 import ./netpay { calculate }
 import ./paycheck { CompletePaycheck, Paycheck, Protection }
 import ./samples {
@@ -203,19 +201,4 @@ test "a counted deduction has to come before all that its limit holds" {
   expect not is_accepted([counted(support(250_00), [0]), debt(1)])
   expect not is_accepted([debt(1), held(fixed(0, 1), 1), support(250_00)])
   expect is_accepted([Deduction { ..support(250_00), priority: u32.max_value() }])
-}
-
-test "what's due stays within its bounds, at each disposable pay in their range" (seed: u32) {
-  var rng = random.new(seed)
-  for _ in 0..20 {
-    pay = random_limited(edit rng, [10, 400][rng.below(2)])
-    low = rng.below(pay.gross() + 1)
-    high = min(low + rng.below(30), pay.gross())
-    bounds = due_between(pay.limits, pay.deductions, pay.gross(), low, high)
-    for disposable in low..=high {
-      for i, due in cut(pay.limits, pay.deductions, pay.gross(), disposable).due {
-        expect bounds[i].least <= due <= bounds[i].most
-      }
-    }
-  }
 }

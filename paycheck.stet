@@ -5,11 +5,12 @@ part proofs/settling
 import ./deduction { Deduction }
 import ./limit { Limit }
 import ./money { Cents, Rate, max_cents, share_of, whole_rate }
-import ./priority { Bounds, Demand, Line, share_between, share_out }
+import ./priority { Demand, Line, share_out }
 import ./rules { earnings_for, has_no_pre_tax, is_right_wages, sheltered, tax_due, tax_due_after }
 import ./search
 import ./stretch
 import ./tax { Base, Periods, Tax }
+import ./tax_bound
 
 // The pay that deductions have to leave, which is the larger of these two. It doesn't limit taxes.
 pub data Protection { minimum: Cents = 0, of_disposable: Rate = 0 }
@@ -189,40 +190,13 @@ fn Paycheck.set_aside_below(self, enough: Cents) -> Cents? {
   if max(@highest_tax_on(:regular_pay), @highest_tax_on(:bonus_pay)) <= whole_rate { return none }
 
   // A long table has far too many bends to try them all for each paycheck.
-  from = search.open_until(enough, (low, high) => @least_taxes_with(low, high))
+  from = search.open_until(enough, (low, high) => tax_bound.least_taxes(self, low, high))
   search.close_at_bend(
     enough,
     guess => stretch.of_tables(self, @taxable_wages(@withhold_deductions(@gross() - guess))),
     guess => @taxes_with(guess) - guess,
     from: from,
   )
-}
-
-// Returns a sum that `taxes_with` never comes to less than, if from `low` to `high` is set aside.
-fn Paycheck.least_taxes_with(self, low: Cents, high: Cents) -> Cents {
-  require low <= high <= @gross()
-  claim never panics
-
-  (least, most) = (@gross() - high, @gross() - low)
-  due = limit.due_between(@limits, @deductions, @gross(), least, most)
-  @least_taxes_after(share_between(@available(least), @available(most), due))
-}
-
-// Returns the least that the taxes come to, if each deduction withholds an amount within its
-// bounds.
-fn Paycheck.least_taxes_after(self, withheld: [Bounds]) -> Cents {
-  require withheld.size == @deductions.size
-  claim never panics
-
-  // That's where each takes its most. They may then come to more than the gross pay, and each cent
-  // over it can lower a tax's wages by a cent.
-  lines = share_out(@gross(), withheld.map(each => Demand.of(each.priority, each.most)))
-  over = Cents(min(lines.sum(line => i128(line.shortfall)), max_cents))
-
-  // With `map`, the prover couldn't tell that this returns, which the bonus's claims need.
-  var wages = @taxable_wages(lines)
-  for edit each in wages { each = max(each - over, 0) }
-  total(@withhold_taxes(wages))
 }
 
 // Returns the top rates of the taxes on one kind of pay, added up.
@@ -233,7 +207,7 @@ fn Paycheck.highest_tax_on(self, base: Base) -> i128 {
 }
 
 // Returns what the taxes come to, if the deductions are taken as though they came to `set_aside`.
-fn Paycheck.taxes_with(self, set_aside: Cents) -> Cents {
+pub fn Paycheck.taxes_with(self, set_aside: Cents) -> Cents {
   require set_aside <= @gross()
   claim never panics
   claim result == min(@gross(), tax_due_after(self, @withhold_deductions(@gross() - set_aside)))
@@ -256,7 +230,7 @@ fn Paycheck.withhold_deductions(self, disposable: Cents) -> List<Line> {
 }
 
 // Returns the most that the deductions may take between them.
-fn Paycheck.available(self, disposable: Cents) -> Cents {
+pub fn Paycheck.available(self, disposable: Cents) -> Cents {
   max(disposable - @protection.cents(disposable), 0)
 }
 
@@ -300,7 +274,7 @@ fn Protection.cents(self, disposable: Cents) -> Cents {
   max(@minimum, share_of(disposable, @of_disposable, :ceiling))
 }
 
-fn Paycheck.taxable_wages(self, deductions: [Line]) -> List<Cents> {
+pub fn Paycheck.taxable_wages(self, deductions: [Line]) -> List<Cents> {
   proved require deductions.size == @deductions.size
   proved require deductions.sum(line => line.withheld) <= @gross()
   claim result.size == @taxes.size
@@ -339,7 +313,7 @@ fn Paycheck.wages_for(self, at: Size, deductions: [Line]) -> Cents {
   }
 }
 
-fn Paycheck.withhold_taxes(self, wages: [Cents]) -> List<Line> {
+pub fn Paycheck.withhold_taxes(self, wages: [Cents]) -> List<Line> {
   require wages.size == @taxes.size
   claim if wages == @taxes.map(tax => earnings_for(self, tax)) {
     result.sum(line => line.withheld) == min(@gross(), tax_due(self))
@@ -353,7 +327,7 @@ fn Paycheck.withhold_taxes(self, wages: [Cents]) -> List<Line> {
   share_out(@gross(), demands)
 }
 
-fn total(lines: [Line]) -> Cents {
+pub fn total(lines: [Line]) -> Cents {
   proved require lines.sum(line => line.withheld) <= max_cents
   claim never panics
   claim result == lines.sum(line => line.withheld)

@@ -1,6 +1,4 @@
-import random
 import ./deduction { Amount }
-import ./model { random_limited, random_paycheck }
 import ./netpay { calculate }
 import ./samples { fixed, flat_tax, shortfalls, withheld }
 import ./tax { Bracket }
@@ -232,27 +230,4 @@ test "the least tax is taken, though only a short range of wages leaves the prot
   // Each tax can round off half a cent, and a cent is 1% of a dollar of wages.
   expect 12_979_00 <= statement.taxable_wages[0] <= 12_981_00
   expect statement.take_home == 129_80
-}
-
-// If this failed, the search for the least tax could skip a sum that covers the taxes.
-test "the taxes never come to less than their bound, whichever sum in its range is set aside" (
-  seed: u32,
-) {
-  var rng = random.new(seed)
-  for scale in [10, 400, 400_000] {
-    for _ in 0..10 {
-      for pay in [
-        random_paycheck(edit rng, scale, whole_rate),
-        random_limited(edit rng, scale, whole_rate),
-      ] {
-        low = rng.below(pay.gross() + 1)
-        high = min(low + rng.below([1, 10, scale][rng.below(3)]), pay.gross())
-        least = pay.least_taxes_with(low, high)
-        for set_aside in low..=min(low + 20, high) { expect pay.taxes_with(set_aside) >= least }
-        for _ in 0..20 {
-          expect pay.taxes_with(high - rng.below(high - low + 1)) >= least
-        }
-      }
-    }
-  }
 }

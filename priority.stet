@@ -144,28 +144,6 @@ pub fn share_out(available: Cents, demands: [Demand]) -> List<Line> {
   lines
 }
 
-// A demand whose amount is only known to be from `least` to `most`.
-pub data Bounds { priority: Priority, least: Size, most: Size }
-
-// Returns bounds on what `share_out` pays each demand, if from `least` to `most` is available.
-pub fn share_between(least: Cents, most: Cents, demands: [Bounds]) -> List<Bounds> {
-  claim never panics
-  claim result.size == demands.size
-
-  worst = share_out(least, demands.map(due => Demand.of(due.priority, due.most)))
-  best = share_out(most, demands.map(due => Demand.of(due.priority, due.least)))
-  List<Bounds>.filled_by(demands.size, i => {
-    // Each cent more that a demand is due gets it at most a cent more, and so may rounding.
-    due = demands[i]
-    slack = max(due.most - due.least, 0) + 1
-    Bounds {
-      priority: due.priority,
-      least: max(worst[i].withheld - slack, 0),
-      most: min(best[i].withheld + slack, min(due.most, most)),
-    }
-  })
-}
-
 // Returns all that's due at this priority and the higher ones.
 fn due_through(demands: [Demand], priority: Int) -> i128 {
   demands.sum(demand => i128(if demand.priority <= priority { demand.due } else { 0 }))

@@ -1,5 +1,3 @@
-import random
-
 // Each demand is a priority and an amount.
 fn paid(available: Cents, demands: [(Priority, Size)]) -> List<Int> {
   lines = share_out(available, demands.map(((priority, due)) => Demand.of(priority, due)))
@@ -42,21 +40,4 @@ test "demands may add up to more than 64 bits can hold" {
 test "all that's owed and isn't withheld is carried forward, even if it wasn't due" {
   lines = share_out(30, [Demand { priority: 1, owed: 100, due: 40 }])
   expect lines == [Line { priority: 1, owed: 100, due: 40, withheld: 30, shortfall: 70 }]
-}
-
-test "each share stays within its bounds, while the money and what's due stay within theirs" (
-  seed: u32,
-) {
-  var rng = random.new(seed)
-  for _ in 0..200 {
-    demands =
-      List<(Priority, Size)>.filled_by(rng.below(6), _ => (u32(rng.below(2)), rng.below(20)))
-    available = rng.below(60)
-    widened = demands.map(((priority, due)) => {
-      Bounds { priority, least: max(due - rng.below(3), 0), most: due + rng.below(3) }
-    })
-
-    bounds = share_between(max(available - rng.below(3), 0), available + rng.below(3), widened)
-    for i, share in paid(available, demands) { expect bounds[i].least <= share <= bounds[i].most }
-  }
 }
