@@ -3,14 +3,12 @@
 part proofs/settling
 
 import ./deduction { Deduction }
+import ./least_tax
 import ./limit { Limit }
 import ./money { Cents, Rate, max_cents, share_of, whole_rate }
 import ./priority { Demand, Line, share_out }
 import ./rules { earnings_for, has_no_pre_tax, is_right_wages, sheltered, tax_due, tax_due_after }
-import ./search
-import ./stretch
 import ./tax { Base, Periods, Tax }
-import ./tax_bound
 
 // The pay that deductions have to leave, which is the larger of these two. It doesn't limit taxes.
 pub data Protection { minimum: Cents = 0, of_disposable: Rate = 0 }
@@ -81,13 +79,13 @@ pub fn Paycheck.settle(self) -> Statement {
     result.gross - tax_due_after(self, @withhold_deductions(next)) < next
   }
 
-  set_aside = @set_aside()
+  set_aside = least_tax.set_aside(self)
   disposable = @gross() - set_aside
   deductions = @withhold_deductions(disposable)
   taxable_wages = @taxable_wages(deductions)
   taxes = @withhold_taxes(taxable_wages)
   total_tax = total(taxes)
-  prove total_tax == @taxes_with(set_aside)
+  prove total_tax == least_tax.taxes_with(self, set_aside)
   prove total_tax <= set_aside
   proof if set_aside > 0 and rules.has_none_held(self) {
     a_cent_more_raises_tax_little(self, disposable)
@@ -161,69 +159,14 @@ pub fn Paycheck.saves_nearly_all(self) -> Bool {
   })
 }
 
-// Deductions depend on the pay after tax, and taxes depend on the pre-tax deductions. So this looks
-// for the least to set aside for taxes that covers them once the deductions have had the rest.
-fn Paycheck.set_aside(self) -> Cents {
-  claim never panics
-  claim result <= @gross() and @taxes_with(result) <= result
-  claim result <= tax_due(self)
-  claim result == 0 or @taxes_with(result) == result or @taxes_with(result - 1) >= result
-
-  enough = search.close_gap(@gross(), guess => {
-    prove guess <= @gross()
-    @taxes_with(guess) - guess
-  }, trusts_exact_step: true) else panic("taxes never take more than the gross pay")
-
-  @set_aside_below(enough) else enough
-}
-
-// Where a pre-tax cent can save more than a cent of tax, a short range of smaller sums may cover
-// the taxes too. This returns the start of that range, if it finds one.
-fn Paycheck.set_aside_below(self, enough: Cents) -> Cents? {
-  require enough <= @gross()
-  claim never panics
-  claim if result is some(less) {
-    less < enough and @taxes_with(less) <= less and (less == 0 or @taxes_with(less - 1) >= less)
-  }
-
-  if @deductions.all(deduction => deduction.before_taxes.is_empty()) { return none }
-  if max(@highest_tax_on(:regular_pay), @highest_tax_on(:bonus_pay)) <= whole_rate { return none }
-
-  // A long table has far too many bends to try them all for each paycheck.
-  from = search.open_until(enough, (low, high) => tax_bound.least_taxes(self, low, high))
-  search.close_at_bend(
-    enough,
-    guess => stretch.of_tables(self, @taxable_wages(@withhold_deductions(@gross() - guess))),
-    guess => @taxes_with(guess) - guess,
-    from: from,
-  )
-}
-
 // Returns the top rates of the taxes on one kind of pay, added up.
-fn Paycheck.highest_tax_on(self, base: Base) -> i128 {
+pub fn Paycheck.highest_tax_on(self, base: Base) -> i128 {
   @taxes.sum(
     tax => i128(if tax.base == base or tax.base is :all_pay { tax.highest_rate() } else { 0 })
   )
 }
 
-// Returns what the taxes come to, if the deductions are taken as though they came to `set_aside`.
-pub fn Paycheck.taxes_with(self, set_aside: Cents) -> Cents {
-  require set_aside <= @gross()
-  claim never panics
-  claim result == min(@gross(), tax_due_after(self, @withhold_deductions(@gross() - set_aside)))
-  claim result <= tax_due(self)
-
-  deductions = @withhold_deductions(@gross() - set_aside)
-  wages = @taxable_wages(deductions)
-  taxes = @withhold_taxes(wages)
-  prove every at, line in taxes { line.due == rules.due_after(self, deductions, at) }
-  proof rules.deductions_never_raise_tax(self, deductions, @taxes.size)
-  prove taxes.sum(line => line.due) == tax_due_after(self, deductions)
-
-  total(taxes)
-}
-
-fn Paycheck.withhold_deductions(self, disposable: Cents) -> List<Line> {
+pub fn Paycheck.withhold_deductions(self, disposable: Cents) -> List<Line> {
   claim never panics
 
   share_out(@available(disposable), @demands(disposable))

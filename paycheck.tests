@@ -1,7 +1,6 @@
 import ./deduction { Amount }
 import ./netpay { calculate }
-import ./samples { fixed, flat_tax, shortfalls, withheld }
-import ./tax { Bracket }
+import ./samples { fixed, flat_tax, pre_tax, shortfalls, withheld }
 
 test "a paycheck with nothing to withhold is all take-home pay" {
   expect calculate(Paycheck { regular: 900_00, bonus: 100_00, periods_per_year: 26 }).take_home
@@ -94,10 +93,6 @@ test "a shortfall can outgrow the largest amount" {
   expect shortfalls(statement.deductions) == [max_cents + 100_00]
 }
 
-fn pre_tax(deduction: Deduction, before_taxes: [Size] = [0]) -> Deduction {
-  Deduction { ..deduction, before_taxes }
-}
-
 test "a pre-tax deduction lowers only the taxes that it names" {
   taxes = [flat_tax(200_000), flat_tax(50_000)]
   deductions = [
@@ -180,54 +175,4 @@ test "arrears, and a share of gross pay that's cut short, come off regular pay f
   }
 
   expect calculate(pay).taxable_wages == [regular, bonus]
-}
-
-test "a tax of 100% still settles, on the largest paycheck" {
-  statement = calculate(Paycheck {
-    regular: max_cents,
-    periods_per_year: 366,
-    taxes: [flat_tax(1_000_000)],
-    deductions: [pre_tax(fixed(1, max_cents))],
-    protection: Protection { minimum: 1 },
-  })
-
-  expect withheld(statement.taxes) == [max_cents]
-  expect withheld(statement.deductions) == [0]
-}
-
-test "where many figures would fit, the one with the least tax is taken" {
-  // Any wages from $10,000 up would leave just the protected $100.
-  brackets = [Bracket { over: 0, rate: 990_000 }, Bracket { over: 10_000_00, rate: 1_000_000 }]
-  statement = calculate(Paycheck {
-    regular: 100_000_00,
-    periods_per_year: 26,
-    taxes: [Tax { method: :cumulative, brackets }],
-    deductions: [pre_tax(fixed(1, 100_000_00))],
-    protection: Protection { minimum: 100_00 },
-  })
-
-  // The half cent that's rounded off the tax is 1% of 49 cents.
-  expect statement.taxable_wages == [9_999_51]
-  expect statement.take_home == 100_00
-}
-
-test "the least tax is taken, though only a short range of wages leaves the protected pay" {
-  // Wages of $13,000 leave $130. More leave less, until the first tax ends at $13,200.
-  brackets = [
-    Bracket { over: 0, rate: 500_000 },
-    Bracket { over: 13_000_00, rate: 600_000 },
-    Bracket { over: 13_200_00, rate: 0 },
-  ]
-
-  statement = calculate(Paycheck {
-    regular: 30_000_00,
-    periods_per_year: 26,
-    taxes: [Tax { method: :cumulative, brackets }, flat_tax(490_000)],
-    deductions: [pre_tax(fixed(1, 30_000_00), [0, 1])],
-    protection: Protection { minimum: 129_80 },
-  })
-
-  // Each tax can round off half a cent, and a cent is 1% of a dollar of wages.
-  expect 12_979_00 <= statement.taxable_wages[0] <= 12_981_00
-  expect statement.take_home == 129_80
 }

@@ -15,6 +15,10 @@ pub fn fixed(priority: Priority, cents: Cents) -> Deduction {
   Deduction { priority, amount: :fixed(cents) }
 }
 
+pub fn pre_tax(deduction: Deduction, before_taxes: [Size] = [0]) -> Deduction {
+  Deduction { ..deduction, before_taxes }
+}
+
 pub const half = Limit { paycheck_cap: :of_disposable(500_000) }
 pub const creditors = Limit { paycheck_cap: :of_disposable(250_000), floor: 435_00 }
 

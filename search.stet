@@ -106,25 +106,6 @@ pub fn close_gap(
   walk_back(too_low, guess, gap)
 }
 
-// Returns a number up to `end`, below which some function is always more than its argument. `least`
-// has to return no more than that function does anywhere from its first argument to its second.
-// Such a bound is tighter over a narrow range, so this widens and narrows the range as it goes.
-pub fn open_until(end: Cents, least: pure fn(Cents, Cents) -> Cents) -> Cents {
-  claim result <= end
-
-  var low = 0, width: Int = end
-  for _ in 0..careful_steps {
-    invariant 0 <= low <= end and 0 <= width <= 4 * end
-
-    if low == end or width == 0 { break }
-    high = min(low + width, end)
-    next = least(low, high - 1).clamp(low, high)
-    (low, width) = (next, if next > low { 4 * (next - low) } else { (high - low) / 4 })
-  }
-
-  low
-}
-
 // Looks below `end` for a range where the gap closes too briefly for `close_gap` to land in it, and
 // returns where that begins. A gap that closes and opens again has to bend in between, so this
 // tries the bends. They're wherever one of the counts that `stretches` returns goes up or down.

@@ -155,20 +155,6 @@ test "among coarse steps, a gap that's closed only just before or just after a b
   expect stretch == closed and bend == closed
 }
 
-test "a bound shows how far a gap stays open, though it's loose over a wide range" {
-  // The function is 1,000,000 everywhere.
-  looseness = each(0, 1, 5)
-  expect open_until(5_000_000, (low, high) => max(1_000_000 - looseness * (high - low), 0))
-    == 1_000_000
-}
-
-test "it stops at a short range where the gap closes, or at the end" (at: u32) {
-  notch = Int(at)
-  expect open_until(1 << 40, (low, high) => if low <= notch <= high { notch } else { 1 << 40 })
-    == notch
-  expect open_until(notch, (_, _) => 1 << 40) == notch
-}
-
 test "skipping where the gap is open changes nothing, however the counts jump about" (seed: u32) {
   var rng = random.new(seed)
   for _ in 0..50 {

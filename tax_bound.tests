@@ -1,4 +1,5 @@
 import random
+import ./least_tax { taxes_with }
 import ./model { random_limited, random_paycheck }
 import ./money { whole_rate }
 
@@ -49,9 +50,9 @@ test "the taxes never come to less than their bound, whichever sum in its range 
         low = rng.below(pay.gross() + 1)
         high = min(low + rng.below([1, 10, scale][rng.below(3)]), pay.gross())
         least = least_taxes(pay, low, high)
-        for set_aside in low..=min(low + 20, high) { expect pay.taxes_with(set_aside) >= least }
+        for set_aside in low..=min(low + 20, high) { expect taxes_with(pay, set_aside) >= least }
         for _ in 0..20 {
-          expect pay.taxes_with(high - rng.below(high - low + 1)) >= least
+          expect taxes_with(pay, high - rng.below(high - low + 1)) >= least
         }
       }
     }
