@@ -5,7 +5,9 @@ part proofs/finding
 import ./money { Cents, max_cents }
 import ./paycheck { Paycheck, Statement }
 import ./rules
-import ./search
+import ./search/bends { close_at_bend }
+import ./search/gaps { close_gap, passes_over, walk_back }
+import ./search/walks { close_on_stretch }
 import ./stretch
 
 // What a promised sum is compared with.
@@ -52,7 +54,7 @@ pub fn find(pay: Paycheck, promise: Promise, promised: Cents) -> Bonus? {
 
   target = promise.target(pay, promised)
   most = max_cents - pay.gross()
-  answer = search.close_gap(most, guess => {
+  answer = close_gap(most, guess => {
     prove guess <= most
     gap(pay, promise, target, guess)
   })
@@ -63,7 +65,7 @@ pub fn find(pay: Paycheck, promise: Promise, promised: Cents) -> Bonus? {
     }
   } by {
     a_kept_promise_leaves_no_gap(pay, promise, promised, target, modest)
-    prove not search.passes_over(answer, modest, rules.reach(pay, promised, modest))
+    prove not passes_over(answer, modest, rules.reach(pay, promised, modest))
   }
 
   amount = try (at_peak(pay, promise, target, 0, 1, answer else most) else answer)
@@ -121,7 +123,7 @@ fn at_round_sum(pay: Paycheck, promise: Promise, target: Size, least: Cents, ste
 
   // More pay has left less. There may be too many larger sums to try each in turn.
   most_steps = room / step
-  answer = search.close_gap(most_steps, steps => {
+  answer = close_gap(most_steps, steps => {
     prove steps <= most_steps
     gap_in_steps(pay, promise, target, first + steps * step, step)
   })
@@ -175,7 +177,7 @@ fn at_peak(
   rounding = pay.taxes.size + pay.deductions.size
   ample =
     on_any_stretch(pay, promise, target, first, step, found else end, rounding) else return found
-  search.walk_back(-1, ample, steps => gap(pay, promise, target, first + steps * step))
+  walk_back(-1, ample, steps => gap(pay, promise, target, first + steps * step))
 }
 
 // As `at_peak`, for a bonus that beats the target by `margin`. This tries every kind of bend.
@@ -196,7 +198,7 @@ fn on_any_stretch(
       and (found == 0 or gap(pay, promise, target, first + (found - 1) * step) + margin > 0)
   }
 
-  search.close_on_stretch(
+  close_on_stretch(
     end,
     steps => stretch.of_paycheck(with_bonus(pay, first + steps * step)),
     steps => gap(pay, promise, target, first + steps * step) + margin,
@@ -223,7 +225,7 @@ fn at_tax_bend(
   }
 
   // Pay can peak where a tax changes its rate.
-  found = search.close_at_bend(
+  found = close_at_bend(
     end,
     steps => stretch.of_tables(pay, with_bonus(pay, first + steps * step).settle().taxable_wages),
     steps => gap(pay, promise, target, first + steps * step),
@@ -231,7 +233,7 @@ fn at_tax_bend(
   )
 
   // It can also peak where a pre-tax deduction moves on from regular pay to the bonus.
-  search.close_at_bend(
+  close_at_bend(
     found else end,
     steps => stretch.of_bonus_parts(pay, with_bonus(pay, first + steps * step).settle().deductions),
     steps => gap(pay, promise, target, first + steps * step),

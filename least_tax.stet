@@ -6,7 +6,8 @@
 import ./money { Cents, whole_rate }
 import ./paycheck { Paycheck }
 import ./rules { tax_due, tax_due_after }
-import ./search
+import ./search/bends { close_at_bend }
+import ./search/gaps { close_gap }
 import ./stretch
 import ./tax_bound
 
@@ -17,7 +18,7 @@ pub fn set_aside(pay: Paycheck) -> Cents {
   claim result <= tax_due(pay)
   claim result == 0 or taxes_with(pay, result) == result or taxes_with(pay, result - 1) >= result
 
-  enough = search.close_gap(pay.gross(), guess => {
+  enough = close_gap(pay.gross(), guess => {
     prove guess <= pay.gross()
     taxes_with(pay, guess) - guess
   }, trusts_exact_step: true) else panic("taxes never take more than the gross pay")
@@ -43,7 +44,7 @@ fn set_aside_below(pay: Paycheck, enough: Cents) -> Cents? {
 
   // A long table has far too many bends to try them all for each paycheck.
   from = open_until(enough, (low, high) => tax_bound.least_taxes(pay, low, high))
-  search.close_at_bend(
+  close_at_bend(
     enough,
     guess => stretch.of_tables(
       pay,

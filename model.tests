@@ -8,7 +8,7 @@ import ./money { Cents, Rate }
 import ./netpay { calculate, find_bonus, find_round_bonus }
 import ./paycheck { Paycheck, Protection }
 import ./samples { flat_tax, withheld }
-import ./search { bisect }
+import ./search/bisection { bisect }
 import ./tax { Base, Bracket, Method, Tax }
 
 const million = 1_000_000

@@ -4,7 +4,7 @@ part proofs/sharing
 
 import decimal
 import ./money { Cents }
-import ./search
+import ./search/bisection { bisect }
 
 // A smaller number is a higher priority, so 1 is paid before 2.
 pub type Priority = u32
@@ -108,7 +108,7 @@ pub fn share_out(available: Cents, demands: [Demand]) -> List<Line> {
   }
 
   // The money runs out at just one priority. Those above it are paid in full.
-  short = search.bisect(-1, lowest, priority => due_through(demands, priority) > available)
+  short = bisect(-1, lowest, priority => due_through(demands, priority) > available)
   left = available - Int(due_through(demands, short - 1))
   weights = demands.map(demand => if demand.priority == short { Int(demand.due) } else { 0 })
   shares = decimal.split_by_weights(left, weights) else panic("something is due at that priority")

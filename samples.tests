@@ -51,3 +51,6 @@ pub fn with_three_pre_tax_debts(regular: Cents) -> Paycheck {
 pub fn withheld(lines: [Line]) -> List<Int> { lines.map(line => Int(line.withheld)) }
 
 pub fn shortfalls(lines: [Line]) -> List<Int> { lines.map(line => Int(line.shortfall)) }
+
+// A count for the searches' tests, which is how many of these bends are below a number.
+pub fn passed(n: Int, bends: [Int]) -> Size { bends.count(bend => bend < n) }
