@@ -203,7 +203,6 @@ fn on_any_stretch(
     steps => stretch.of_paycheck(with_bonus(pay, first + steps * step)),
     steps => gap(pay, promise, target, first + steps * step) + margin,
     is_coarse: step > 1,
-    tables: pay.taxes.size,
   )
 }
 

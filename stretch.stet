@@ -11,10 +11,11 @@ import ./limit
 import ./money { Cents }
 import ./paycheck { Paycheck, Statement }
 import ./priority { Line }
+import ./search/walks { Counts }
 import ./tax { Periods, Tax }
 
-// Returns all of a paycheck's counts. The taxes' come first.
-pub fn of_paycheck(pay: Paycheck) -> List<Size> {
+// Returns all of a paycheck's counts.
+pub fn of_paycheck(pay: Paycheck) -> Counts {
   claim never panics
 
   // The searches compare these lists by position, so their size mustn't depend on the pay.
@@ -23,15 +24,16 @@ pub fn of_paycheck(pay: Paycheck) -> List<Size> {
   spec for_cuts = pay.limits.size + 4 * pay.deductions.size
   spec for_protection = 1
   spec for_lines = pay.taxes.size + pay.deductions.size
-  claim result.size == for_tables + for_bonus_parts + for_cuts + for_protection + for_lines
+  claim result.all.size == for_tables + for_bonus_parts + for_cuts + for_protection + for_lines
 
   statement = pay.settle()
   lines = statement.taxes + statement.deductions
-  of_tables(pay, statement.taxable_wages)
-    + of_bonus_parts(pay, statement.deductions)
+  others = of_bonus_parts(pay, statement.deductions)
     + of_cuts(pay, statement)
     + [of_protection(pay, statement)]
     + lines.map(line => of_payment(line.due, line.withheld))
+
+  Counts(of_tables(pay, statement.taxable_wages), others)
 }
 
 // Returns a count for each tax, which is the place of these wages in its table.

@@ -7,25 +7,23 @@
 
 import ../money { Cents }
 import ./bisection { bisect }
-import ./gaps { walk_back }
+import ./gaps { closes_below, walk_back }
 
 // Looks below `end` for a range where the gap closes too briefly for `close_gap` to land in it, and
 // returns where that begins. A gap that closes and opens again has to bend in between, so this
-// tries the bends. They're wherever one of the counts that `stretches` returns goes up or down.
+// tries the bends. They're wherever one of the `counts` goes up or down.
 //
 // With `is_coarse`, each number is a step of several cents. A bend then falls between two numbers
 // whose gaps may be far apart, so both are tried. If the gap is known to be open below some number,
 // pass that as `from`, which saves time and doesn't change the answer.
 pub fn close_at_bend(
   end: Cents,
-  stretches: pure fn(Cents) -> List<Size>,
+  counts: pure fn(Cents) -> List<Size>,
   gap: pure fn(Cents) -> Int,
   is_coarse: Bool = false,
   from: Cents = 0,
 ) -> Cents? {
-  claim if result is some(found) {
-    found < end and gap(found) <= 0 and (found == 0 or gap(found - 1) > 0)
-  }
+  claim closes_below(result, end, gap)
 
   if from >= end { return none }
 
@@ -38,13 +36,13 @@ pub fn close_at_bend(
     low = 2 * low + 1
   }
 
-  var at_low = stretches(low)
+  var at_low = counts(low)
   while low < end {
-    invariant 0 <= low <= end and at_low.size == stretches(0).size
+    invariant 0 <= low <= end and at_low.size == counts(0).size
     decreases end - low
 
     high = min(2 * low + 1, end)
-    at_high = stretches(high)
+    at_high = counts(high)
     var closed = end
     for i, last in at_high {
       invariant low <= closed <= end and (closed == end or gap(closed) <= 0)
@@ -55,7 +53,7 @@ pub fn close_at_bend(
         invariant low <= closed <= end and (closed == end or gap(closed) <= 0)
 
         count = if last > first { last - 1 - back } else { last + back }
-        bend = bisect(low, high, n => (stretches(n)[i] > count) == (last > count)) - 1
+        bend = bisect(low, high, n => (counts(n)[i] > count) == (last > count)) - 1
         if bend + 1 < from { break }
         if bend < closed and gap(bend) <= 0 { closed = bend }
         if is_coarse and bend + 1 < closed and gap(bend + 1) <= 0 { closed = bend + 1 }

@@ -39,11 +39,11 @@ test "among coarse steps, the ones on both sides of a bend are tried" {
 test "skipping where the gap is open changes nothing, however the counts jump about" (seed: u32) {
   var rng = random.new(seed)
   for _ in 0..50 {
-    counts = List<List<Size>>.filled_by(101, _ => [rng.below(10), rng.below(10)])
+    drawn = List<List<Size>>.filled_by(101, _ => [rng.below(10), rng.below(10)])
     from = rng.below(101)
     gaps = List.filled_by(101, n => if n < from { 1 } else { rng.below(4) })
     is_coarse = rng.below(2) == 0
-    expect close_at_bend(100, n => counts[n], n => gaps[n], is_coarse, from)
-      == close_at_bend(100, n => counts[n], n => gaps[n], is_coarse)
+    expect close_at_bend(100, n => drawn[n], n => gaps[n], is_coarse, from)
+      == close_at_bend(100, n => drawn[n], n => gaps[n], is_coarse)
   }
 }

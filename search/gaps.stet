@@ -11,6 +11,13 @@
 import ../money { Cents }
 import ./bisection { bisect }
 
+// Whether an answer, if there is one, is below `end`, and is a number at which the gap closes.
+pub spec fn closes_below(answer: Cents?, end: Int, gap: pure fn(Cents) -> Int) -> Bool {
+  if answer is some(found) {
+    found < end and gap(found) <= 0 and (found == 0 or gap(found - 1) > 0)
+  }
+}
+
 // How many steps `close_gap` takes before it lengthens them. That's enough to settle any amount
 // while the gap shrinks by at least 15 cents for each dollar.
 const careful_steps = 256

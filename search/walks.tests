@@ -6,7 +6,7 @@ test "a notch is found between bends that lie close together, though a count cha
   notch = Int(at) + 1_000
   found = close_on_stretch(
     10_000_000_000,
-    n => [passed(n, [notch, notch + 500]) % 2, passed(n, [notch + 250])],
+    n => Counts([], [passed(n, [notch, notch + 500]) % 2, passed(n, [notch + 250])]),
     n => min((n - notch).abs() - 5, 1),
   )
 
@@ -14,18 +14,22 @@ test "a notch is found between bends that lie close together, though a count cha
 }
 
 test "a gap that's lowest between two bends is closed there" {
-  expect close_on_stretch(1_000_000, _ => [0], n => (n - 300_000).abs() - 5) == 299_995
+  expect close_on_stretch(1_000_000, _ => Counts([], [0]), n => (n - 300_000).abs() - 5) == 299_995
 }
 
 test "a gap that only a wobble beside a bend closes is closed there" {
-  expect close_on_stretch(1_000_000, n => [passed(n, [500])], n => min((n - 490).abs(), 1)) == 490
+  expect close_on_stretch(
+    1_000_000,
+    n => Counts([], [passed(n, [500])]),
+    n => min((n - 490).abs(), 1),
+  ) == 490
 }
 
 test "counts that change at every cent don't hide a bend, or hold up the search" {
   bend = 900_000_000_000
   found = close_on_stretch(
     1_000_000_000_000,
-    n => [n % 2, n / 2 % 2, n / 4 % 2, n / 8 % 2, passed(n, [bend])],
+    n => Counts([], [n % 2, n / 2 % 2, n / 4 % 2, n / 8 % 2, passed(n, [bend])]),
     n => min((n - bend).abs(), 1),
   )
 
@@ -39,9 +43,8 @@ test "a notch is found at any row of a table, on the way down it or back up" {
   notch = each(1..200) * 1_000
   found = close_on_stretch(
     1_000_000,
-    n => [min((n / 1_000 - 100).abs(), 100), passed(n, [100_000])],
+    n => Counts([min((n / 1_000 - 100).abs(), 100)], [passed(n, [100_000])]),
     n => notched(n, notch),
-    tables: 1,
   )
 
   expect found == notch - 5
@@ -51,9 +54,8 @@ test "so is one where a count turns back at every row" {
   notch = each(0..100) * 1_000 + 300
   found = close_on_stretch(
     1_000_000,
-    n => [n / 1_000, (n + 700) / 1_000 % 2],
+    n => Counts([n / 1_000], [(n + 700) / 1_000 % 2]),
     n => notched(n, notch),
-    tables: 1,
   )
 
   expect found == notch - 5
@@ -64,9 +66,8 @@ test "a long wobble at one row doesn't hide the later rows, or hold up the searc
   notch = start + each(2, 3, 50) * 1_000
   found = close_on_stretch(
     start + 100_000,
-    n => [if n < start { n % 3 % 2 } else { (n - start) / 1_000 }, n / 2 % 2],
+    n => Counts([if n < start { n % 3 % 2 } else { (n - start) / 1_000 }], [n / 2 % 2]),
     n => notched(n, notch),
-    tables: 1,
   )
 
   expect found == notch - 5
@@ -76,7 +77,7 @@ test "among coarse steps, a walk tries the ones on both sides of a bend" {
   closed = each(500, 501)
   found = close_on_stretch(
     1_000,
-    n => [passed(n, [500])],
+    n => Counts([], [passed(n, [500])]),
     n => if n == closed { 0 } else { 1_000 },
     is_coarse: true,
   )
