@@ -7,7 +7,7 @@ import ./money { Cents, whole_rate }
 import ./paycheck { Paycheck }
 import ./rules { tax_due, tax_due_after }
 import ./search/bends { close_at_bend }
-import ./search/gaps { close_gap }
+import ./search/gaps { close_gap_roughly }
 import ./stretch
 import ./tax_bound
 
@@ -18,10 +18,11 @@ pub fn set_aside(pay: Paycheck) -> Cents {
   claim result <= tax_due(pay)
   claim result == 0 or taxes_with(pay, result) == result or taxes_with(pay, result - 1) >= result
 
-  enough = close_gap(pay.gross(), guess => {
+  // A gap of 0 means that the sum is just what the taxes come to, so it needs no second look.
+  enough = close_gap_roughly(pay.gross(), guess => {
     prove guess <= pay.gross()
     taxes_with(pay, guess) - guess
-  }, trusts_exact_step: true) else panic("taxes never take more than the gross pay")
+  }) else panic("taxes never take more than the gross pay")
 
   set_aside_below(pay, enough) else enough
 }

@@ -18,10 +18,6 @@ pub spec fn closes_below(answer: Cents?, end: Int, gap: pure fn(Cents) -> Int) -
   }
 }
 
-// How many steps `close_gap` takes before it lengthens them. That's enough to settle any amount
-// while the gap shrinks by at least 15 cents for each dollar.
-const careful_steps = 256
-
 // Whether the gap stays closed from `first` to `last`, which is too far for any stride to leap.
 spec fn stays_closed(limit: Cents, gap: pure fn(Cents) -> Int, first: Cents, last: Cents) -> Bool {
   first <= last <= limit
@@ -36,32 +32,64 @@ pub spec fn passes_over(answer: Cents?, first: Int, last: Int) -> Bool {
   first <= last and not (answer is some(found) and found <= first)
 }
 
-// Returns a number from 0 to `limit` that leaves no `gap`, or none if it reaches `limit` and even
-// that leaves one.
+// Returns a number from 0 to `limit` at which the gap closes, or none if it reaches `limit` and the
+// gap is open even there.
+pub fn close_gap(limit: Cents, gap: pure fn(Cents) -> Int) -> Cents? {
+  claim if result is none { gap(limit) > 0 }
+  claim closes_below(result, limit + 1, gap)
+  claim every first: Cents {
+    every last: Cents {
+      if passes_over(result, first, last) { not stays_closed(limit, gap, first, last) }
+    }
+  }
+
+  landing = try stride(limit, gap)
+  walk_back(landing.too_low, landing.closed, gap)
+}
+
+// As `close_gap`, but this trusts a step by the gap that lands on exactly 0. That saves a call of
+// `gap`, and may overshoot where the gap is level.
+pub fn close_gap_roughly(limit: Cents, gap: pure fn(Cents) -> Int) -> Cents? {
+  claim if result is none { gap(limit) > 0 }
+  claim if result is some(found) { found <= limit and gap(found) <= 0 }
+  claim if result is some(found) and found > 0 { gap(found - 1) > 0 or gap(found) == 0 }
+
+  landing = try stride(limit, gap)
+  if landing.is_exact { return landing.closed }
+  walk_back(landing.too_low, landing.closed, gap)
+}
+
+// The gap is open at `too_low`, unless that's -1, and closed at `closed`.
+data Landing {
+  too_low: Int,
+  closed: Cents,
+  // Whether a step by the gap landed there, and left a gap of exactly 0.
+  is_exact: Bool,
+}
+
+// How many steps `stride` takes before it lengthens them. That's enough to settle any amount while
+// the gap shrinks by at least 15 cents for each dollar.
+const careful_steps = 256
+
+// Goes forward from 0 until it lands where the gap is closed.
 //
 // Rounding makes a paycheck wobble by a cent or two, so bisecting could stop just past the first
 // answer. This steps forward by the gap instead, which can't pass an answer as long as the gap
 // shrinks by at most a cent for each cent. If that's too slow, as when arrears swallow a bonus, it
-// doubles its stride, up to a quarter of the way that it has come. It only bisects a step that
-// overshot.
-//
-// A step that lands on a gap of 0 may have overshot too, if the gap is level there. Finding out
-// costs one more call, which `trusts_exact_step` saves after a step by the gap.
-pub fn close_gap(
-  limit: Cents,
-  gap: pure fn(Cents) -> Int,
-  trusts_exact_step: Bool = false,
-) -> Cents? {
+// doubles its stride, up to a quarter of the way that it has come.
+fn stride(limit: Cents, gap: pure fn(Cents) -> Int) -> Landing? {
   claim if result is none { gap(limit) > 0 }
-  claim if result is some(found) { found <= limit and gap(found) <= 0 }
-  claim if result is some(found) and found > 0 {
-    gap(found - 1) > 0 or (trusts_exact_step and gap(found) == 0)
+  claim if result is some(landing) {
+    -1 <= landing.too_low < landing.closed <= limit
+      and (landing.too_low == -1 or gap(landing.too_low) > 0)
+      and gap(landing.closed) <= 0
+      and if landing.is_exact { gap(landing.closed) == 0 }
   }
 
   claim every first: Cents {
     every last: Cents {
-      if not trusts_exact_step and passes_over(result, first, last) {
-        not stays_closed(limit, gap, first, last)
+      if stays_closed(limit, gap, first, last) {
+        result is some(landing) and landing.too_low < first and landing.closed <= last
       }
     }
   }
@@ -80,23 +108,22 @@ pub fn close_gap(
     decreases limit - guess
 
     if guess == limit { return none }
-    long_stride = min(2 * (guess - too_low), guess / 4)
-    stride = if steps < careful_steps { missing } else { max(missing, long_stride) }
-    next = guess + min(stride, limit - guess)
+    long_step = min(2 * (guess - too_low), guess / 4)
+    step = if steps < careful_steps { missing } else { max(missing, long_step) }
+    next = guess + min(step, limit - guess)
     next_missing = gap(next)
     is_growing = next_missing > missing
 
     // Where the gap turns to grow, it may have closed and opened again between two guesses.
     if is_growing and not was_growing and closed_in_dip(too_low, guess, next, gap) is some(closed) {
-      return walk_back(too_low, closed, gap)
+      return Landing { too_low, closed, is_exact: false }
     }
 
     (too_low, guess, missing, was_growing) = (guess, next, next_missing, is_growing)
     steps += 1
   }
 
-  if trusts_exact_step and missing == 0 and steps <= careful_steps { return guess }
-  walk_back(too_low, guess, gap)
+  Landing { too_low, closed: guess, is_exact: missing == 0 and steps <= careful_steps }
 }
 
 // Returns a number above `too_low` and up to `closed` at which the gap closes.

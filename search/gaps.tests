@@ -20,12 +20,13 @@ test "a gap that's still open at the limit has no answer" {
 }
 
 test "a long stride that lands on a level gap of 0 is walked back to where that begins" {
-  expect close_gap(1_000_000, n => if n < 5_000 { 1 } else { 0 }, each(false, true)) == 5_000
+  expect close_gap(1_000_000, n => if n < 5_000 { 1 } else { 0 }) == 5_000
+  expect close_gap_roughly(1_000_000, n => if n < 5_000 { 1 } else { 0 }) == 5_000
 }
 
-test "so is a step by the gap, unless such steps are trusted" {
+test "a step by the gap that lands on a level gap of 0 is walked back, except by the rough search" {
   expect close_gap(1_000, n => max(100 - 4 * n, 0)) == 25
-  expect close_gap(1_000, n => max(100 - 4 * n, 0), trusts_exact_step: true) == 100
+  expect close_gap_roughly(1_000, n => max(100 - 4 * n, 0)) == 100
 }
 
 test "a gap that closes only briefly is found, wherever that is" (at: u32) {
