@@ -5,8 +5,9 @@ part proofs/finding
 import ./money { Cents, max_cents }
 import ./paycheck { Paycheck, Statement }
 import ./rules
+import ./run { Run }
 import ./search/bends { close_at_bend }
-import ./search/gaps { close_gap, passes_over, walk_back }
+import ./search/gaps { close_gap, closes_below, passes_over, stays_closed, walk_back }
 import ./search/walks { close_on_stretch }
 import ./stretch
 
@@ -52,25 +53,18 @@ pub fn find(pay: Paycheck, promise: Promise, promised: Cents) -> Bonus? {
     }
   }
 
-  target = promise.target(pay, promised)
-  most = max_cents - pay.gross()
-  answer = close_gap(most, guess => {
-    prove guess <= most
-    gap(pay, promise, target, guess)
-  })
-
+  run = Run.in_cents(pay, promise, promised)
+  answer = search(run)
   prove every modest: Cents {
     if rules.stays_kept(pay, promise, promised, modest) {
       answer is some(found) and found <= modest
     }
   } by {
-    a_kept_promise_leaves_no_gap(pay, promise, promised, target, modest)
+    a_kept_promise_leaves_no_gap(run, promised, modest)
     prove not passes_over(answer, modest, rules.reach(pay, promised, modest))
   }
 
-  amount = try (at_peak(pay, promise, target, 0, 1, answer else most) else answer)
-  statement = with_bonus(pay, amount).settle()
-  Bonus { amount, excess: promise.measure(statement) - target, statement }
+  bonus_at(run, try answer)
 }
 
 pub fn find_round(pay: Paycheck, promise: Promise, promised: Cents, step: Step) -> Bonus? {
@@ -87,156 +81,100 @@ pub fn find_round(pay: Paycheck, promise: Promise, promised: Cents, step: Step) 
     none => result is none
   }
 
-  unrounded = try find(pay, promise, promised)
-  target = promise.target(pay, promised)
-  amount = try at_round_sum(pay, promise, target, unrounded.amount, step)
-  statement = with_bonus(pay, amount).settle()
-  prove every n in 0..=max_cents - pay.gross() {
-    rules.falls_short(pay, promise, promised, n) == (gap(pay, promise, target, n) > 0)
-  }
-
-  Bonus { amount, excess: promise.measure(statement) - target, statement }
-}
-
-// Looks for a whole number of steps, from `least` on, that meets the target.
-fn at_round_sum(pay: Paycheck, promise: Promise, target: Size, least: Cents, step: Step) -> Cents? {
-  spec rounded = least.ceil_div(step) * step
-  spec most = max_cents - pay.gross()
-  claim never panics
-  claim if rounded <= most and gap(pay, promise, target, rounded) <= 0 { result == rounded }
-  claim if result is none {
-    rounded > most or gap(pay, promise, target, most - most % step) > 0
-  }
-
-  claim if result is some(found) {
-    rounded <= found <= most and found % step == 0 and gap(pay, promise, target, found) <= 0
-  }
-
-  claim if result is some(found) and found > rounded {
-    found >= step and gap(pay, promise, target, found - step) > 0
-  }
-
+  cents = Run.in_cents(pay, promise, promised)
+  least = try search(cents)
   first = least.ceil_div(step) * step
-  room = max_cents - pay.gross() - first
-  if room < 0 { return none }
-  if gap(pay, promise, target, first) <= 0 { return first }
+  if first > max_cents - pay.gross() { return none }
 
-  // More pay has left less. There may be too many larger sums to try each in turn.
-  most_steps = room / step
-  answer = close_gap(most_steps, steps => {
-    prove steps <= most_steps
-    gap_in_steps(pay, promise, target, first + steps * step, step)
-  })
-
-  further = try (at_peak(pay, promise, target, first, step, answer else most_steps) else answer)
-  prove if further > 0 { first <= first + (further - 1) * step <= most }
-  prove if further > 0 { gap(pay, promise, target, first + (further - 1) * step) > 0 }
-
-  first + further * step
+  // Rounding up nearly always keeps the promise. But more pay can leave less, and there may then be
+  // too many larger sums to try each in turn.
+  round = Run { ..cents, first, step }
+  bonus_at(round, if round.gap(0) <= 0 { 0 } else { try search(round) })
 }
 
-// Returns how many steps it takes to cover the gap at this bonus.
-fn gap_in_steps(pay: Paycheck, promise: Promise, target: Size, amount: Cents, step: Step) -> Int {
-  require pay.gross() + amount <= max_cents
+// Looks for the first bonus in a run that meets its target. It strides to one that does, and then
+// looks below that for any that it passed at a peak in pay.
+fn search(run: Run) -> Cents? {
+  spec most = run.most_steps()
   claim never panics
-  claim (result > 0) == (gap(pay, promise, target, amount) > 0)
-
-  gap(pay, promise, target, amount).ceil_div(step)
-}
-
-// Looks among the bonuses that are fewer than `end` steps past `first`, for one that meets the
-// target on the way up to a peak in pay. Returns how many steps past `first` it is.
-fn at_peak(
-  pay: Paycheck,
-  promise: Promise,
-  target: Size,
-  first: Cents,
-  step: Step,
-  end: Cents,
-) -> Cents? {
-  require pay.gross() + first + end * step <= max_cents
-  claim never panics
-  claim if result is some(found) {
-    found < end
-      and gap(pay, promise, target, first + found * step) <= 0
-      and (found == 0 or gap(pay, promise, target, first + (found - 1) * step) > 0)
+  claim run.is_met_below(result, most + 1)
+  claim if result is none { run.gap(most) > 0 }
+  claim every first: Cents {
+    every last: Cents {
+      if passes_over(result, first, last) {
+        not stays_closed(most, steps => run.gap_in_steps(steps), first, last)
+      }
+    }
   }
+
+  most_steps = run.most_steps()
+  answer = close_gap(most_steps, steps => run.gap_in_steps(steps))
+  at_peak(run, answer else most_steps) else answer
+}
+
+fn bonus_at(run: Run, steps: Cents) -> Bonus {
+  require steps <= run.most_steps()
+  proved require run.gap(steps) <= 0
+
+  statement = run.paycheck(steps).settle()
+  excess = run.promise.measure(statement) - run.target
+  Bonus { amount: run.amount(steps), excess, statement }
+}
+
+// Looks below `end` for a bonus that meets the target on the way up to a peak in pay.
+fn at_peak(run: Run, end: Cents) -> Cents? {
+  require end <= run.most_steps()
+  claim never panics
+  claim run.is_met_below(result, end)
 
   // A limit can make pay peak whatever the rates are, as it does where pay passes a floor.
-  if limits_matter(pay, promise) {
-    return on_any_stretch(pay, promise, target, first, step, end, 0)
-  }
+  if limits_matter(run.pay, run.promise) { return on_any_stretch(run, end) }
+  if not run.pay.can_peak() { return none }
 
-  if not pay.can_peak() { return none }
-
-  found = at_tax_bend(pay, promise, target, first, step, end)
-  if not pay.can_turn_wages() or pay.saves_nearly_all() { return found }
+  found = at_tax_bend(run, end)
+  if not run.pay.can_turn_wages() or run.pay.saves_nearly_all() { return found }
 
   // That misses any bracket that the wages leave and come back to. Its answer stands unless a bonus
   // there beats the promise by more than rounding (NOTES.md).
-  rounding = pay.taxes.size + pay.deductions.size
-  ample =
-    on_any_stretch(pay, promise, target, first, step, found else end, rounding) else return found
-  walk_back(-1, ample, steps => gap(pay, promise, target, first + steps * step))
+  rounding = run.pay.taxes.size + run.pay.deductions.size
+  ample = on_any_stretch(run, found else end, margin: rounding) else return found
+  walk_back(-1, ample, steps => run.gap(steps))
 }
 
-// As `at_peak`, for a bonus that beats the target by `margin`. This tries every kind of bend.
-fn on_any_stretch(
-  pay: Paycheck,
-  promise: Promise,
-  target: Size,
-  first: Cents,
-  step: Step,
-  end: Cents,
-  margin: Int,
-) -> Cents? {
-  require pay.gross() + first + end * step <= max_cents and 0 <= margin <= 1 << 57
+// Tries every kind of bend, for a bonus that beats the target by `margin`.
+fn on_any_stretch(run: Run, end: Cents, margin: Int = 0) -> Cents? {
+  require end <= run.most_steps() and 0 <= margin <= 1 << 57
   claim never panics
-  claim if result is some(found) {
-    found < end
-      and gap(pay, promise, target, first + found * step) + margin <= 0
-      and (found == 0 or gap(pay, promise, target, first + (found - 1) * step) + margin > 0)
-  }
+  claim closes_below(result, end, steps => run.gap(steps) + margin)
 
   close_on_stretch(
     end,
-    steps => stretch.of_paycheck(with_bonus(pay, first + steps * step)),
-    steps => gap(pay, promise, target, first + steps * step) + margin,
-    is_coarse: step > 1,
+    steps => stretch.of_paycheck(run.paycheck(steps)),
+    steps => run.gap(steps) + margin,
+    run.is_coarse(),
   )
 }
 
-// As `at_peak`, but this only tries where the tax on the next cent changes, which is quicker.
-fn at_tax_bend(
-  pay: Paycheck,
-  promise: Promise,
-  target: Size,
-  first: Cents,
-  step: Step,
-  end: Cents,
-) -> Cents? {
-  require pay.gross() + first + end * step <= max_cents
+// Tries only where the tax on the next cent changes, which is quicker.
+fn at_tax_bend(run: Run, end: Cents) -> Cents? {
+  require end <= run.most_steps()
   claim never panics
-  claim if result is some(found) {
-    found < end
-      and gap(pay, promise, target, first + found * step) <= 0
-      and (found == 0 or gap(pay, promise, target, first + (found - 1) * step) > 0)
-  }
+  claim run.is_met_below(result, end)
 
   // Pay can peak where a tax changes its rate.
   found = close_at_bend(
     end,
-    steps => stretch.of_tables(pay, with_bonus(pay, first + steps * step).settle().taxable_wages),
-    steps => gap(pay, promise, target, first + steps * step),
-    is_coarse: step > 1,
+    steps => stretch.of_tables(run.pay, run.paycheck(steps).settle().taxable_wages),
+    steps => run.gap(steps),
+    run.is_coarse(),
   )
 
   // It can also peak where a pre-tax deduction moves on from regular pay to the bonus.
   close_at_bend(
     found else end,
-    steps => stretch.of_bonus_parts(pay, with_bonus(pay, first + steps * step).settle().deductions),
-    steps => gap(pay, promise, target, first + steps * step),
-    is_coarse: step > 1,
+    steps => stretch.of_bonus_parts(run.pay, run.paycheck(steps).settle().deductions),
+    steps => run.gap(steps),
+    run.is_coarse(),
   ) else found
 }
 
@@ -247,13 +185,6 @@ fn limits_matter(pay: Paycheck, promise: Promise) -> Bool {
     and (promise is :take_home or has_pre_tax)
 }
 
-// Returns how far the paycheck falls short of the target with this bonus.
-fn gap(pay: Paycheck, promise: Promise, target: Size, amount: Cents) -> Int {
-  require pay.gross() + amount <= max_cents
-
-  target - promise.measure(with_bonus(pay, amount).settle())
-}
-
 pub fn with_bonus(pay: Paycheck, amount: Cents) -> Paycheck {
   require pay.gross() + amount <= max_cents
   claim result.bonus == pay.bonus + amount and Paycheck { ..result, bonus: pay.bonus } == pay
@@ -262,14 +193,14 @@ pub fn with_bonus(pay: Paycheck, amount: Cents) -> Paycheck {
 }
 
 // Returns what a paycheck has to measure, with its bonus, to keep this promise.
-fn Promise.target(self, pay: Paycheck, promised: Cents) -> Size {
+pub fn Promise.target(self, pay: Paycheck, promised: Cents) -> Size {
   match self {
     :more_after_tax => @measure(pay.settle()) + promised
     :take_home => promised
   }
 }
 
-fn Promise.measure(self, statement: Statement) -> Int {
+pub fn Promise.measure(self, statement: Statement) -> Int {
   claim -max_cents <= result <= max_cents
 
   match self {

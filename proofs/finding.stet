@@ -2,19 +2,13 @@
 
 part of bonus
 
-proof fn a_kept_promise_leaves_no_gap(
-  pay: Paycheck,
-  promise: Promise,
-  promised: Cents,
-  target: Size,
-  modest: Cents,
-) {
-  require rules.stays_kept(pay, promise, promised, modest)
-  require target
-    == promised + if promise is :more_after_tax { rules.after_tax(pay.settle()) } else { 0 }
+proof fn a_kept_promise_leaves_no_gap(run: Run, promised: Cents, modest: Cents) {
+  require run.first == 0 and run.step == 1
+  require rules.stays_kept(run.pay, run.promise, promised, modest)
+  require run.target == rules.target(run.promise, run.pay.settle(), promised)
 
-  spec last = rules.reach(pay, promised, modest)
-  claim modest <= last <= max_cents - pay.gross()
-  claim every n in modest..=last { gap(pay, promise, target, n) <= 0 }
-  claim every n in 0..modest { gap(pay, promise, target, n) <= pay.gross() + promised }
+  spec last = rules.reach(run.pay, promised, modest)
+  claim modest <= last <= run.most_steps()
+  claim every n in modest..=last { run.gap_in_steps(n) <= 0 }
+  claim every n in 0..modest { run.gap_in_steps(n) <= run.pay.gross() + promised }
 }

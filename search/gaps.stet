@@ -19,7 +19,12 @@ pub spec fn closes_below(answer: Cents?, end: Int, gap: pure fn(Cents) -> Int) -
 }
 
 // Whether the gap stays closed from `first` to `last`, which is too far for any stride to leap.
-spec fn stays_closed(limit: Cents, gap: pure fn(Cents) -> Int, first: Cents, last: Cents) -> Bool {
+pub spec fn stays_closed(
+  limit: Cents,
+  gap: pure fn(Cents) -> Int,
+  first: Cents,
+  last: Cents,
+) -> Bool {
   first <= last <= limit
     and (every n in first..=last { gap(n) <= 0 })
     and (last == limit or every n in 0..first { n + max(gap(n), n / 4) <= last })
