@@ -4,12 +4,10 @@ part proofs/finding
 
 import ./money { Cents, max_cents }
 import ./paycheck { Paycheck, Statement }
+import ./peaks
 import ./rules
 import ./run { Run }
-import ./search/bends { close_at_bend }
-import ./search/gaps { close_gap, closes_below, passes_over, stays_closed, walk_back }
-import ./search/walks { close_on_stretch }
-import ./stretch
+import ./search/gaps { close_gap, passes_over, stays_closed }
 
 // What a promised sum is compared with.
 pub type Promise =
@@ -109,7 +107,7 @@ fn search(run: Run) -> Cents? {
 
   most_steps = run.most_steps()
   answer = close_gap(most_steps, steps => run.gap_in_steps(steps))
-  at_peak(run, answer else most_steps) else answer
+  peaks.find_below(run, answer else most_steps) else answer
 }
 
 fn bonus_at(run: Run, steps: Cents) -> Bonus {
@@ -119,70 +117,6 @@ fn bonus_at(run: Run, steps: Cents) -> Bonus {
   statement = run.paycheck(steps).settle()
   excess = run.promise.measure(statement) - run.target
   Bonus { amount: run.amount(steps), excess, statement }
-}
-
-// Looks below `end` for a bonus that meets the target on the way up to a peak in pay.
-fn at_peak(run: Run, end: Cents) -> Cents? {
-  require end <= run.most_steps()
-  claim never panics
-  claim run.is_met_below(result, end)
-
-  // A limit can make pay peak whatever the rates are, as it does where pay passes a floor.
-  if limits_matter(run.pay, run.promise) { return on_any_stretch(run, end) }
-  if not run.pay.can_peak() { return none }
-
-  found = at_tax_bend(run, end)
-  if not run.pay.can_turn_wages() or run.pay.saves_nearly_all() { return found }
-
-  // That misses any bracket that the wages leave and come back to. Its answer stands unless a bonus
-  // there beats the promise by more than rounding (NOTES.md).
-  rounding = run.pay.taxes.size + run.pay.deductions.size
-  ample = on_any_stretch(run, found else end, margin: rounding) else return found
-  walk_back(-1, ample, steps => run.gap(steps))
-}
-
-// Tries every kind of bend, for a bonus that beats the target by `margin`.
-fn on_any_stretch(run: Run, end: Cents, margin: Int = 0) -> Cents? {
-  require end <= run.most_steps() and 0 <= margin <= 1 << 57
-  claim never panics
-  claim closes_below(result, end, steps => run.gap(steps) + margin)
-
-  close_on_stretch(
-    end,
-    steps => stretch.of_paycheck(run.paycheck(steps)),
-    steps => run.gap(steps) + margin,
-    run.is_coarse(),
-  )
-}
-
-// Tries only where the tax on the next cent changes, which is quicker.
-fn at_tax_bend(run: Run, end: Cents) -> Cents? {
-  require end <= run.most_steps()
-  claim never panics
-  claim run.is_met_below(result, end)
-
-  // Pay can peak where a tax changes its rate.
-  found = close_at_bend(
-    end,
-    steps => stretch.of_tables(run.pay, run.paycheck(steps).settle().taxable_wages),
-    steps => run.gap(steps),
-    run.is_coarse(),
-  )
-
-  // It can also peak where a pre-tax deduction moves on from regular pay to the bonus.
-  close_at_bend(
-    found else end,
-    steps => stretch.of_bonus_parts(run.pay, run.paycheck(steps).settle().deductions),
-    steps => run.gap(steps),
-    run.is_coarse(),
-  ) else found
-}
-
-// Whether a limit can change what a bonus does toward this promise.
-fn limits_matter(pay: Paycheck, promise: Promise) -> Bool {
-  has_pre_tax = pay.deductions.any(deduction => not deduction.before_taxes.is_empty())
-  pay.deductions.any(deduction => deduction.held_by is not none)
-    and (promise is :take_home or has_pre_tax)
 }
 
 pub fn with_bonus(pay: Paycheck, amount: Cents) -> Paycheck {

@@ -3,14 +3,10 @@ import ./limit { Limit }
 import ./netpay { calculate, find_bonus, find_round_bonus }
 import ./paycheck { Protection }
 import ./samples {
-  counted, creditors, debt, fixed, flat_tax, held, limited, shortfalls, with_three_pre_tax_debts,
-  withheld,
+  counted, creditors, debt, fixed, flat_tax, found, found_round, held, limited, shortfalls,
+  with_three_pre_tax_debts, withheld,
 }
 import ./tax { Bracket, Tax }
-
-fn found(pay: Paycheck, promise: Promise, promised: Cents) -> Bonus {
-  find_bonus(pay, promise, promised) else panic("there's a bonus that keeps this promise")
-}
 
 // $1,000 of regular pay that's taxed at 10%, with 25% on any bonus.
 fn payday(deductions: [Deduction] = []) -> Paycheck {
@@ -226,10 +222,6 @@ test "a bonus that lets several limits pay their pre-tax debts has a large exces
   expect (bonus.amount, bonus.excess) == (11_11, 206_66)
 }
 
-fn found_round(pay: Paycheck, promise: Promise, promised: Cents, step: Step) -> Bonus {
-  find_round_bonus(pay, promise, promised, step) else panic("a round bonus keeps this promise")
-}
-
 fn taxed_a_fifth(regular: Cents = 1_000_00, deductions: [Deduction] = []) -> Paycheck {
   limited(regular, [], deductions)
 }
@@ -374,92 +366,4 @@ test "the search for a round bonus ends, though a cent over each step would keep
   pay = Paycheck { periods_per_year: 26, taxes }
   expect found(pay, :take_home, 1).amount == 1
   expect find_round_bonus(pay, :take_home, 1, 10) is none
-}
-
-// As a bonus grows, the plan takes the regular wages down through the table. The take-home pay
-// rises on each row of 40%, and falls on each of 0%.
-fn with_a_long_table(limit: Limit?, first_row: Int = 0) -> Paycheck {
-  var brackets = List<Bracket>()
-  for n in first_row..100 {
-    brackets.push(Bracket { over: n * 100_00, rate: 400_000 })
-    brackets.push(Bracket { over: n * 100_00 + 60_00, rate: 0 })
-  }
-
-  plan = Deduction { amount: :of_disposable(500_000), before_taxes: [0] }
-  Paycheck {
-    regular: 10_000_00,
-    periods_per_year: 26,
-    taxes: [
-      Tax { base: :regular_pay, method: :cumulative, brackets },
-      flat_tax(400_000, :bonus_pay),
-    ],
-    deductions: [
-      if limit is none { plan } else { held(plan, 0) },
-      Deduction { amount: :of_gross(340_000) },
-    ],
-    limits: if limit is some(only) { [only] } else { [] },
-  }
-}
-
-const never_reached = Limit { annual_cap: 23_000_00 }
-
-test "a limit that holds nothing back doesn't raise a bonus, though the table is long" {
-  bonus = found(with_a_long_table(each(never_reached, Limit {}, none)), :take_home, 925_00)
-  expect (bonus.amount, bonus.excess) == (7_571_13, 0)
-  expect withheld(bonus.statement.taxes) == [744_33, 3_028_45]
-  expect withheld(bonus.statement.deductions) == [6_899_17, 5_974_18]
-}
-
-test "a dollar more is found at a later peak in that table" {
-  pay = with_a_long_table(never_reached)
-  expect calculate(with_bonus(pay, 8_746_51)).take_home == 926_14
-
-  bonus = found(pay, :take_home, 926_00)
-  expect 8_742_51 <= bonus.amount <= 8_742_76 and bonus.excess == 0
-}
-
-test "a round bonus follows from that one" {
-  (step, amount, excess) = each((1_00, 8_743_00, 1), (50_00, 8_750_00, 0))
-  bonus = found_round(with_a_long_table(never_reached), :take_home, 926_00, step)
-  expect (bonus.amount, bonus.excess) == (amount, excess)
-}
-
-test "the first bonus is found with a shorter table too" {
-  bonus = found(with_a_long_table(never_reached, first_row: 20), :take_home, 1_199_00)
-  expect (bonus.amount, bonus.excess) == (9_113_98, 0)
-  expect withheld(bonus.statement.taxes) == [72_90, 3_645_59]
-  expect withheld(bonus.statement.deductions) == [7_697_74, 6_498_75]
-}
-
-// Past $8,800, a bonus shrinks the plan, so the wages come back up through the table. That's after
-// the peak at $8,746.51.
-fn with_wages_that_come_back(limit: Limit?) -> Paycheck {
-  band = [Bracket { over: 8_800_00, rate: 1_000_000 }, Bracket { over: 11_000_00, rate: 0 }]
-  var pay = with_a_long_table(limit)
-  pay.taxes.push(Tax { base: :bonus_pay, method: :cumulative, brackets: band })
-  pay
-}
-
-test "a peak is found in brackets that the wages come back through, with a limit or without" {
-  pay = with_wages_that_come_back(each(never_reached, none))
-  expect 8_742_51 <= found(pay, :take_home, 926_00).amount <= 8_742_76
-  expect found_round(pay, :take_home, 926_00, 1_00).amount == 8_743_00
-}
-
-test "a coarse step lands on a peak in brackets that the wages come back through, with no limit" {
-  bonus = found_round(with_wages_that_come_back(none), :take_home, 926_00, 50_00)
-  expect (bonus.amount, bonus.excess) == (8_750_00, 0)
-  expect withheld(bonus.statement.taxes) == [648_00, 3_500_00, 0]
-  expect withheld(bonus.statement.deductions) == [7_301_00, 6_375_00]
-}
-
-test "only a paycheck whose plan can shrink is searched for wages that come back" {
-  var pay = with_a_long_table(none)
-  expect not pay.can_turn_wages()
-
-  // A bonus leaves 60% after tax, so this takes more than all of it, unless it gives way.
-  pay.deductions[1].amount = :of_gross(600_001)
-  expect pay.can_turn_wages()
-  pay.deductions[1].priority = 1
-  expect not pay.can_turn_wages()
 }

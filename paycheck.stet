@@ -105,60 +105,6 @@ pub fn Paycheck.settle(self) -> Statement {
   }
 }
 
-// Whether the rates can add up to over 100%, so that more pay could leave less.
-pub fn Paycheck.can_peak(self) -> Bool {
-  @taxes.sum(tax => i128(tax.highest_rate()))
-      + @deductions.sum(deduction => i128(deduction.highest_rate()))
-    > whole_rate
-}
-
-// Whether, with no limits, a bonus can take the regular wages down and then up again. They go down
-// as a pre-tax deduction grows with the bonus, and only come back if it shrinks.
-pub fn Paycheck.can_turn_wages(self) -> Bool {
-  for i, deduction in @deductions {
-    lowers_regular = deduction.before_taxes.any(at => @taxes.get(at)?.base == Base.regular_pay)
-    if lowers_regular and @can_squeeze(i) { return true }
-  }
-
-  false
-}
-
-// Whether the taxes, the protected pay and the deductions that don't give way to this one can take
-// more than the whole of a bonus.
-fn Paycheck.can_squeeze(self, i: Size) -> Bool {
-  require i < @deductions.size
-
-  after_tax = whole_rate - @highest_tax_on(:bonus_pay)
-  if after_tax < 0 { return true }
-
-  var left: Int = whole_rate - @protection.of_disposable, of_gross = 0
-  for k, other in @deductions {
-    invariant 0 <= left <= whole_rate and 0 <= of_gross <= whole_rate
-
-    if k == i or other.priority > @deductions[i].priority { continue }
-    left = max(left - other.rate_of_disposable(), 0)
-    of_gross += other.rate_of_gross()
-    if i128(of_gross) * whole_rate > after_tax * left { return true }
-  }
-
-  false
-}
-
-// What README.md calls near 100%, where a search is slow and may miss a bonus.
-const near_whole_rate = 950_000
-
-// Whether a pre-tax deduction lowers taxes whose top rates add up to near 100% or more.
-pub fn Paycheck.saves_nearly_all(self) -> Bool {
-  @deductions.any(deduction => {
-    var saved: i128 = 0
-    for at, tax in @taxes {
-      if deduction.before_taxes.has(at) { saved += tax.highest_rate() }
-    }
-
-    saved >= near_whole_rate
-  })
-}
-
 // Returns the top rates of the taxes on one kind of pay, added up.
 pub fn Paycheck.highest_tax_on(self, base: Base) -> i128 {
   @taxes.sum(

@@ -1,8 +1,10 @@
 // Taxes and deductions that several modules' tests use. Amounts are written as dollars_cents.
 
+import ./bonus { Bonus, Promise, Step }
 import ./deduction { Deduction }
 import ./limit { Limit }
 import ./money { Cents, Rate }
+import ./netpay { find_bonus, find_round_bonus }
 import ./paycheck { Paycheck }
 import ./priority { Line, Priority }
 import ./tax { Base, Bracket, Tax }
@@ -54,3 +56,11 @@ pub fn shortfalls(lines: [Line]) -> List<Int> { lines.map(line => Int(line.short
 
 // A count for the searches' tests, which is how many of these bends are below a number.
 pub fn passed(n: Int, bends: [Int]) -> Size { bends.count(bend => bend < n) }
+
+pub fn found(pay: Paycheck, promise: Promise, promised: Cents) -> Bonus {
+  find_bonus(pay, promise, promised) else panic("there's a bonus that keeps this promise")
+}
+
+pub fn found_round(pay: Paycheck, promise: Promise, promised: Cents, step: Step) -> Bonus {
+  find_round_bonus(pay, promise, promised, step) else panic("a round bonus keeps this promise")
+}
