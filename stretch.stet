@@ -27,11 +27,10 @@ pub fn of_paycheck(pay: Paycheck) -> Counts {
   claim result.all.size == for_tables + for_bonus_parts + for_cuts + for_protection + for_lines
 
   statement = pay.settle()
-  lines = statement.taxes + statement.deductions
-  others = of_bonus_parts(pay, statement.deductions)
-    + of_cuts(pay, statement)
-    + [of_protection(pay, statement)]
-    + lines.map(line => of_payment(line.due, line.withheld))
+  var others = of_bonus_parts(pay, statement.deductions) + of_cuts(pay, statement)
+  others.push(of_protection(pay, statement))
+  for line in statement.taxes { others.push(of_payment(line.due, line.withheld)) }
+  for line in statement.deductions { others.push(of_payment(line.due, line.withheld)) }
 
   Counts(of_tables(pay, statement.taxable_wages), others)
 }
