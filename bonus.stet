@@ -81,13 +81,23 @@ pub fn find_round(pay: Paycheck, promise: Promise, promised: Cents, step: Step) 
 
   cents = Run.in_cents(pay, promise, promised)
   least = try search(cents)
+  prove find(pay, promise, promised) is some(unrounded) and unrounded.amount == least
+
   first = least.ceil_div(step) * step
   if first > max_cents - pay.gross() { return none }
 
   // Rounding up nearly always keeps the promise. But more pay can leave less, and there may then be
   // too many larger sums to try each in turn.
   round = Run { ..cents, first, step }
-  bonus_at(round, if round.gap(0) <= 0 { 0 } else { try search(round) })
+  proof a_round_run_ends_at_the_largest_round_sum(round)
+  proof a_gap_is_a_broken_promise(round, promised, 0)
+  if round.gap(0) <= 0 { return bonus_at(round, 0) }
+
+  proof a_gap_is_a_broken_promise(round, promised, round.most_steps())
+  steps = try search(round)
+  prove first <= first + (steps - 1) * step
+  proof a_gap_is_a_broken_promise(round, promised, steps - 1)
+  bonus_at(round, steps)
 }
 
 // Looks for the first bonus in a run that meets its target. It strides to one that does, and then
@@ -113,6 +123,7 @@ fn search(run: Run) -> Cents? {
 fn bonus_at(run: Run, steps: Cents) -> Bonus {
   require steps <= run.most_steps()
   proved require run.gap(steps) <= 0
+  claim result.amount == run.first + steps * run.step
 
   statement = run.paycheck(steps).settle()
   excess = run.promise.measure(statement) - run.target
