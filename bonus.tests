@@ -3,7 +3,7 @@ import ./limit { Limit }
 import ./netpay { calculate, find_bonus, find_round_bonus }
 import ./paycheck { Protection }
 import ./samples {
-  counted, creditors, debt, fixed, flat_tax, found, found_round, held, limited, shortfalls,
+  counted, creditors, debt, fixed, flat_tax, found, found_round, held, shortfalls, taxed_a_fifth,
   with_three_pre_tax_debts, withheld,
 }
 import ./tax { Bracket, Tax }
@@ -177,7 +177,8 @@ test "a pre-tax deduction that saves 99% magnifies each cent of a bonus a hundre
 
 // As the bonus grows, take-home pay rises from $280 to $380.62, falls to $362.50, and rises again.
 fn near_a_floor() -> Paycheck {
-  limited(400_00, [creditors], [debt(0), Deduction { priority: 3, amount: :of_gross(100_000) }])
+  plan = Deduction { priority: 3, amount: :of_gross(100_000) }
+  taxed_a_fifth(400_00, [debt(0), plan], limits: [creditors])
 }
 
 test "a bonus before the dip at a floor is chosen over one after it" {
@@ -195,7 +196,7 @@ test "so it is where protected pay hides all but the last cent of the peak" {
 
 test "a bonus after tax makes up for the pre-tax deduction that a limit holds back" {
   plan = Deduction { amount: :of_gross(500_000), before_taxes: [0], held_by: 0 }
-  pay = limited(1_000_00, [Limit { paycheck_cap: :fixed(600_00) }], [plan])
+  pay = taxed_a_fifth(1_000_00, [plan], limits: [Limit { paycheck_cap: :fixed(600_00) }])
 
   // The first $200 of it leaves $180, and the rest leaves 80%.
   bonus = found(pay, :more_after_tax, 260_00)
@@ -220,10 +221,6 @@ test "a deduction that's counted toward several limits multiplies a cent of a bo
 test "a bonus that lets several limits pay their pre-tax debts has a large excess" {
   bonus = found(with_three_pre_tax_debts(1_000_00), :more_after_tax, 60_00)
   expect (bonus.amount, bonus.excess) == (11_11, 206_66)
-}
-
-fn taxed_a_fifth(regular: Cents = 1_000_00, deductions: [Deduction] = []) -> Paycheck {
-  limited(regular, [], deductions)
 }
 
 test "a round bonus is rounded up to a whole number of steps" {
@@ -274,7 +271,8 @@ test "a round bonus can fill an annual cap that two plans share" {
     Deduction { amount: :of_gross(50_000), held_by: 0 },
   ]
 
-  pay = limited(1_000_00, [Limit { annual_cap: 23_000_00, withheld_to_date: 22_800_00 }], plans)
+  nearly_full = Limit { annual_cap: 23_000_00, withheld_to_date: 22_800_00 }
+  pay = taxed_a_fifth(1_000_00, plans, limits: [nearly_full])
   bonus = found_round(pay, :take_home, 1_000_00, 100_00)
   expect (bonus.amount, bonus.excess, bonus.statement.total_tax) == (500_00, 26_67, 273_33)
   expect withheld(bonus.statement.deductions) == [133_33, 66_67]
@@ -324,10 +322,10 @@ test "a round bonus goes past the dip at a floor only if it would land there" {
 // Take-home pay peaks at each floor, as a debt begins to take all that's over it.
 fn with_two_floors(lower: Cents, upper: Cents) -> Paycheck {
   owed = Deduction { ..fixed(1, 0), arrears: 50_000_00 }
-  limited(
+  taxed_a_fifth(
     2_000_00,
-    [Limit { ..creditors, floor: lower }, Limit { ..creditors, floor: upper }],
     [Deduction { amount: :of_gross(10_000) }, held(owed, 0), held(owed, 1)],
+    limits: [Limit { ..creditors, floor: lower }, Limit { ..creditors, floor: upper }],
   )
 }
 

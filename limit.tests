@@ -1,14 +1,13 @@
 import ./netpay { calculate }
 import ./paycheck { CompletePaycheck, Paycheck, Protection }
 import ./samples {
-  counted, creditors, debt, fixed, half, held, limited, shortfalls, with_three_pre_tax_debts,
-  withheld,
+  counted, creditors, debt, dues, fixed, half, held, owed, shortfalls, taxed_a_fifth,
+  with_three_pre_tax_debts, withheld,
 }
 
-fn dues(lines: [Line]) -> List<Int> { lines.map(line => Int(line.due)) }
-
 fn two_orders_and(loan: Deduction) -> Paycheck {
-  limited(1_500_00, [half], [held(fixed(1, 500_00), 0), held(fixed(1, 400_00), 0), loan])
+  deductions = [held(fixed(1, 500_00), 0), held(fixed(1, 400_00), 0), loan]
+  taxed_a_fifth(1_500_00, deductions, limits: [half])
 }
 
 test "two orders share half of the disposable pay, and leave the rest to a loan" {
@@ -30,17 +29,18 @@ test "when money runs short too, it's shared by what the limit left due" {
 }
 
 test "a floor binds only the deductions that its limit holds" {
-  statement = calculate(limited(600_00, [creditors], [fixed(1, 60_00), debt(0)]))
+  statement = calculate(taxed_a_fifth(600_00, [fixed(1, 60_00), debt(0)], limits: [creditors]))
   expect withheld(statement.deductions) == [60_00, 45_00]
   expect statement.take_home == 375_00
 
-  below = calculate(limited(500_00, [creditors], [fixed(1, 60_00), debt(0)]))
+  below = calculate(taxed_a_fifth(500_00, [fixed(1, 60_00), debt(0)], limits: [creditors]))
   expect withheld(below.deductions) == [60_00, 0]
 }
 
 test "a pre-tax premium gets what support leaves of a limit, after the tax that it saves" {
   premium = Deduction { ..fixed(2, 200_00), before_taxes: [0], held_by: 0 }
-  statement = calculate(limited(1_500_00, [half], [held(fixed(1, 500_00), 0), premium]))
+  statement =
+    calculate(taxed_a_fifth(1_500_00, [held(fixed(1, 500_00), 0), premium], limits: [half]))
   expect (statement.total_tax, statement.disposable) == (277_78, 1_222_22)
   expect statement.taxable_wages == [1_388_89]
   expect withheld(statement.deductions) == [500_00, 111_11]
@@ -49,27 +49,20 @@ test "a pre-tax premium gets what support leaves of a limit, after the tax that 
 }
 
 test "a limit with no parts limits nothing, and one that holds nothing has a total of 0" {
-  statement = calculate(limited(1_000_00, [half, Limit {}], [debt(1)]))
+  statement = calculate(taxed_a_fifth(1_000_00, [debt(1)], limits: [half, Limit {}]))
   expect dues(statement.deductions) == [5_000_00]
   expect statement.limit_totals == [0, 800_00]
 }
 
-fn owed(lines: [Line]) -> List<Int> { lines.map(line => Int(line.owed)) }
-
 const nearly_full = Limit { annual_cap: 23_000_00, withheld_to_date: 22_900_00 }
 
 test "two plans share what's left of an annual cap, and carry nothing forward" {
-  statement = calculate(
-    limited(
-      8_000_00,
-      [nearly_full],
-      [
-        Deduction { priority: 1, amount: :of_gross(60_000), before_taxes: [0], held_by: 0 },
-        Deduction { priority: 1, amount: :of_gross(50_000), held_by: 0 },
-      ],
-    )
-  )
+  plans = [
+    Deduction { priority: 1, amount: :of_gross(60_000), before_taxes: [0], held_by: 0 },
+    Deduction { priority: 1, amount: :of_gross(50_000), held_by: 0 },
+  ]
 
+  statement = calculate(taxed_a_fifth(8_000_00, plans, limits: [nearly_full]))
   expect withheld(statement.deductions) == [54_55, 45_45]
   expect shortfalls(statement.deductions) == [0, 0]
   expect statement.total_tax == 1_589_09
@@ -79,17 +72,12 @@ test "two plans share what's left of an annual cap, and carry nothing forward" {
 }
 
 test "annual room is shared before a deduction's own paycheck cap, and arrears aren't dropped" {
-  statement = calculate(
-    limited(
-      8_000_00,
-      [nearly_full],
-      [
-        Deduction { ..fixed(1, 80_00), paycheck_cap: :fixed(70_00), held_by: 0 },
-        Deduction { ..fixed(2, 50_00), arrears: 30_00, held_by: 0 },
-      ],
-    )
-  )
+  plans = [
+    Deduction { ..fixed(1, 80_00), paycheck_cap: :fixed(70_00), held_by: 0 },
+    Deduction { ..fixed(2, 50_00), arrears: 30_00, held_by: 0 },
+  ]
 
+  statement = calculate(taxed_a_fifth(8_000_00, plans, limits: [nearly_full]))
   expect owed(statement.deductions) == [80_00, 30_00]
   expect withheld(statement.deductions) == [70_00, 20_00]
   expect shortfalls(statement.deductions) == [10_00, 10_00]
@@ -100,7 +88,7 @@ test "annual room is shared before a deduction's own paycheck cap, and arrears a
 test "a limit that's at its annual cap, or past it, leaves only the arrears owed" {
   full = Limit { ..nearly_full, withheld_to_date: each(23_000_00, 24_000_00) }
   plan = Deduction { ..fixed(1, 50_00), arrears: 30_00, held_by: 0 }
-  statement = calculate(limited(8_000_00, [full], [plan]))
+  statement = calculate(taxed_a_fifth(8_000_00, [plan], limits: [full]))
   expect withheld(statement.deductions) == [0]
   expect shortfalls(statement.deductions) == [30_00]
 }
@@ -109,50 +97,55 @@ test "a limit that's at its annual cap, or past it, leaves only the arrears owed
 fn support(cents: Cents) -> Deduction { counted(held(fixed(1, cents), 0), [1]) }
 
 test "a creditor gets its share less the support" {
-  statement = calculate(limited(1_500_00, [half, creditors], [support(250_00), debt(1)]))
+  statement =
+    calculate(taxed_a_fifth(1_500_00, [support(250_00), debt(1)], limits: [half, creditors]))
   expect withheld(statement.deductions) == [250_00, 50_00]
   expect shortfalls(statement.deductions) == [0, 4_950_00]
   expect statement.limit_totals == [250_00, 50_00]
   expect statement.take_home == 900_00
 
-  crowded = calculate(limited(1_500_00, [half, creditors], [support(350_00), debt(1)]))
+  crowded =
+    calculate(taxed_a_fifth(1_500_00, [support(350_00), debt(1)], limits: [half, creditors]))
   expect withheld(crowded.deductions) == [350_00, 0]
   expect crowded.take_home == 850_00
 }
 
 test "a counted deduction uses up the pay over a floor, but isn't cut by it" {
-  statement = calculate(limited(600_00, [creditors], [counted(fixed(1, 60_00), [0]), debt(0)]))
+  statement =
+    calculate(taxed_a_fifth(600_00, [counted(fixed(1, 60_00), [0]), debt(0)], limits: [creditors]))
   expect withheld(statement.deductions) == [60_00, 0]
   expect statement.take_home == 420_00
 }
 
 test "naming a limit twice counts once" {
   twice = counted(support(100_00), [1, 2, 1])
-  statement = calculate(limited(1_500_00, [half, creditors, half], [twice, debt(1)]))
+  statement = calculate(taxed_a_fifth(1_500_00, [twice, debt(1)], limits: [half, creditors, half]))
   expect withheld(statement.deductions) == [100_00, 200_00]
 }
 
 test "a deduction counts for what its own limit leaves it, wherever they're listed" {
   order = counted(held(fixed(1, 250_00), 1), [0])
   own = each(Limit { paycheck_cap: :fixed(100_00) }, Limit { annual_cap: 100_00 })
-  expect withheld(calculate(limited(1_500_00, [creditors, own], [debt(0), order])).deductions)
-    == [200_00, 100_00]
+  pay = taxed_a_fifth(1_500_00, [debt(0), order], limits: [creditors, own])
+  expect withheld(calculate(pay).deductions) == [200_00, 100_00]
 }
 
 test "a counted deduction doesn't touch a limit's annual cap, or its total" {
-  statement = calculate(limited(1_500_00, [half, nearly_full], [support(250_00), debt(1)]))
+  statement =
+    calculate(taxed_a_fifth(1_500_00, [support(250_00), debt(1)], limits: [half, nearly_full]))
   expect statement.limit_totals == [250_00, 100_00]
 }
 
 test "a floor of 0 is still a floor" {
   deductions = [counted(fixed(1, 300_00), [0]), debt(0)]
-  expect dues(calculate(limited(1_000_00, [Limit { floor: 0 }], deductions)).deductions)
-    == [300_00, 500_00]
+  pay = taxed_a_fifth(1_000_00, deductions, limits: [Limit { floor: 0 }])
+  expect dues(calculate(pay).deductions) == [300_00, 500_00]
 }
 
 test "counted deductions may add up to more than 64 bits can hold" {
   huge = List.filled(20_000, counted(fixed(1, 1_000_000_000_000_000), [0]))
-  expect calculate(limited(1_000_00, [half], huge + [debt(0)])).deductions[20_000].due == 0
+  pay = taxed_a_fifth(1_000_00, huge + [debt(0)], limits: [half])
+  expect calculate(pay).deductions[20_000].due == 0
 }
 
 test "a chain of limits can multiply a cent, and set the disposable pay well under the pay after tax" {
@@ -174,7 +167,7 @@ test "a chain of limits can multiply a cent, and set the disposable pay well und
   deductions[18].before_taxes = [0]
 
   // Without limits, these could differ by at most 3 cents for each of the 20 deductions.
-  statement = calculate(limited(8_851_00, limits, deductions))
+  statement = calculate(taxed_a_fifth(8_851_00, deductions, limits: limits))
   expect (statement.disposable, statement.gross - statement.total_tax) == (7_100_00, 7_100_80)
 }
 
@@ -187,7 +180,7 @@ test "where several limits hold pre-tax debts, a cent more of pay can take home 
 }
 
 fn is_accepted(deductions: [Deduction]) -> Bool {
-  CompletePaycheck.of(limited(1_500_00, [half, creditors], deductions)) is not none
+  CompletePaycheck.of(taxed_a_fifth(1_500_00, deductions, limits: [half, creditors])) is not none
 }
 
 test "a limit has to be on the paycheck" {

@@ -1,6 +1,6 @@
 import ./deduction { Amount }
 import ./netpay { calculate }
-import ./samples { fixed, flat_tax, pre_tax, shortfalls, withheld }
+import ./samples { fixed, flat_tax, pre_tax, shortfalls, taxed_a_fifth, withheld }
 
 test "a paycheck with nothing to withhold is all take-home pay" {
   expect calculate(Paycheck { regular: 900_00, bonus: 100_00, periods_per_year: 26 }).take_home
@@ -28,20 +28,9 @@ test "taxes that come to more than the pay give way by priority" {
   expect statement.take_home == 0
 }
 
-// $1,000 of pay with a tax of 20%.
-fn paycheck_with(deductions: [Deduction], protection: Protection = Protection {}) -> Paycheck {
-  Paycheck {
-    regular: 1_000_00,
-    periods_per_year: 26,
-    taxes: [flat_tax(200_000)],
-    deductions,
-    protection,
-  }
-}
-
 test "deductions come out of the pay after tax" {
   garnishment = Deduction { amount: :of_disposable(250_000) }
-  statement = calculate(paycheck_with([fixed(1, 30_00), garnishment]))
+  statement = calculate(taxed_a_fifth(1_000_00, [fixed(1, 30_00), garnishment]))
   expect statement.disposable == 800_00
   expect withheld(statement.deductions) == [30_00, 200_00]
   expect statement.take_home == 570_00
@@ -49,27 +38,26 @@ test "deductions come out of the pay after tax" {
 
 test "deductions give way by priority to leave the protected pay" {
   deductions = [fixed(3, 40_00), fixed(2, 300_00), fixed(1, 100_00), fixed(2, 100_00)]
-  statement = calculate(paycheck_with(deductions, Protection { minimum: 500_00 }))
+  statement =
+    calculate(taxed_a_fifth(1_000_00, deductions, protection: Protection { minimum: 500_00 }))
   expect withheld(statement.deductions) == [0, 150_00, 100_00, 50_00]
   expect shortfalls(statement.deductions) == [40_00, 150_00, 0, 50_00]
   expect statement.take_home == 500_00
 }
 
 test "the larger protection applies, and its share is rounded up" {
-  debt = [fixed(1, 1_000_00)]
-  expect calculate(paycheck_with(debt, Protection {
-    minimum: 700_00,
-    of_disposable: 750_000,
-  })).take_home == 700_00
+  (protection, take_home) = each(
+    (Protection { minimum: 700_00, of_disposable: 750_000 }, 700_00),
+    (Protection { minimum: 217_50, of_disposable: 750_001 }, 600_01),
+  )
 
-  expect calculate(paycheck_with(debt, Protection {
-    minimum: 217_50,
-    of_disposable: 750_001,
-  })).take_home == 600_01
+  pay = taxed_a_fifth(1_000_00, [fixed(1, 1_000_00)], protection: protection)
+  expect calculate(pay).take_home == take_home
 }
 
 test "taxes are taken from protected pay, and deductions aren't" {
-  statement = calculate(paycheck_with([fixed(1, 10_00)], Protection { minimum: 900_00 }))
+  protection = Protection { minimum: 900_00 }
+  statement = calculate(taxed_a_fifth(1_000_00, [fixed(1, 10_00)], protection: protection))
   expect withheld(statement.taxes) == [200_00]
   expect shortfalls(statement.deductions) == [10_00]
   expect statement.take_home == 800_00
@@ -77,12 +65,12 @@ test "taxes are taken from protected pay, and deductions aren't" {
 
 test "a deduction that's at its cap leaves the money to lower priorities" {
   capped = Deduction { ..fixed(1, 700_00), annual_cap: 1_000_00, withheld_to_date: 900_00 }
-  expect withheld(calculate(paycheck_with([capped, fixed(2, 750_00)])).deductions)
+  expect withheld(calculate(taxed_a_fifth(1_000_00, [capped, fixed(2, 750_00)])).deductions)
     == [100_00, 700_00]
 }
 
 test "with no pay, everything is carried forward" {
-  statement = calculate(Paycheck { ..paycheck_with([fixed(1, 10_00)]), regular: 0 })
+  statement = calculate(taxed_a_fifth(0, [fixed(1, 10_00)]))
   expect shortfalls(statement.deductions) == [10_00]
   expect statement.take_home == 0
 }
@@ -107,14 +95,16 @@ test "a pre-tax deduction lowers only the taxes that it names" {
 }
 
 test "a pre-tax deduction that falls short saves tax only on what was withheld" {
-  statement = calculate(paycheck_with([pre_tax(fixed(1, 900_00))], Protection { minimum: 400_00 }))
+  benefit = pre_tax(fixed(1, 900_00))
+  pay = taxed_a_fifth(1_000_00, [benefit], protection: Protection { minimum: 400_00 })
+  statement = calculate(pay)
   expect withheld(statement.deductions) == [500_00]
   expect withheld(statement.taxes) == [100_00]
   expect statement.take_home == 400_00
 }
 
 test "the tax that a benefit saves can be what makes it affordable" {
-  statement = calculate(paycheck_with([pre_tax(fixed(1, 1_000_00))]))
+  statement = calculate(taxed_a_fifth(1_000_00, [pre_tax(fixed(1, 1_000_00))]))
   expect withheld(statement.deductions) == [1_000_00]
   expect withheld(statement.taxes) == [0]
 }
@@ -124,7 +114,8 @@ test "a garnishment's share follows the tax on a benefit that gave way to it" {
     Deduction { priority: 1, amount: :of_disposable(250_000) },
     pre_tax(fixed(2, 500_00)),
   ]
-  statement = calculate(paycheck_with(deductions, Protection { minimum: 430_00 }))
+  statement =
+    calculate(taxed_a_fifth(1_000_00, deductions, protection: Protection { minimum: 430_00 }))
   expect withheld(statement.taxes) == [160_00]
   expect withheld(statement.deductions) == [210_00, 200_00]
   expect statement.take_home == 430_00
@@ -138,8 +129,8 @@ test "where no figure fits, the disposable pay is a cent low, and the employee k
   ]
 
   // At 825.07, the first order would take a cent from the benefit, and the tax would be 175.33.
-  pay = paycheck_with(deductions, Protection { of_disposable: 600_000 })
-  statement = calculate(Paycheck { ..pay, regular: 1_000_39 })
+  protection = Protection { of_disposable: 600_000 }
+  statement = calculate(taxed_a_fifth(1_000_39, deductions, protection: protection))
   expect (statement.total_tax, statement.disposable) == (175_32, 825_06)
   expect withheld(statement.deductions) == [123_75, 82_50, 123_77]
   expect (statement.protected_pay, statement.take_home) == (495_04, 495_05)

@@ -1,11 +1,11 @@
-// Taxes and deductions that several modules' tests use. Amounts are written as dollars_cents.
+// The samples and helpers that several modules' tests use. Amounts are written as dollars_cents.
 
 import ./bonus { Bonus, Promise, Step }
 import ./deduction { Deduction }
 import ./limit { Limit }
 import ./money { Cents, Rate }
 import ./netpay { find_bonus, find_round_bonus }
-import ./paycheck { Paycheck }
+import ./paycheck { Paycheck, Protection }
 import ./priority { Line, Priority }
 import ./tax { Base, Bracket, Tax }
 
@@ -34,8 +34,14 @@ pub fn counted(deduction: Deduction, toward: [Size]) -> Deduction {
 pub fn debt(held_by: Size) -> Deduction { Deduction { ..fixed(2, 0), arrears: 5_000_00, held_by } }
 
 // A paycheck with a tax of 20%.
-pub fn limited(regular: Cents, limits: [Limit], deductions: [Deduction]) -> Paycheck {
-  Paycheck { regular, periods_per_year: 26, taxes: [flat_tax(200_000)], deductions, limits }
+pub fn taxed_a_fifth(
+  regular: Cents = 1_000_00,
+  deductions: [Deduction] = [],
+  limits: [Limit] = [],
+  protection: Protection = Protection {},
+) -> Paycheck {
+  taxes = [flat_tax(200_000)]
+  Paycheck { regular, periods_per_year: 26, taxes, deductions, protection, limits }
 }
 
 // A paycheck with a tax of 40%, and a pre-tax debt under each of three limits. Once the debts save
@@ -49,6 +55,10 @@ pub fn with_three_pre_tax_debts(regular: Cents) -> Paycheck {
     limits: List.filled(3, Limit { ..creditors, floor: 650_00 }),
   }
 }
+
+pub fn owed(lines: [Line]) -> List<Int> { lines.map(line => Int(line.owed)) }
+
+pub fn dues(lines: [Line]) -> List<Int> { lines.map(line => Int(line.due)) }
 
 pub fn withheld(lines: [Line]) -> List<Int> { lines.map(line => Int(line.withheld)) }
 
