@@ -187,7 +187,7 @@ test "a bonus before the dip at a floor is chosen over one after it" {
   expect (bonus.amount, bonus.excess) == (amount, 0)
 }
 
-test "so it is where protected pay hides all but the last cent of the peak" {
+test "a bonus before a dip is found, though protected pay hides all but the last cent of the peak" {
   pay = Paycheck { ..near_a_floor(), protection: Protection { minimum: 380_61 } }
   bonus = found(pay, :take_home, 380_62)
   expect bonus.excess == 0
@@ -303,7 +303,7 @@ test "a round bonus takes another step where the taxes' rounding would break the
   expect (bonus.amount, bonus.excess) == (505_00, 69)
 }
 
-test "it does so even where that's a whole step for one cent" {
+test "a round bonus pays a whole step more, even for one cent of rounding" {
   taxes = [flat_tax(220_000), flat_tax(62_000), flat_tax(14_500)]
   pay = Paycheck { regular: 1_170_57, periods_per_year: 26, taxes }
   expect found(pay, :take_home, 1_527_00).amount == 999_99
@@ -338,12 +338,12 @@ test "a round bonus that misses one peak stops at the next, however many steps a
   expect withheld(bonus.statement.deductions) == [31_55, 631_00, 0]
 }
 
-test "it goes past both peaks if no step lands on either" {
+test "a round bonus goes past two peaks if no step lands on either" {
   bonus = found_round(with_two_floors(1_885_00, 2_530_00), :take_home, 1_861_44, 50_00)
   expect (bonus.amount, bonus.excess) == (2_800_00, 10_56)
 }
 
-test "it stops at the second peak with other floors too" {
+test "a round bonus stops at the second of two peaks, with a fine step or a coarse one" {
   pay = with_two_floors(2_085_00, 2_820_00)
   expect found(pay, :take_home, 2_058_94).amount == 606_25
 

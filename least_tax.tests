@@ -61,7 +61,7 @@ test "a bound shows how far a gap stays open, though it's loose over a wide rang
     == 1_000_000
 }
 
-test "it stops at a short range where the gap closes, or at the end" (at: u32) {
+test "skipping by a bound stops at a short range where the gap closes, or at the end" (at: u32) {
   notch = Int(at)
   expect open_until(1 << 40, (low, high) => if low <= notch <= high { notch } else { 1 << 40 })
     == notch

@@ -18,7 +18,7 @@ test "two orders share half of the disposable pay, and leave the rest to a loan"
   expect statement.take_home == 500_00
 }
 
-test "when money runs short too, it's shared by what the limit left due" {
+test "money that runs short under a limit is shared by what the limit left due" {
   pay = Paycheck { ..two_orders_and(fixed(1, 300_00)), protection: Protection { minimum: 750_00 } }
   statement = calculate(pay)
   expect dues(statement.deductions) == [333_33, 266_67, 300_00]

@@ -265,7 +265,7 @@ test "every line agrees with the plain payroll" (seed: u32) {
   }
 }
 
-test "with limits too, every line agrees with the plain payroll" (seed: u32) {
+test "with limits, every line agrees with the plain payroll" (seed: u32) {
   var rng = random.new(seed)
   for scale in scales {
     for i in 0..40 {
@@ -367,7 +367,7 @@ fn plain_delivery(pay: Paycheck, promise: Promise, amount: Cents) -> Int {
 }
 
 // The claims leave out the tax that pre-tax deductions save, so this tries every bonus in turn.
-test "with pre-tax deductions too, a bonus is within rounding of the smallest and of its promise" (
+test "with pre-tax deductions, a bonus is within rounding of the smallest and of its promise" (
   seed: u32,
 ) {
   var rng = random.new(seed), pay = random_paycheck(edit rng, 400)
@@ -596,7 +596,7 @@ fn down_a_long_table(edit rng: random.Rng) -> Paycheck {
   }
 }
 
-test "nor is it where a bonus takes the wages down through many brackets" {
+test "a round bonus isn't paid past a later peak, where the wages fall through many brackets" {
   var rng = random.new(each(0..60))
   pay = down_a_long_table(edit rng)
   step = 20_00
@@ -658,12 +658,12 @@ fn down_and_back_up(edit rng: random.Rng) -> Paycheck {
   pay
 }
 
-test "nor is one where the wages fall and then rise again" {
+test "no peak is passed over where the wages fall and then rise again" {
   var rng = random.new(each(0..30))
   expect try_record_peaks(down_and_back_up(edit rng), 10_00) > 0
 }
 
-test "nor is it with no limit, whether it's the tax or a lack of money that shrinks the plan" {
+test "with no limit, no peak is passed over where a tax or a lack of money shrinks the plan" {
   var rng = random.new(each(0..30)), pay = down_and_back_up(edit rng)
   pay.limits.clear()
   pay.deductions[0].held_by = none
@@ -715,7 +715,7 @@ fn to_and_fro_across_a_cap(edit rng: random.Rng) -> Paycheck {
   pay
 }
 
-test "nor is one where rising wages make a limit bite and let go at each bracket" {
+test "no peak is passed over where rising wages make a limit bite and let go at each bracket" {
   var rng = random.new(each(0..12))
   expect try_record_peaks(to_and_fro_across_a_cap(edit rng), 10_00) > 0
 }

@@ -39,7 +39,7 @@ test "a limit that holds nothing back doesn't raise a bonus, though the table is
   expect withheld(bonus.statement.deductions) == [6_899_17, 5_974_18]
 }
 
-test "a dollar more is found at a later peak in that table" {
+test "a promise that a long table's early peaks can't keep is kept at a later one" {
   pay = with_a_long_table(never_reached)
   expect calculate(with_bonus(pay, 8_746_51)).take_home == 926_14
 
@@ -47,13 +47,13 @@ test "a dollar more is found at a later peak in that table" {
   expect 8_742_51 <= bonus.amount <= 8_742_76 and bonus.excess == 0
 }
 
-test "a round bonus follows from that one" {
+test "a bonus at a late peak in a long table is rounded up as any other is" {
   (step, amount, excess) = each((1_00, 8_743_00, 1), (50_00, 8_750_00, 0))
   bonus = found_round(with_a_long_table(never_reached), :take_home, 926_00, step)
   expect (bonus.amount, bonus.excess) == (amount, excess)
 }
 
-test "the first bonus is found with a shorter table too" {
+test "the first bonus is found in a long table that leaves the lowest wages untaxed" {
   bonus = found(with_a_long_table(never_reached, first_row: 20), :take_home, 1_199_00)
   expect (bonus.amount, bonus.excess) == (9_113_98, 0)
   expect withheld(bonus.statement.taxes) == [72_90, 3_645_59]

@@ -50,7 +50,7 @@ test "a notch is found at any row of a table, on the way down it or back up" {
   expect found == notch - 5
 }
 
-test "so is one where a count turns back at every row" {
+test "a notch is found where a count turns back at every row of a table" {
   notch = each(0..100) * 1_000 + 300
   found = close_on_stretch(
     1_000_000,
