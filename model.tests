@@ -3,121 +3,19 @@
 import random
 import ./bonus { Promise, with_bonus }
 import ./deduction { Amount, Deduction }
+import ./generators {
+  add_peak, below_its_floors, down_a_long_table, down_and_back_up, random_limited, random_paycheck,
+  saving_too_much, scales, sometimes, taxed_too_much, to_and_fro_across_a_cap,
+}
 import ./limit { Limit }
-import ./money { Cents, Rate }
+import ./money { Cents }
 import ./netpay { calculate, find_bonus, find_round_bonus }
 import ./paycheck { Paycheck, Protection }
-import ./samples { flat_tax, withheld }
+import ./samples { flat_tax, held_by, plain_delivery, positions, rounding, withheld }
 import ./search/bisection { bisect }
-import ./tax { Base, Bracket, Method, Tax }
+import ./tax { Bracket, Method, Tax }
 
 const million = 1_000_000
-
-// A paycheck of up to `scale` cents of each kind of pay, which is often too small for what's owed.
-pub fn random_paycheck(edit rng: random.Rng, scale: Int, top_rate: Rate = 200_000) -> Paycheck {
-  periods_per_year = [1, 12, 26, 52][rng.below(4)]
-  var taxes = List<Tax>(), deductions = List<Deduction>()
-  for _ in 0..rng.below(5) {
-    taxes.push(random_tax(edit rng, scale, periods_per_year, top_rate))
-  }
-
-  for _ in 0..rng.below(6) {
-    deductions.push(random_deduction(edit rng, scale, taxes.size))
-  }
-
-  minimum = sometimes(edit rng, scale)
-  protection = Protection { minimum, of_disposable: sometimes(edit rng, million) }
-  regular = rng.below(scale)
-  Paycheck {
-    regular,
-    bonus: sometimes(edit rng, scale),
-    periods_per_year,
-    taxes,
-    deductions,
-    protection,
-  }
-}
-
-// Half the time 0, and otherwise below `limit`.
-fn sometimes(edit rng: random.Rng, limit: Int) -> Int { rng.below(2) * rng.below(limit) }
-
-fn random_tax(edit rng: random.Rng, scale: Int, periods: Int, top_rate: Rate) -> Tax {
-  method = Method.all[rng.below(2)]
-  var brackets = List<Bracket>(), over = sometimes(edit rng, scale)
-  for _ in 0..=rng.below(3) {
-    brackets.push(Bracket { over, rate: rng.below(top_rate) })
-    over += 1 + rng.below(if method is :annualized { scale * periods } else { scale })
-  }
-
-  Tax {
-    priority: u32(rng.below(2)),
-    base: Base.all[rng.below(3)],
-    method,
-    brackets,
-    wages_to_date: sometimes(edit rng, scale),
-    arrears: rng.below(2) * sometimes(edit rng, scale / 2),
-  }
-}
-
-fn random_deduction(edit rng: random.Rng, scale: Int, tax_count: Int) -> Deduction {
-  var before_taxes = List<Size>()
-  for at in 0..tax_count * rng.below(2) {
-    if rng.below(4) > 0 { before_taxes.push(at) }
-  }
-
-  Deduction {
-    priority: u32(rng.below(3)),
-    amount: random_amount(edit rng, scale),
-    paycheck_cap: if rng.below(4) == 0 { random_amount(edit rng, scale) } else { none },
-    annual_cap: if rng.below(3) == 0 { Cents(rng.below(2 * scale)) } else { none },
-    withheld_to_date: sometimes(edit rng, scale),
-    arrears: sometimes(edit rng, scale / 4),
-    before_taxes,
-  }
-}
-
-fn random_amount(edit rng: random.Rng, scale: Int) -> Amount {
-  match rng.below(3) {
-    0 => :fixed(rng.below(scale / 3))
-    1 => :of_gross(rng.below(300_000))
-    else => :of_disposable(rng.below(500_000))
-  }
-}
-
-// A random paycheck with up to three limits, which hold most of its deductions.
-pub fn random_limited(edit rng: random.Rng, scale: Int, top_rate: Rate = 200_000) -> Paycheck {
-  var pay = random_paycheck(edit rng, scale, top_rate)
-  pay.deductions.push(random_deduction(edit rng, scale, pay.taxes.size))
-  for _ in 0..=rng.below(3) {
-    pay.limits.push(Limit {
-      paycheck_cap: if rng.below(2) == 0 { random_amount(edit rng, scale) } else { none },
-      floor: if rng.below(2) == 0 { Cents(rng.below(scale)) } else { none },
-      annual_cap: if rng.below(3) == 0 { Cents(rng.below(scale)) } else { none },
-      withheld_to_date: sometimes(edit rng, scale / 2),
-    })
-  }
-
-  for edit deduction in pay.deductions {
-    if rng.below(4) > 0 { deduction.held_by = rng.below(pay.limits.size) }
-  }
-
-  for i in 0..pay.deductions.size {
-    for _ in 0..rng.below(4) {
-      at = rng.below(pay.limits.size)
-      if held_by(pay, at).all(k => pay.deductions[i].priority < pay.deductions[k].priority) {
-        pay.deductions[i].counted_toward.push(at)
-      }
-    }
-  }
-
-  pay
-}
-
-fn positions(pay: Paycheck) -> List<Int> { List.filled_by(pay.deductions.size, i => Int(i)) }
-
-fn held_by(pay: Paycheck, at: Size) -> List<Int> {
-  positions(pay).filter(i => pay.deductions[i].held_by == at)
-}
 
 // Pays one priority after another, and hands out odd cents one at a time.
 fn plain_sharing(available: Int, priorities: [u32], dues: [Int]) -> List<Int> {
@@ -251,9 +149,6 @@ fn plain_after_tax(pay: Paycheck, disposable: Int) -> Int {
   pay.regular + pay.bonus - plain_taxes(pay, plain_deductions(pay, disposable)).sum()
 }
 
-// Small amounts make ties and odd cents common, and larger ones are like real paychecks.
-const scales = [10, 400, 400_000]
-
 test "every line agrees with the plain payroll" (seed: u32) {
   var rng = random.new(seed)
   for scale in scales {
@@ -295,9 +190,6 @@ fn expect_plain_answers(pay: Paycheck) {
   expect statement.disposable == plain_after_tax(pay, statement.disposable)
     or plain_after_tax(pay, next) < next
 }
-
-// A cent for each tax and each deduction.
-fn rounding(pay: Paycheck) -> Int { pay.taxes.size + pay.deductions.size }
 
 test "the taxes wouldn't leave any higher disposable pay, with more than rounding to spare" (
   seed: u32,
@@ -357,15 +249,6 @@ fn share_in(amount: Amount) -> Int {
   }
 }
 
-// What a bonus does toward a promise.
-fn plain_delivery(pay: Paycheck, promise: Promise, amount: Cents) -> Int {
-  after = calculate(with_bonus(pay, amount))
-  match promise {
-    :more_after_tax => amount - (after.total_tax - calculate(pay).total_tax)
-    :take_home => after.take_home
-  }
-}
-
 // The claims leave out the tax that pre-tax deductions save, so this tries every bonus in turn.
 test "with pre-tax deductions, a bonus is within rounding of the smallest and of its promise" (
   seed: u32,
@@ -384,30 +267,6 @@ test "with pre-tax deductions, a bonus is within rounding of the smallest and of
       expect bonus.amount == 0 or bonus.excess <= rounding(pay)
     }
   }
-}
-
-// A paycheck whose deductions take a little more than all of some bonuses, and often less of
-// others.
-fn saving_too_much(edit rng: random.Rng) -> Paycheck {
-  var pay = Paycheck { ..random_paycheck(edit rng, 400_000), protection: Protection {} }
-  amount = rng.below(20_000_00)
-  kept = calculate(with_bonus(pay, amount + 100_00)).take_home
-    - calculate(with_bonus(pay, amount)).take_home
-
-  pay.deductions.push(Deduction {
-    priority: u32(rng.below(4)),
-    amount: :of_gross((kept * 100 + rng.below(20_000)).clamp(0, million)),
-    annual_cap: if rng.below(2) == 0 { Cents(rng.below(30_000_00)) } else { none },
-  })
-
-  pay
-}
-
-// A paycheck whose taxes can take far over 100%. README.md says why none of it is pre-tax.
-fn taxed_too_much(edit rng: random.Rng) -> Paycheck {
-  var pay = random_paycheck(edit rng, 400_000, million)
-  for edit deduction in pay.deductions { deduction.before_taxes.clear() }
-  pay
 }
 
 // Some bonuses that do clearly more toward a promise than the ones tried on either side of them.
@@ -453,18 +312,6 @@ test "where taxes make the pay peak, a bonus at the peak isn't passed over" (see
     pay = taxed_too_much(edit rng)
     for promise in Promise.all { tried += try_peaks(edit rng, pay, promise) }
   }
-}
-
-// A paycheck with debts, whose bonuses pass its limits' floors.
-fn below_its_floors(edit rng: random.Rng) -> Paycheck {
-  var pay = random_limited(edit rng, 400_000)
-  (pay.regular, pay.bonus, pay.protection) = (rng.below(200_000), 0, Protection {})
-  for edit deduction in pay.deductions { deduction.arrears = sometimes(edit rng, 400_000) }
-  for edit limit in pay.limits {
-    if rng.below(2) == 0 { limit.floor = Cents(rng.below(800_000)) }
-  }
-
-  pay
 }
 
 test "where limits make the take-home pay peak, a bonus at the peak isn't passed over" (seed: u32) {
@@ -523,24 +370,6 @@ test "a round bonus is the first round sum from the found bonus on that keeps th
   }
 }
 
-// Makes the take-home pay fall for a while past this bonus, by a floor or by a band of high taxes.
-fn add_peak(edit rng: random.Rng, edit pay: Paycheck, amount: Cents, by_floor: Bool) {
-  statement = calculate(with_bonus(pay, amount))
-  width = 1 + rng.below([10_00, 1_000_00, 100_000_00][rng.below(3)])
-  if by_floor {
-    pay.deductions.push(Deduction { amount: :fixed(0), arrears: width, held_by: pay.limits.size })
-    pay.limits.push(Limit { floor: statement.disposable })
-  } else {
-    band = Bracket { over: statement.gross, rate: 500_000 + rng.below(100_000) }
-    tax = Tax {
-      method: :cumulative,
-      brackets: [band, Bracket { over: band.over + width, rate: 0 }],
-    }
-
-    pay.taxes += [tax, tax]
-  }
-}
-
 test "a round bonus that misses one peak isn't paid past a later one, whatever the step" (
   seed: u32,
 ) {
@@ -569,30 +398,6 @@ test "a round bonus that misses one peak isn't paid past a later one, whatever t
     if least > known or plain_delivery(pay, promise, known) < promised + rounding(pay) { continue }
     expect find_round_bonus(pay, promise, promised, step) is some(bonus) and bonus.amount <= known
     if plain_delivery(pay, promise, least.round_up(step)) < promised { tried += 1 }
-  }
-}
-
-// A bonus goes partly to a pre-tax plan, which takes the regular wages down through a long table.
-// The take-home pay rises on each row of 40%, and falls on each of 0%.
-fn down_a_long_table(edit rng: random.Rng) -> Paycheck {
-  var brackets = List<Bracket>(), over = 0
-  for row in 0..150 {
-    brackets.push(Bracket { over, rate: if row % 2 == 0 { 400_000 } else { 0 } })
-    over += 10_00 + rng.below(if row % 2 == 0 { 80_00 } else { 50_00 })
-  }
-
-  Paycheck {
-    regular: 11_000_00,
-    periods_per_year: 1,
-    taxes: [
-      Tax { base: :regular_pay, method: :cumulative, brackets },
-      flat_tax(400_000, :bonus_pay),
-    ],
-    deductions: [
-      Deduction { amount: :of_disposable(500_000), before_taxes: [0], held_by: 0 },
-      Deduction { amount: :of_gross(340_000) },
-    ],
-    limits: [Limit {}],
   }
 }
 
@@ -648,16 +453,6 @@ test "no peak is passed over, however many brackets the wages fall through" {
   expect try_record_peaks(pay, 10_00) > 0
 }
 
-// Past some bonus, a band of high tax shrinks the plan, so the wages come back up through the
-// table.
-fn down_and_back_up(edit rng: random.Rng) -> Paycheck {
-  var pay = down_a_long_table(edit rng)
-  band = Bracket { over: 5_500_00 + rng.below(4_000_00), rate: 800_000 + rng.below(200_000) }
-  brackets = [band, Bracket { over: band.over + 1_000_00 + rng.below(4_000_00), rate: 0 }]
-  pay.taxes.push(Tax { base: :bonus_pay, method: :cumulative, brackets })
-  pay
-}
-
 test "no peak is passed over where the wages fall and then rise again" {
   var rng = random.new(each(0..30))
   expect try_record_peaks(down_and_back_up(edit rng), 10_00) > 0
@@ -677,42 +472,6 @@ test "with no limit, no peak is passed over where a tax or a lack of money shrin
   }
 
   expect try_record_peaks(pay, 10_00) > 0
-}
-
-// The wages only rise, but each bracket takes the disposable pay back across the line where a
-// counted share of gross pay fills the limits. The take-home pay peaks there, between two brackets.
-fn to_and_fro_across_a_cap(edit rng: random.Rng) -> Paycheck {
-  width = 100_00 + rng.below(20_00)
-  rate = 400_000 + rng.below(400_000)
-  brackets = List.filled_by(100, row => Bracket { over: row * width, rate: rate * ((row + 1) % 2) })
-
-  // The tax on regular pay is a little under the table's average, which puts the pay near that
-  // line.
-  head_start = width * rate / million * (1 + rng.below(8)) / 20
-  after_tax = million - rate / 2
-  cap = 600_000 + rng.below(100_000)
-  share = cap * after_tax / million
-  debt = Deduction { priority: 1, amount: :fixed(10_000_00) }
-  var pay = Paycheck {
-    regular: 10_000_00,
-    periods_per_year: 1,
-    taxes: [
-      Tax { base: :bonus_pay, method: :cumulative, brackets },
-      flat_tax(rate / 2 - head_start, :regular_pay),
-    ],
-    deductions: [
-      Deduction { amount: :of_gross(share), counted_toward: [0, 1] },
-      Deduction { ..debt, held_by: 0 },
-      Deduction { ..debt, held_by: 1 },
-      Deduction { priority: 2, amount: :of_gross(after_tax - share - 300 - rng.below(700)) },
-    ],
-    limits: List.filled(2, Limit { paycheck_cap: :of_disposable(cap) }),
-  }
-
-  // Protected pay hides all but the tips of the peaks.
-  early = List.filled_by(100, i => plain_delivery(pay, :take_home, i * 10_00))
-  pay.protection.minimum = early.max() else 0
-  pay
 }
 
 test "no peak is passed over where rising wages make a limit bite and let go at each bracket" {

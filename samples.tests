@@ -1,10 +1,10 @@
 // The samples and helpers that several modules' tests use. Amounts are written as dollars_cents.
 
-import ./bonus { Bonus, Promise, Step }
+import ./bonus { Bonus, Promise, Step, with_bonus }
 import ./deduction { Deduction }
 import ./limit { Limit }
 import ./money { Cents, Rate }
-import ./netpay { find_bonus, find_round_bonus }
+import ./netpay { calculate, find_bonus, find_round_bonus }
 import ./paycheck { Paycheck, Protection }
 import ./priority { Line, Priority }
 import ./tax { Base, Bracket, Tax }
@@ -73,4 +73,22 @@ pub fn found(pay: Paycheck, promise: Promise, promised: Cents) -> Bonus {
 
 pub fn found_round(pay: Paycheck, promise: Promise, promised: Cents, step: Step) -> Bonus {
   find_round_bonus(pay, promise, promised, step) else panic("a round bonus keeps this promise")
+}
+
+pub fn positions(pay: Paycheck) -> List<Int> { List.filled_by(pay.deductions.size, i => Int(i)) }
+
+pub fn held_by(pay: Paycheck, at: Size) -> List<Int> {
+  positions(pay).filter(i => pay.deductions[i].held_by == at)
+}
+
+// A cent for each tax and each deduction.
+pub fn rounding(pay: Paycheck) -> Int { pay.taxes.size + pay.deductions.size }
+
+// What a bonus does toward a promise.
+pub fn plain_delivery(pay: Paycheck, promise: Promise, amount: Cents) -> Int {
+  after = calculate(with_bonus(pay, amount))
+  match promise {
+    :more_after_tax => amount - (after.total_tax - calculate(pay).total_tax)
+    :take_home => after.take_home
+  }
 }

@@ -1,6 +1,6 @@
 import random
+import ./generators { random_limited, random_paycheck }
 import ./least_tax { taxes_with }
-import ./model { random_limited, random_paycheck }
 import ./money { whole_rate }
 
 test "each share stays within its bounds, while the money and what's due stay within theirs" (
