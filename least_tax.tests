@@ -1,8 +1,12 @@
+import random
+import ./deduction { Deduction }
+import ./generators { random_limited, random_paycheck }
+import ./model { plain_after_tax, plain_taxes }
 import ./money { max_cents }
 import ./netpay { calculate }
 import ./paycheck { Protection }
-import ./samples { fixed, flat_tax, pre_tax, withheld }
-import ./tax { Bracket, Tax }
+import ./samples { fixed, flat_tax, pre_tax, rounding, withheld }
+import ./tax { Bracket, Method, Tax }
 
 test "a tax of 100% still settles, on the largest paycheck" {
   statement = calculate(Paycheck {
@@ -66,4 +70,46 @@ test "skipping by a bound stops at a short range where the gap closes, or at the
   expect open_until(1 << 40, (low, high) => if low <= notch <= high { notch } else { 1 << 40 })
     == notch
   expect open_until(notch, (_, _) => 1 << 40) == notch
+}
+
+test "the taxes wouldn't leave any higher disposable pay, with more than rounding to spare" (
+  seed: u32,
+) {
+  var rng = random.new(seed)
+  for top_rate in [200_000, whole_rate] {
+    for pay in [random_paycheck(edit rng, 400, top_rate), random_limited(edit rng, 400, top_rate)] {
+      for higher in calculate(pay).disposable + 1..=pay.gross() {
+        expect plain_after_tax(pay, higher) < higher + rounding(pay)
+      }
+    }
+  }
+}
+
+test "where taxes are close to 100%, a benefit still gets all that the protected pay allows" (
+  seed: u32,
+) {
+  var rng = random.new(seed), brackets: List<Bracket> = [Bracket { over: 0, rate: 500_000 }]
+  for _ in 0..4 {
+    over = brackets[brackets.size - 1].over + 1 + rng.below([500_00, 10_000_00][rng.below(2)])
+    brackets.push(Bracket { over, rate: rng.below(whole_rate) })
+  }
+
+  var pay = Paycheck {
+    regular: 50_000_00,
+    periods_per_year: 1,
+    taxes: [
+      Tax { method: Method.all[rng.below(2)], brackets },
+      flat_tax(500_000 - rng.below(20_000)),
+    ],
+    deductions: [Deduction { amount: :fixed(50_000_00), before_taxes: [0, 1] }],
+  }
+
+  // Protects what some wages are known to leave, less rounding.
+  for bracket in brackets {
+    wages = max(bracket.over - rng.below(10_00), 0)
+    left = wages - plain_taxes(pay, [pay.regular - wages]).sum()
+    if left < rounding(pay) { continue }
+    pay.protection.minimum = left - rounding(pay)
+    expect calculate(pay).deductions[0].withheld >= pay.regular - wages
+  }
 }
