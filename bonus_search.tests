@@ -1,7 +1,7 @@
 // Tests the searches for a bonus on random paychecks, against trying other bonuses in turn.
 
 import random
-import ./bonus { Promise, with_bonus }
+import ./bonus { Bonus, Promise, with_bonus }
 import ./deduction { Amount, Deduction }
 import ./generators {
   add_peak, below_its_floors, down_a_long_table, down_and_back_up, random_limited, random_paycheck,
@@ -30,7 +30,24 @@ fn share_in(amount: Amount) -> Int {
   }
 }
 
-// The claims leave out the tax that pre-tax deductions save, so this tries every bonus in turn.
+// Promises what some bonuses leave, less rounding, and tries every bonus below each one that's
+// found. Returns those that were found.
+fn try_every_bonus(edit rng: random.Rng, pay: Paycheck) -> List<Bonus> {
+  var bonuses = List<Bonus>()
+  for promise in Promise.all {
+    deliveries = List.filled_by(800, amount => plain_delivery(pay, promise, amount))
+    for _ in 0..10 {
+      promised = max(deliveries[rng.below(deliveries.size)] - rounding(pay), 0)
+      bonus = find_bonus(pay, promise, promised) else panic("one of those bonuses would do")
+      expect deliveries.first_items(bonus.amount).all(left => left < promised + rounding(pay))
+      bonuses.push(bonus)
+    }
+  }
+
+  bonuses
+}
+
+// The claims leave out the tax that pre-tax deductions save.
 test "with pre-tax deductions, a bonus is within rounding of the smallest and of its promise" (
   seed: u32,
 ) {
@@ -39,28 +56,15 @@ test "with pre-tax deductions, a bonus is within rounding of the smallest and of
     pay = random_paycheck(edit rng, 400)
   }
 
-  for promise in Promise.all {
-    deliveries = List.filled_by(800, amount => plain_delivery(pay, promise, amount))
-    for _ in 0..10 {
-      promised = max(deliveries[rng.below(deliveries.size)] - rounding(pay), 0)
-      bonus = find_bonus(pay, promise, promised) else panic("one of those bonuses would do")
-      expect deliveries.first_items(bonus.amount).all(left => left < promised + rounding(pay))
-      expect bonus.amount == 0 or bonus.excess <= rounding(pay)
-    }
+  for bonus in try_every_bonus(edit rng, pay) {
+    expect bonus.amount == 0 or bonus.excess <= rounding(pay)
   }
 }
 
 test "with limits, no smaller bonus beats either promise by more than rounding" (seed: u32) {
   var rng = random.new(seed)
   pay = random_limited(edit rng, 400)
-  for promise in Promise.all {
-    deliveries = List.filled_by(800, amount => plain_delivery(pay, promise, amount))
-    for _ in 0..10 {
-      promised = max(deliveries[rng.below(deliveries.size)] - rounding(pay), 0)
-      bonus = find_bonus(pay, promise, promised) else panic("one of those bonuses would do")
-      expect deliveries.first_items(bonus.amount).all(left => left < promised + rounding(pay))
-    }
-  }
+  _ = try_every_bonus(edit rng, pay)
 }
 
 // Tries each round sum in turn from the found bonus on, given what each amount delivers.

@@ -7,7 +7,7 @@ import ./limit { Limit }
 import ./money { Cents, Rate }
 import ./netpay { calculate }
 import ./paycheck { Paycheck, Protection }
-import ./samples { flat_tax, held_by, plain_delivery }
+import ./samples { flat_tax, held_by, plain_delivery, with_falling_wages }
 import ./tax { Base, Bracket, Method, Tax }
 
 const million = 1_000_000
@@ -169,8 +169,7 @@ pub fn add_peak(edit rng: random.Rng, edit pay: Paycheck, amount: Cents, by_floo
   }
 }
 
-// A bonus goes partly to a pre-tax plan, which takes the regular wages down through a long table.
-// The take-home pay rises on each row of 40%, and falls on each of 0%.
+// The wages fall through a table whose rows have random widths.
 pub fn down_a_long_table(edit rng: random.Rng) -> Paycheck {
   var brackets = List<Bracket>(), over = 0
   for row in 0..150 {
@@ -178,19 +177,7 @@ pub fn down_a_long_table(edit rng: random.Rng) -> Paycheck {
     over += 10_00 + rng.below(if row % 2 == 0 { 80_00 } else { 50_00 })
   }
 
-  Paycheck {
-    regular: 11_000_00,
-    periods_per_year: 1,
-    taxes: [
-      Tax { base: :regular_pay, method: :cumulative, brackets },
-      flat_tax(400_000, :bonus_pay),
-    ],
-    deductions: [
-      Deduction { amount: :of_disposable(500_000), before_taxes: [0], held_by: 0 },
-      Deduction { amount: :of_gross(340_000) },
-    ],
-    limits: [Limit {}],
-  }
+  with_falling_wages(11_000_00, brackets, Limit {})
 }
 
 // Past some bonus, a band of high tax shrinks the plan, so the wages come back up through the

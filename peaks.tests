@@ -1,12 +1,10 @@
 import ./bonus { with_bonus }
-import ./deduction { Deduction }
 import ./limit { Limit }
 import ./netpay { calculate }
-import ./samples { flat_tax, found, found_round, held, withheld }
+import ./samples { flat_tax, found, found_round, with_falling_wages, withheld }
 import ./tax { Bracket, Tax }
 
-// As a bonus grows, the plan takes the regular wages down through the table. The take-home pay
-// rises on each row of 40%, and falls on each of 0%.
+// The wages fall through a table that taxes the first $60 of each $100.
 fn with_a_long_table(limit: Limit?, first_row: Int = 0) -> Paycheck {
   var brackets = List<Bracket>()
   for n in first_row..100 {
@@ -14,20 +12,7 @@ fn with_a_long_table(limit: Limit?, first_row: Int = 0) -> Paycheck {
     brackets.push(Bracket { over: n * 100_00 + 60_00, rate: 0 })
   }
 
-  plan = Deduction { amount: :of_disposable(500_000), before_taxes: [0] }
-  Paycheck {
-    regular: 10_000_00,
-    periods_per_year: 26,
-    taxes: [
-      Tax { base: :regular_pay, method: :cumulative, brackets },
-      flat_tax(400_000, :bonus_pay),
-    ],
-    deductions: [
-      if limit is none { plan } else { held(plan, 0) },
-      Deduction { amount: :of_gross(340_000) },
-    ],
-    limits: if limit is some(only) { [only] } else { [] },
-  }
+  with_falling_wages(10_000_00, brackets, limit)
 }
 
 const never_reached = Limit { annual_cap: 23_000_00 }

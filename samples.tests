@@ -56,6 +56,25 @@ pub fn with_three_pre_tax_debts(regular: Cents) -> Paycheck {
   }
 }
 
+// As a bonus grows, a pre-tax plan takes the regular wages down through these brackets. The
+// take-home pay rises on each row of 40%, and falls on each of 0%. Any limit holds the plan.
+pub fn with_falling_wages(regular: Cents, brackets: [Bracket], limit: Limit?) -> Paycheck {
+  plan = Deduction { amount: :of_disposable(500_000), before_taxes: [0] }
+  Paycheck {
+    regular,
+    periods_per_year: 26,
+    taxes: [
+      Tax { base: :regular_pay, method: :cumulative, brackets },
+      flat_tax(400_000, :bonus_pay),
+    ],
+    deductions: [
+      if limit is none { plan } else { held(plan, 0) },
+      Deduction { amount: :of_gross(340_000) },
+    ],
+    limits: if limit is some(only) { [only] } else { [] },
+  }
+}
+
 pub fn owed(lines: [Line]) -> List<Int> { lines.map(line => Int(line.owed)) }
 
 pub fn dues(lines: [Line]) -> List<Int> { lines.map(line => Int(line.due)) }
