@@ -1,8 +1,7 @@
 // Runs a large payroll, and one paycheck that's far larger than any real one, and prints their times.
-#include <assert.h>
 #include <stdio.h>
 #include <time.h>
-#include "netpay.h"
+#include "testing.h"
 
 enum { TAXES = 20, BRACKETS = 1000, DEDUCTIONS = 100000 };
 
@@ -14,7 +13,7 @@ static netpay_Limit limits[DEDUCTIONS];
 static int64_t limit_positions[DEDUCTIONS];
 
 // Builds a paycheck whose deductions come to about `wanted`. Half of them are pre-tax.
-static netpay_Paycheck paycheck_of(size_t tax_count, size_t bracket_count, size_t deduction_count, int64_t wanted) {
+static netpay_Paycheck paycheck_sized(size_t tax_count, size_t bracket_count, size_t deduction_count, int64_t wanted) {
   for (size_t i = 0; i < bracket_count; i++) {
     brackets[i] = (netpay_Bracket){.over = i * 1000000, .rate = (200000 + i % 10 * 20000) / tax_count};
   }
@@ -52,28 +51,28 @@ static void add_limits(netpay_Paycheck *pay, size_t limit_count) {
 }
 
 static void check_paycheck(const netpay_Paycheck *pay) {
-  netpay_Statement statement = netpay_calculate(pay);
+  netpay_Statement statement = calculate(NULL, pay);
   int64_t total = statement.take_home;
   for (size_t i = 0; i < statement.taxes.size; i++) total += statement.taxes.data[i].withheld;
   for (size_t i = 0; i < statement.deductions.size; i++) total += statement.deductions.data[i].withheld;
-  assert(total == pay->regular);
-  for (size_t at = 0; at < pay->limits.size; at++) assert(statement.limit_totals.data[at] <= statement.disposable / 4);
-  assert(statement.take_home >= pay->protection.minimum);
-  netpay_drop_Statement(&statement);
+  EXPECT(total == pay->regular);
+  for (size_t at = 0; at < pay->limits.size; at++) EXPECT(statement.limit_totals.data[at] <= statement.disposable / 4);
+  EXPECT(statement.take_home >= pay->protection.minimum);
+  free_statement(NULL, &statement);
 }
 
 static void check_bonus(const netpay_Paycheck *pay, int64_t promised) {
-  netpay_BonusOrNone found = netpay_find_bonus(pay, netpay_Promise_take_home, promised);
-  assert(found.is_some && found.value.statement.take_home == promised);
-  netpay_drop_Bonus(&found.value);
+  netpay_BonusOrNone found = find_bonus(NULL, pay, netpay_Promise_take_home, promised);
+  EXPECT(found.is_some && found.value.statement.take_home == promised);
+  free_bonus(NULL, &found);
 }
 
 static void check_round_bonus(const netpay_Paycheck *pay, int64_t promised, int64_t step) {
-  netpay_BonusOrNone found = netpay_find_round_bonus(pay, netpay_Promise_take_home, promised, step);
-  assert(found.is_some && found.value.amount % step == 0);
-  assert(found.value.excess >= 0 && found.value.excess < step);
-  assert(found.value.statement.take_home == promised + found.value.excess);
-  netpay_drop_Bonus(&found.value);
+  netpay_BonusOrNone found = find_round_bonus(NULL, pay, netpay_Promise_take_home, promised, step);
+  EXPECT(found.is_some && found.value.amount % step == 0);
+  EXPECT(found.value.excess >= 0 && found.value.excess < step);
+  EXPECT(found.value.statement.take_home == promised + found.value.excess);
+  free_bonus(NULL, &found);
 }
 
 static void report(const char *what) {
@@ -83,7 +82,7 @@ static void report(const char *what) {
 }
 
 int main(void) {
-  netpay_Paycheck pay = paycheck_of(5, 7, 8, 100000);
+  netpay_Paycheck pay = paycheck_sized(5, 7, 8, 100000);
   for (int i = 0; i < 100000; i++) {
     pay.regular = 80000 + 4 * i;
     check_paycheck(&pay);
@@ -94,19 +93,19 @@ int main(void) {
   for (int i = 0; i < 1000; i++) check_bonus(&pay, 50000 + 100 * i);
   report("1,000 bonuses on a short paycheck");
 
-  pay = paycheck_of(TAXES, BRACKETS, DEDUCTIONS, netpay_max_cents);
+  pay = paycheck_sized(TAXES, BRACKETS, DEDUCTIONS, netpay_max_cents);
   pay.regular = netpay_max_cents;
   check_paycheck(&pay);
   report("The largest pay, too small for its 100,000 deductions");
 
-  pay = paycheck_of(TAXES, BRACKETS, 100, netpay_max_cents / 4);
+  pay = paycheck_sized(TAXES, BRACKETS, 100, netpay_max_cents / 4);
   check_bonus(&pay, 43501);
   report("A bonus that has to clear 100 huge deductions to leave one more cent");
 
   check_round_bonus(&pay, 43501, 5000);
   report("The same in steps of 50.00");
 
-  pay = paycheck_of(5, 7, 8, 100000);
+  pay = paycheck_sized(5, 7, 8, 100000);
   add_limits(&pay, 2);
   for (int i = 0; i < 100000; i++) {
     pay.regular = 80000 + 4 * i;
@@ -120,14 +119,14 @@ int main(void) {
 
   size_t limit_counts[] = {2, DEDUCTIONS};
   for (size_t i = 0; i < 2; i++) {
-    pay = paycheck_of(TAXES, BRACKETS, DEDUCTIONS, netpay_max_cents / 2);
+    pay = paycheck_sized(TAXES, BRACKETS, DEDUCTIONS, netpay_max_cents / 2);
     add_limits(&pay, limit_counts[i]);
     pay.regular = netpay_max_cents;
     check_paycheck(&pay);
   }
   report("The largest pay, with 100,000 deductions under two limits, and then under one each");
 
-  pay = paycheck_of(5, 7, 100, 10000000);
+  pay = paycheck_sized(5, 7, 100, 10000000);
   add_limits(&pay, 50);
   check_bonus(&pay, 10000000);
   report("A bonus that has to clear 100 deductions under 50 limits");

@@ -1,10 +1,9 @@
 // Finds bonuses with long tax tables and pre-tax deductions, and prints their times.
-#include <assert.h>
 #include <stdio.h>
 #include <stdlib.h>
 #include <sys/time.h>
 #include <time.h>
-#include "netpay.h"
+#include "testing.h"
 
 enum { ROWS = 1000 };
 
@@ -16,7 +15,7 @@ static netpay_Limit limits[2];
 
 // Each row of the first tax adds 2.00 for 10.00 of weekly wages. A plan takes half of the gross pay
 // before that tax, but protected pay cuts it short.
-static netpay_Paycheck paycheck_of(size_t rows, bool has_limit) {
+static netpay_Paycheck with_rising_wages(size_t rows, bool has_limit) {
   for (size_t n = 1; n <= rows; n++) {
     brackets[2 * n - 2] = (netpay_Bracket){.over = n * 52000, .rate = netpay_whole_rate};
     brackets[2 * n - 1] = (netpay_Bracket){.over = n * 52000 + 10400, .rate = 0};
@@ -36,53 +35,54 @@ static netpay_BonusOrNone find_in_time(const char *what, const netpay_Paycheck *
   fprintf(stderr, "%s: ", what);
   clock_t start = clock();
   setitimer(ITIMER_VIRTUAL, &(struct itimerval){.it_value = {.tv_sec = 10}}, NULL);
-  netpay_BonusOrNone found = netpay_find_bonus(pay, netpay_Promise_take_home, promised);
+  netpay_BonusOrNone found = find_bonus(NULL, pay, netpay_Promise_take_home, promised);
   setitimer(ITIMER_VIRTUAL, &(struct itimerval){0}, NULL);
   fprintf(stderr, "%.2f s\n", (double)(clock() - start) / CLOCKS_PER_SEC);
   return found;
 }
 
 static void test_bonus(const char *what, size_t rows, bool has_limit, int64_t amount) {
-  netpay_Paycheck pay = paycheck_of(rows, has_limit);
+  netpay_Paycheck pay = with_rising_wages(rows, has_limit);
   netpay_BonusOrNone found = find_in_time(what, &pay, 500000);
-  assert(found.is_some && found.value.amount == amount && found.value.excess == 0);
+  EXPECT(found.is_some && found.value.amount == amount && found.value.excess == 0);
   if (rows == ROWS) {
     const netpay_Statement *statement = &found.value.statement;
-    assert(statement->taxes.data[0].withheld == 148600 && statement->taxes.data[1].withheld == 95146);
-    assert(statement->deductions.data[0].withheld == 499999);
+    EXPECT(statement->taxes.data[0].withheld == 148600 && statement->taxes.data[1].withheld == 95146);
+    EXPECT(statement->deductions.data[0].withheld == 499999);
   }
-  netpay_drop_BonusOrNone(&found);
+  free_bonus(NULL, &found);
 }
 
 // A plan takes half of the disposable pay, and so takes the regular wages down through the table.
-static void test_falling_wages(void) {
-  netpay_Paycheck pay = paycheck_of(ROWS, true);
+// It's held by a limit with no parts.
+static netpay_Paycheck with_falling_wages(void) {
+  static netpay_Bracket on_bonus[] = {{.over = 0, .rate = 400000}};
   for (size_t n = 0; n < ROWS; n++) {
     brackets[2 * n] = (netpay_Bracket){.over = n * 10000, .rate = 400000};
     brackets[2 * n + 1] = (netpay_Bracket){.over = n * 10000 + 6000, .rate = 0};
   }
-  netpay_Bracket on_bonus = {.over = 0, .rate = 400000};
-  taxes[0].base = netpay_Base_regular_pay;
-  taxes[0].method = netpay_Method_cumulative;
-  taxes[1].base = netpay_Base_bonus_pay;
-  taxes[1].brackets.data = &on_bonus;
-  deductions[0].amount = (netpay_Amount){.kind = netpay_Amount_of_disposable, .of_disposable = 500000};
+  taxes[0] = (netpay_Tax){.base = netpay_Base_regular_pay, .method = netpay_Method_cumulative, .brackets = LIST(brackets)};
+  taxes[1] = (netpay_Tax){.base = netpay_Base_bonus_pay, .method = netpay_Method_cumulative, .brackets = LIST(on_bonus)};
+  deductions[0] = (netpay_Deduction){.priority = 1, .amount = {.kind = netpay_Amount_of_disposable, .of_disposable = 500000},
+                                     .before_taxes = {.data = positions, .size = 1}, .held_by = {true, 0}};
   deductions[1] = (netpay_Deduction){.amount = {.kind = netpay_Amount_of_gross, .of_gross = 340000}};
   limits[0] = (netpay_Limit){0};
-  pay.deductions.size = 2;
-  pay.protection.of_disposable = 0;
-  pay.regular = ROWS * 10000;
+  return (netpay_Paycheck){.regular = ROWS * 10000, .periods_per_year = 52, .taxes = LIST(taxes),
+                           .deductions = {.data = deductions, .size = 2}, .limits = {.data = limits, .size = 1}};
+}
 
+static void test_falling_wages(void) {
+  netpay_Paycheck pay = with_falling_wages();
   netpay_BonusOrNone found = find_in_time("A bonus whose wages fall through most of 2,000 brackets", &pay, 930000);
-  assert(found.is_some && found.value.excess == 0);
+  EXPECT(found.is_some && found.value.excess == 0);
 
   // A limit with no parts may only change it by rounding.
   deductions[0].held_by.is_some = false;
   netpay_BonusOrNone unlimited = find_in_time("The same with no limit", &pay, 930000);
-  assert(unlimited.is_some && llabs(found.value.amount - unlimited.value.amount) < 100);
-  assert(found.value.statement.taxable_wages.data[0] < pay.regular / 4);
-  netpay_drop_BonusOrNone(&found);
-  netpay_drop_BonusOrNone(&unlimited);
+  EXPECT(unlimited.is_some && llabs(found.value.amount - unlimited.value.amount) < 100);
+  EXPECT(found.value.statement.taxable_wages.data[0] < pay.regular / 4);
+  free_bonus(NULL, &found);
+  free_bonus(NULL, &unlimited);
 }
 
 static netpay_Amount random_amount(void) {
@@ -95,7 +95,7 @@ static netpay_Amount random_amount(void) {
 
 // Puts the plan before one tax or both, among other deductions that share its money or its limit.
 static netpay_Paycheck random_paycheck(void) {
-  netpay_Paycheck pay = paycheck_of(ROWS, true);
+  netpay_Paycheck pay = with_rising_wages(ROWS, true);
   pay.regular = 500000 + rand() % 1000000;
   pay.protection.of_disposable = rand() % 600000;
   pay.deductions.size = 1 + rand() % 4;
@@ -124,10 +124,10 @@ static double time_to_calculate(const netpay_Paycheck *pay) {
   double best = 0;
   for (int i = 0; i < 30; i++) {
     double start = seconds();
-    netpay_Statement statement = netpay_calculate(pay);
+    netpay_Statement statement = calculate(NULL, pay);
     double time = seconds() - start;
     if (i == 0 || time < best) best = time;
-    netpay_drop_Statement(&statement);
+    free_statement(NULL, &statement);
   }
   return best;
 }
@@ -144,7 +144,7 @@ static void test_pre_tax_costs_little_more(void) {
     if (ratio > worst) worst = ratio;
   }
   fprintf(stderr, "Pre-tax deductions make a paycheck with 2,000 brackets up to %.0f times as slow\n", worst);
-  assert(worst < 50);
+  EXPECT(worst < 50);
 }
 
 int main(void) {

@@ -1,19 +1,7 @@
 // Tests what only a caller in C can show: the structs, refused input, memory and threads.
-#include <pthread.h>
 #include <stdio.h>
-#include <stdlib.h>
 #include <string.h>
-#include "netpay.h"
-
-#define COUNT(array) (sizeof(array) / sizeof *(array))
-#define LIST(array) {.data = (array), .size = COUNT(array)}
-#define EXPECT(condition) \
-  do { \
-    if (!(condition)) { \
-      fprintf(stderr, "%s:%d: failed: %s\n", __FILE__, __LINE__, #condition); \
-      exit(1); \
-    } \
-  } while (0)
+#include "testing.h"
 
 static netpay_Bracket income[] = {{600000, 100000}, {1760000, 120000}, {5315000, 220000}};
 static netpay_Bracket social_security[] = {{0, 62000}, {16860000, 0}};
@@ -26,23 +14,42 @@ static netpay_Tax taxes[] = {
 static const netpay_Paycheck sample = {.regular = 300000, .periods_per_year = 26, .taxes = LIST(taxes)};
 
 static void test_taxes(void) {
-  netpay_Statement statement = netpay_calculate(&sample);
+  netpay_Statement statement = calculate(NULL, &sample);
   EXPECT(statement.gross == 300000);
   EXPECT(statement.taxes.size == 2 && statement.taxable_wages.size == 2);
   EXPECT(statement.taxes.data[0].withheld == 41896);
   EXPECT(statement.taxes.data[1].withheld == 6200);
   EXPECT(statement.taxable_wages.data[1] == 300000);
   EXPECT(statement.take_home == 251904);
-  netpay_drop_Statement(&statement);
+  free_statement(NULL, &statement);
 }
 
 static void test_bonus(void) {
-  netpay_BonusOrNone found = netpay_find_bonus(&sample, netpay_Promise_take_home, 329904);
+  netpay_BonusOrNone found = find_bonus(NULL, &sample, netpay_Promise_take_home, 329904);
   EXPECT(found.is_some && found.value.amount == 100000 && found.value.excess == 0);
   EXPECT(found.value.statement.take_home == 329904);
-  netpay_drop_Bonus(&found.value);
+  free_bonus(NULL, &found);
 
-  EXPECT(!netpay_find_bonus(&sample, netpay_Promise_take_home, netpay_max_cents).is_some);
+  found = find_bonus(NULL, &sample, netpay_Promise_take_home, netpay_max_cents);
+  EXPECT(!found.is_some);
+  free_bonus(NULL, &found);
+}
+
+// README.md steers callers away from these, but they're in the header, and take no heap.
+static void test_plain_forms(void) {
+  netpay_Statement statement = netpay_calculate(&sample);
+  EXPECT(statement.take_home == 251904);
+  netpay_drop_Statement(&statement);
+
+  netpay_BonusOrNone found[] = {
+    netpay_find_bonus(&sample, netpay_Promise_take_home, 329904),
+    netpay_find_round_bonus(&sample, netpay_Promise_take_home, 329904, 30000),
+    netpay_find_bonus(&sample, netpay_Promise_take_home, netpay_max_cents),
+  };
+  EXPECT(found[0].is_some && found[0].value.amount == 100000);
+  EXPECT(found[1].is_some && found[1].value.amount == 120000);
+  EXPECT(!found[2].is_some);
+  for (size_t i = 0; i < COUNT(found); i++) netpay_drop_BonusOrNone(&found[i]);
 }
 
 // Words that are in just one rule's refusal. The generated header refuses an unknown case itself,
@@ -74,6 +81,13 @@ static bool is_refused(netpay_Paycheck pay, Rule rule) {
     && broke(netpay_try_find_round_bonus(NULL, &pay, netpay_Promise_take_home, 1, 100, &found), rule);
 }
 
+// Whether both calls that find a bonus refuse this promise.
+static bool is_promise_refused(netpay_Promise promise, int64_t promised, Rule rule) {
+  netpay_BonusOrNone found;
+  return broke(netpay_try_find_bonus(NULL, &sample, promise, promised, &found), rule)
+    && broke(netpay_try_find_round_bonus(NULL, &sample, promise, promised, 100, &found), rule);
+}
+
 static bool is_tax_refused(netpay_Tax tax, Rule rule) {
   netpay_Tax second[] = {taxes[0], tax};
   return is_refused((netpay_Paycheck){.periods_per_year = 26, .taxes = LIST(second)}, rule);
@@ -99,7 +113,6 @@ static bool is_amount_refused(netpay_Amount amount, Rule rule) {
 }
 
 static void test_numbers_out_of_range(void) {
-  netpay_BonusOrNone found;
   int64_t amounts[] = {-1, netpay_max_cents + 1, INT64_MIN, INT64_MAX};
   for (size_t i = 0; i < COUNT(amounts); i++) {
     int64_t bad = amounts[i];
@@ -117,8 +130,7 @@ static void test_numbers_out_of_range(void) {
     EXPECT(is_limit_refused((netpay_Limit){.floor = {.is_some = true, .value = bad}}, CENTS));
     EXPECT(is_limit_refused((netpay_Limit){.annual_cap = {.is_some = true, .value = bad}}, CENTS));
     EXPECT(is_limit_refused((netpay_Limit){.withheld_to_date = bad}, CENTS));
-    EXPECT(broke(netpay_try_find_bonus(NULL, &sample, netpay_Promise_take_home, bad, &found), CENTS));
-    EXPECT(broke(netpay_try_find_round_bonus(NULL, &sample, netpay_Promise_take_home, bad, 100, &found), CENTS));
+    EXPECT(is_promise_refused(netpay_Promise_take_home, bad, CENTS));
   }
 
   int64_t rates[] = {-1, netpay_whole_rate + 1};
@@ -138,9 +150,9 @@ static void test_numbers_out_of_range(void) {
 static void test_shortfall_too_large_to_pass_back(void) {
   netpay_Deduction debt[] = {{.amount = {.kind = netpay_Amount_fixed, .fixed = 10000}, .arrears = netpay_max_cents}};
   netpay_Paycheck pay = {.periods_per_year = 26, .deductions = LIST(debt)};
-  netpay_Statement statement = netpay_calculate(&pay);
+  netpay_Statement statement = calculate(NULL, &pay);
   debt[0].arrears = statement.deductions.data[0].shortfall;
-  netpay_drop_Statement(&statement);
+  free_statement(NULL, &statement);
 
   EXPECT(debt[0].arrears == netpay_max_cents + 10000);
   EXPECT(is_refused(pay, CENTS));
@@ -161,9 +173,6 @@ static void test_fields_that_disagree(void) {
   EXPECT(is_deduction_refused((netpay_Deduction){.held_by = {.is_some = true, .value = -1}}, SIZE));
 }
 
-// Support, and then a creditor, on 1,500.00 that's taxed at 20%.
-static netpay_Bracket fifth[] = {{0, 200000}};
-static netpay_Tax flat_tax[] = {{.method = netpay_Method_cumulative, .brackets = LIST(fifth)}};
 static netpay_Limit limits[] = {
   {.paycheck_cap = {true, {.kind = netpay_Amount_of_disposable, .of_disposable = 500000}}},
   {.paycheck_cap = {true, {.kind = netpay_Amount_of_disposable, .of_disposable = 250000}}, .floor = {true, 43500}},
@@ -173,20 +182,25 @@ static netpay_Deduction orders[] = {
   {.priority = 1, .amount = {.fixed = 25000}, .held_by = {true, 0}, .counted_toward = LIST(creditors)},
   {.priority = 2, .arrears = 500000, .held_by = {true, 1}},
 };
-static const netpay_Paycheck garnished = {.regular = 150000, .periods_per_year = 26, .taxes = LIST(flat_tax),
-                                          .deductions = LIST(orders), .limits = LIST(limits)};
+
+// Support, and then a creditor, on 1,500.00 that's taxed at 20%.
+static netpay_Paycheck garnished(void) {
+  netpay_Paycheck pay = taxed_a_fifth(150000);
+  pay.deductions = (netpay_DeductionList)LIST(orders);
+  pay.limits = (netpay_LimitList)LIST(limits);
+  return pay;
+}
 
 static void check_limits(netpay_Heap *heap) {
-  netpay_Statement statement;
-  EXPECT(netpay_try_calculate(heap, &garnished, &statement) == netpay_RETURNED);
+  netpay_Paycheck pay = garnished();
+  netpay_Statement statement = calculate(heap, &pay);
   EXPECT(statement.limit_totals.size == 2 && statement.take_home == 90000);
   EXPECT(statement.limit_totals.data[0] == 25000 && statement.limit_totals.data[1] == 5000);
-  EXPECT(netpay_try_drop_Statement(heap, &statement) == netpay_RETURNED);
+  free_statement(heap, &statement);
 
-  netpay_BonusOrNone found;
-  EXPECT(netpay_try_find_bonus(heap, &garnished, netpay_Promise_take_home, 96000, &found) == netpay_RETURNED);
+  netpay_BonusOrNone found = find_bonus(heap, &pay, netpay_Promise_take_home, 96000);
   EXPECT(found.is_some && found.value.statement.take_home == 96000);
-  EXPECT(netpay_try_drop_Bonus(heap, &found.value) == netpay_RETURNED);
+  free_bonus(heap, &found);
 }
 
 static bool are_orders_refused(uint32_t support_priority, int64_t counted_toward, int64_t debt_held_by, Rule rule) {
@@ -194,7 +208,7 @@ static bool are_orders_refused(uint32_t support_priority, int64_t counted_toward
   changed[0].priority = support_priority;
   changed[0].counted_toward.data = &counted_toward;
   changed[1].held_by.value = debt_held_by;
-  netpay_Paycheck pay = garnished;
+  netpay_Paycheck pay = garnished();
   pay.deductions = (netpay_DeductionList)LIST(changed);
   return is_refused(pay, rule);
 }
@@ -212,36 +226,33 @@ static void test_unknown_cases(void) {
   EXPECT(is_tax_refused((netpay_Tax){.base = netpay_Base_bonus_pay + 1}, UNKNOWN_CASE));
   EXPECT(is_tax_refused((netpay_Tax){.method = netpay_Method_cumulative + 1}, UNKNOWN_CASE));
   EXPECT(is_amount_refused((netpay_Amount){.kind = netpay_Amount_of_disposable + 1}, UNKNOWN_CASE));
-
-  netpay_BonusOrNone found;
-  EXPECT(broke(netpay_try_find_bonus(NULL, &sample, netpay_Promise_take_home + 1, 1, &found), UNKNOWN_CASE));
-  EXPECT(broke(netpay_try_find_round_bonus(NULL, &sample, netpay_Promise_take_home + 1, 1, 100, &found), UNKNOWN_CASE));
-}
-
-// Promises 333.00 more after tax, on 1,000.00 that's taxed at 20%.
-static netpay_TryStatus try_step(netpay_Heap *heap, int64_t step, netpay_BonusOrNone *found) {
-  netpay_Paycheck pay = {.regular = 100000, .periods_per_year = 26, .taxes = LIST(flat_tax)};
-  return netpay_try_find_round_bonus(heap, &pay, netpay_Promise_more_after_tax, 33300, step, found);
+  EXPECT(is_promise_refused(netpay_Promise_take_home + 1, 1, UNKNOWN_CASE));
 }
 
 static void check_round_bonus(netpay_Heap *heap) {
-  netpay_BonusOrNone found;
-  EXPECT(try_step(heap, 5000, &found) == netpay_RETURNED);
+  netpay_Paycheck pay = taxed_a_fifth(100000);
+  netpay_BonusOrNone found = find_round_bonus(heap, &pay, netpay_Promise_more_after_tax, 33300, 5000);
   EXPECT(found.is_some && found.value.amount == 45000 && found.value.excess == 2700);
   EXPECT(found.value.statement.taxes.data[0].withheld == 29000 && found.value.statement.take_home == 116000);
-  EXPECT(netpay_try_drop_Bonus(heap, &found.value) == netpay_RETURNED);
+  free_bonus(heap, &found);
 
-  EXPECT(try_step(heap, netpay_max_cents, &found) == netpay_RETURNED && !found.is_some);
+  found = find_round_bonus(heap, &pay, netpay_Promise_more_after_tax, 33300, netpay_max_cents);
+  EXPECT(!found.is_some);
+  free_bonus(heap, &found);
+}
+
+static bool is_step_refused(netpay_Paycheck pay, netpay_Promise promise, int64_t promised, int64_t step) {
+  netpay_BonusOrNone found;
+  return broke(netpay_try_find_round_bonus(NULL, &pay, promise, promised, step, &found), STEP);
 }
 
 static void test_steps_out_of_range(void) {
-  netpay_BonusOrNone found;
   int64_t steps[] = {0, -1, netpay_max_cents + 1, INT64_MIN, INT64_MAX};
   for (size_t i = 0; i < COUNT(steps); i++) {
-    EXPECT(broke(try_step(NULL, steps[i], &found), STEP));
+    EXPECT(is_step_refused(taxed_a_fifth(100000), netpay_Promise_more_after_tax, 33300, steps[i]));
 
     // It's refused even where no bonus is needed.
-    EXPECT(broke(netpay_try_find_round_bonus(NULL, &sample, netpay_Promise_take_home, 0, steps[i], &found), STEP));
+    EXPECT(is_step_refused(sample, netpay_Promise_take_home, 0, steps[i]));
   }
 }
 
@@ -255,24 +266,21 @@ static const netpay_Paycheck short_sample = {.regular = 300000, .periods_per_yea
                                              .deductions = LIST(too_much), .protection = {.minimum = 50000}};
 
 static void check_short_paycheck(netpay_Heap *heap) {
-  netpay_Statement statement;
-  EXPECT(netpay_try_calculate(heap, &short_sample, &statement) == netpay_RETURNED);
+  netpay_Statement statement = calculate(heap, &short_sample);
   EXPECT(statement.take_home == 50000 && statement.deductions.data[0].shortfall > 0);
-  EXPECT(netpay_try_drop_Statement(heap, &statement) == netpay_RETURNED);
+  free_statement(heap, &statement);
 
-  netpay_BonusOrNone found;
-  EXPECT(netpay_try_find_bonus(heap, &short_sample, netpay_Promise_take_home, 100000, &found) == netpay_RETURNED);
+  netpay_BonusOrNone found = find_bonus(heap, &short_sample, netpay_Promise_take_home, 100000);
   EXPECT(found.is_some && found.value.statement.take_home == 100000);
-  EXPECT(netpay_try_drop_Bonus(heap, &found.value) == netpay_RETURNED);
+  free_bonus(heap, &found);
 }
 
 // A leak of even a few bytes in each call would use up this heap.
 static void test_nothing_leaks(void) {
   netpay_Heap heap = {.limit = 1 << 18};
   for (int i = 0; i < 100000; i++) {
-    netpay_Statement statement;
-    EXPECT(netpay_try_calculate(&heap, &sample, &statement) == netpay_RETURNED);
-    EXPECT(netpay_try_drop_Statement(&heap, &statement) == netpay_RETURNED);
+    netpay_Statement statement = calculate(&heap, &sample);
+    free_statement(&heap, &statement);
   }
   for (int i = 0; i < 20000; i++) check_short_paycheck(&heap);
   for (int i = 0; i < 20000; i++) check_limits(&heap);
@@ -283,6 +291,7 @@ static void test_nothing_leaks(void) {
 static void *calculate_often(void *unused) {
   for (int i = 0; i < 10000; i++) test_taxes();
   for (int i = 0; i < 1000; i++) {
+    test_plain_forms();
     check_short_paycheck(NULL);
     check_limits(NULL);
     check_round_bonus(NULL);
@@ -291,15 +300,12 @@ static void *calculate_often(void *unused) {
   return unused;
 }
 
-static void test_threads_share_tables(void) {
-  pthread_t threads[4];
-  for (size_t i = 0; i < COUNT(threads); i++) EXPECT(pthread_create(&threads[i], NULL, calculate_often, NULL) == 0);
-  for (size_t i = 0; i < COUNT(threads); i++) EXPECT(pthread_join(threads[i], NULL) == 0);
-}
+static void test_threads_share_tables(void) { run_on_threads(calculate_often); }
 
 int main(void) {
   test_taxes();
   test_bonus();
+  test_plain_forms();
   test_numbers_out_of_range();
   test_shortfall_too_large_to_pass_back();
   test_fields_that_disagree();
