@@ -12,17 +12,23 @@ compile() {
     dist/c/netpay_rt.c dist/c/netpay_try.c dist/c/libnetpay.a -pthread -o "dist/$name"
 }
 
+# Prints README.md's first block of code in some language.
+block() {
+  awk -v start='```'"$1" '/^```$/ && inside { exit } inside { print } $0 == start { inside = 1 }' README.md
+}
+
 compile test_freeing hosts/c/test_freeing.c hosts/c/count_blocks.c
 dist/test_freeing $(grep -Eoh 'netpay_(try_)?drop_[A-Za-z]+' README.md hosts/c/payroll.c | sort -ru)
 
 # README.md's example, as it's written and with a heap in place of each NULL.
-awk '/^```$/ && inside { exit } inside { print } /^```c$/ { inside = 1 }' README.md > dist/example.c
+block c > dist/example.c
+block text > dist/example.expected
 sed -e 's/(NULL, /(\&heap, /' -e 's/^int main(void) {$/& netpay_Heap heap = {0};/' \
   dist/example.c > dist/heap_example.c
 for example in example heap_example; do
   compile $example dist/$example.c hosts/c/count_blocks.c
   dist/$example > dist/example.txt
-  echo "take home 50000, carry forward 10000" | diff - dist/example.txt
+  diff dist/example.expected dist/example.txt
 done
 
 compile test_netpay hosts/c/test_netpay.c hosts/c/count_blocks.c
