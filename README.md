@@ -60,8 +60,8 @@ builds the same way and keeps records over [five paychecks](hosts/c/payroll.expe
 
 ## Working out a paycheck
 1. Taxes are taken first, on the wages that are left after the pre-tax deductions really withheld.
-   What remains of the gross pay is the *disposable pay*. If several figures fit, the one with the least
-   tax is taken.
+   The gross pay less the taxes is the *disposable pay*. Taxes and pre-tax deductions depend on each
+   other, so if several figures fit, the one with the least tax is taken.
 2. Protected pay is set aside from every deduction. It's the larger of a minimum and a share of the
    disposable pay.
 3. Deductions get the rest, smallest priority number first, each up to its caps and its limit. Where
@@ -149,18 +149,19 @@ These hold for every valid paycheck. The claims in netpay.stet have the exact wo
 - Each tax is owed its arrears and what its table says for its wages. It only goes unpaid when taxes
   have taken the whole gross pay, and no deduction is taken until every tax is paid.
 - A pre-tax deduction lowers the wages of the taxes that it names by exactly what it withheld, with no
-  cent counted twice or missed between regular and bonus pay. It never raises the tax, or lowers the
-  disposable pay.
+  cent counted twice or missed between regular and bonus pay. The tax is never higher, nor the
+  disposable pay lower, than if no deduction were pre-tax.
 - No deduction passes its annual cap or its paycheck cap, or cuts into protected pay. One only gets less
   than it's due when the disposable pay, less the protected pay, is used up.
 - No lower priority is paid until the higher ones have all that they're due. Equal priorities get the
-  same fraction of that, each to within a cent. The deductions that a limit holds share its room so too.
+  same fraction of that, each to within a cent. A limit's room is shared in the same way.
 - The four cuts are made in the order given above. The arrears and the new charge are withheld or
   carried forward, to the cent, except for a new charge that an annual cap drops.
 - A limit's total is what its held deductions withheld, and is within both of its rooms. If they take
-  anything, then they and the counted ones together keep to its paycheck cap and leave its floor.
+  anything, then they and the counted ones together keep to its paycheck cap, and leave its floor
+  out of the pay after tax.
 - A limit drops a charge only if what's owed fills its annual room. Short of that, it lowers what's due
-  only if that fills its paycheck room.
+  only if that fills its paycheck room, at the statement's disposable pay.
 - The disposable pay is never over the pay after tax, and equals it if no deduction is pre-tax.
   Otherwise it's only lower if the taxes wouldn't leave a cent more. If no limit holds a deduction,
   it's then lower by at most 3 cents times the number of taxes times the number of deductions.
@@ -174,8 +175,9 @@ These hold for every bonus. *Rounding*, here and below, is a cent for each tax a
   either, a `take_home` one that isn't 0 is over by at most a cent times the taxes times the deductions.
 - An unrounded bonus never goes past the start of a long run of bonuses that all keep the promise. A run
   is long if it spans both a quarter of its first bonus, and the gross pay plus the promised sum.
-- Where the top rates and the deductions' shares can't take over 100% of a bonus, it never goes past one
-  that would beat the promise by rounding, even with no limits and nothing pre-tax.
+- Where the top rates and the deductions' shares can't take over 100% of a bonus, an unrounded one
+  never goes past a bonus that would keep the promise with rounding to spare, if there were no limits
+  and nothing were pre-tax.
 - A round bonus is a whole number of steps, and a step of one cent gives the unrounded answer. There's
   none if there's no unrounded one, or if that doesn't fit in the gross pay once it's rounded up.
 - Otherwise it's that sum, unless the sum breaks the promise. It's then a larger one, from which a step
