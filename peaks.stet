@@ -25,6 +25,8 @@ type Peaks =
 fn peaks_of(pay: Paycheck, promise: Promise) -> Peaks {
   if limits_matter(pay, promise) { return :anywhere }
   if not can_peak(pay) { return :nowhere }
+
+  // Near 100%, a second look is very slow, and README.md warns that a bonus can be missed anyway.
   if can_turn_wages(pay) and not saves_nearly_all(pay) { :at_hidden_bends } else { :at_tax_bends }
 }
 
@@ -69,8 +71,8 @@ fn at_tax_bend(run: Run, end: Cents) -> Cents? {
 }
 
 // Looks in the brackets that the wages leave and come back to, for a bonus that beats the promise
-// by more than rounding (NOTES.md). It's only a second look, since a walk in place of
-// `at_tax_bend` would change answers.
+// by more than rounding (NOTES.md). It's only a second look, since a walk in place of `at_tax_bend`
+// would change answers.
 fn at_hidden_bend(run: Run, end: Cents) -> Cents? {
   require end <= run.most_steps()
   claim never panics

@@ -1,9 +1,9 @@
 // Looks for a gap that closes only briefly, by trying its bends.
 //
 // This is enough where the gap runs straight between a few kinds of bend, as it does between tax
-// brackets. It stays apart from walks.stet for two reasons. It's several times as quick, and the
-// least tax may need it for every paycheck that a bonus tries. A walk also finds places where only
-// rounding closes the gap, so using one here would change answers.
+// brackets. It stays apart from walks.stet for two reasons. It's quicker, and the least tax may
+// need it for every paycheck that a bonus tries. A walk also finds places where only rounding
+// closes the gap, so using one here would change answers.
 
 import ../money { Cents }
 import ./bisection { bisect }

@@ -176,8 +176,7 @@ fn FallsByLevel.record(edit self, before: [Size], after: [Size]) {
   }
 }
 
-// Tries the stretch from `low` to `bend`, and the numbers near its end. Returns where the gap
-// closes.
+// Tries the stretch from `low` to `bend`, and near its end. Returns where the gap closes.
 fn closed_on_stretch(
   low: Cents,
   bend: Cents,
